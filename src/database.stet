@@ -1,0 +1,24 @@
+// The tables, and the rules that the database itself enforces.
+import server/db
+import server/idempotency_sql
+
+pub type Migrations {}
+
+// At startup the server runs any of these that it hasn't run before. To change a table, add a step
+// at the end, and never edit one that has run.
+pub Migrations is db.Schema {
+  steps = [
+    db.app_id("f54f1fc26b24b999"),
+    idempotency_sql.create_table,
+    db.step(
+      "create_family",
+      """
+        create table family (
+          id bigserial primary key,
+          name text not null,
+          time_zone text not null,
+          created_at timestamptz not null default now())
+        """,
+    ),
+  ]
+}
