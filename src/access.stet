@@ -1,33 +1,75 @@
 // Who is calling, and which rows they may reach. A statement takes each table from one of these
 // functions, and the library adds the family's condition, so a handler can't forget it.
 
+import error
 import keys
-import sql
+import sql { Row }
 import server/auth
 import server/db { Tx }
-import server/http { Staff }
+import server/http { SignedIn, Staff }
+import server/owned
 import server/row_ids
 import server/tables
+import server/verbs
 
 // ## Callers
+// A handler's first parameter is the Operator or a Sibling. A member belongs to one family, so
+// their token says which, and their paths don't.
 
 // The operator runs the service, and is the library's only staff.
 pub type Operator = Staff<Text>
 pub const operator_rank = 1
+const member_rank = 0
 
-// The operator's token is a setting.
+data TokenOwner is Row { id: Int }
+
+// The operator's token is a setting. A member's is stored, as its hash.
 pub fn sign_in(request: http.SignInRequest, operator_token: keys.Key) -> auth.SignIn<Text> {
   proof = auth.verify_key("OPERATOR_TOKEN", request.bearer(), operator_token) catch e {
     return auth.key_unavailable(e)
   }
 
-  auth.by_proof_lookup(proof, _ => :found("operator", operator_rank))
+  if proof is not none {
+    return auth.by_proof_lookup(proof, _ => :found("operator", operator_rank))
+  }
+
+  auth.by_hash(request.bearer(), hash => {
+    owner = Members.whole().find_by_token<TokenOwner>("token_hash", hash) else return :unknown
+    :found("{owner.id}", member_rank)
+  })
+}
+
+type Role = sibling | helper
+Role is Row
+
+data Membership is Row { id: Int, role: Role }
+
+// Returns the caller's family and their id, or fails with 403 if they don't have this role.
+fn admit_as(role: Role, by: SignedIn<Text>, edit tx: Tx) -> (FamilyKey, Int) {
+  if by.role != member_rank { fail error.forbidden("only a family's members may do this") }
+
+  family_id = error.found(tx.one<Text>("select family_id from {Members.rows_naming(by.owner())}"))
+  (family, member) = Members.admit_in(edit tx, by.owner(), family_id)
+  if member.role != role { fail error.forbidden("only a {role} may do this") }
+  (family, member.id)
+}
+
+pub check Sibling { family: FamilyKey, pub readonly id: Int }
+
+pub Sibling is verbs.Caller<Text> {
+  checks = ["sibling"]
+
+  fn admit(take by: SignedIn<Text>, _given: (), edit tx: Tx) -> Sibling {
+    (family, id) = admit_as(:sibling, by, edit tx)
+    Sibling { family, id }
+  }
 }
 
 // ## Families
 
 pub type FamilyKind {}
 pub FamilyKind is auth.TenantKind { name = "family" }
+type FamilyKey = owned.TenantOf<FamilyKind>
 
 pub type Families {}
 
@@ -42,7 +84,44 @@ pub Families is row_ids.Table {
   fn column() -> row_ids.Column { Families.whole().ids_in("id") }
 }
 
-// Adds a family, and returns its row.
-pub fn add_family(_: Operator, edit tx: Tx, name: Str, time_zone: Str) -> sql.Rows<Families> {
-  Families.readable(Families.add_tenant(edit tx, "name = {name}, time_zone = {time_zone}"))
+// Adds a family, and returns its row and its members, of whom there are none yet.
+pub fn add_family(
+  _: Operator,
+  edit tx: Tx,
+  name: Str,
+  time_zone: Str,
+) -> (sql.Rows<Families>, sql.Writable<Members>) {
+  family = Families.add_tenant(edit tx, "name = {name}, time_zone = {time_zone}")
+  (Families.readable(family), Members.writable(family))
+}
+
+pub fn Sibling.own_family(self) -> sql.Rows<Families> { Families.readable(@family) }
+
+// ## Members
+
+pub type Members {}
+
+Members is tables.OfTenant {
+  Tenant = FamilyKind
+  name = "member"
+  tenant_column = "family_id"
+  fixed = ["role"]
+}
+
+Members is tables.Admits {
+  Row = Membership
+  member_column = "id"
+}
+
+pub Members is row_ids.Table {
+  Key = Int
+  fn column() -> row_ids.Column { Members.whole().ids_in("id") }
+}
+
+pub fn all_siblings(operator: Operator) -> sql.Writable<Members, sql.Everyone> {
+  Members.whole().for_staff(operator).where("role = 'sibling'")
+}
+
+pub fn Sibling.siblings(self) -> sql.Rows<Members> {
+  Members.readable(@family).where("role = 'sibling'")
 }

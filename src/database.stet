@@ -20,5 +20,17 @@ pub Migrations is db.Schema {
           created_at timestamptz not null default now())
         """,
     ),
+    db.step(
+      "create_member",
+      """
+        create table member (
+          id bigserial primary key,
+          family_id bigint not null references family,
+          name text not null,
+          role text not null check (role in ('sibling', 'helper')),
+          token_hash bytea unique,
+          unique (family_id, id))
+        """,
+    ),
   ]
 }

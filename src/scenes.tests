@@ -21,3 +21,24 @@ pub fn with_token(name: Str, token: Str) -> TestClient {
 }
 
 pub fn operator() -> TestClient { with_token("operator", operator_token) }
+
+pub data Person { id: Int, client: TestClient }
+
+pub data Trio { ann: Person, ben: Person, cat: Person }
+
+// Adds a family of three siblings. London's clocks show UTC until 2027-03-28.
+pub fn new_family(name: Str = "Okafor") -> Trio {
+  siblings = ["Ann", "Ben", "Cat"].map(first => "\{\"name\": \"{first} {name}\"}").join(",")
+  added = operator().post(
+    "/families",
+    "\{\"name\": \"{name}\", \"time_zone\": \"Europe/London\", \"siblings\": [{siblings}]}",
+  )
+
+  [ann, ben, cat] = [0, 1, 2].map(at => {
+    id = added.int_at("siblings.{at}.id")
+    token = operator().post("/siblings/{id}/token", "").text_at("token")
+    Person { id, client: with_token("{name} {at}", token) }
+  }) else panic("three were added")
+
+  Trio { ann, ben, cat }
+}
