@@ -1,0 +1,65 @@
+// Sets of minutes, such as those in which Dad needs company. A minute is counted from 1970 in UTC.
+
+// The minutes from `start` up to `end`, which is left out.
+pub data Span { start: Int, end: Int } where start < end
+
+pub fn Span.minutes(self) -> Int { @end - @start }
+
+pub spec fn includes(spans: [Span], minute: Int) -> Bool {
+  any span in spans { span.start <= minute < span.end }
+}
+
+// What becomes of two spans when one starts just as the other ends.
+pub type Touching = joined | kept_apart
+
+pub type Hours { spans: List<Span> }
+  claim every i in 0..@spans.size {
+    every j in i + 1..@spans.size { @spans[i].end <= @spans[j].start }
+  }
+
+pub spec fn Hours.has(self, minute: Int) -> Bool { includes(@spans, minute) }
+
+// The spans may overlap, and be in any order.
+pub fn Hours.of(spans: [Span], touching: Touching = :joined) -> Hours {
+  claim every minute: Int { result.has(minute) == includes(spans, minute) }
+
+  var sorted = copy spans
+  sorted.sort_by_int(span => span.start)
+
+  var merged = List<Span>()
+  for at, span in sorted {
+    invariant every i in 0..merged.size {
+      every j in i + 1..merged.size { merged[i].end <= merged[j].start }
+    }
+
+    invariant every done in merged {
+      every i in at..sorted.size { done.start <= sorted[i].start }
+    }
+
+    invariant every minute: Int { includes(merged, minute) == includes(sorted[..at], minute) }
+
+    if merged.last() is some(last) and continues(last, span, touching) {
+      merged[merged.size - 1] = Span { start: last.start, end: max(last.end, span.end) }
+    } else {
+      merged.push(span)
+    }
+  }
+
+  Hours { spans: merged }
+}
+
+fn continues(earlier: Span, later: Span, touching: Touching) -> Bool {
+  later.start < earlier.end or (later.start == earlier.end and touching == :joined)
+}
+
+// Returns whether these hours have the first minute of `span`, and shortens it to the part for
+// which that stays the answer.
+pub fn Hours.trim(self, edit span: Span) -> Bool {
+  claim span.start == old span.start and span.end <= old span.end
+  claim every minute in span.start..span.end { @has(minute) == result }
+
+  next = @spans.get(@spans.partition_point(each => each.end <= span.start)) else return false
+  is_inside = next.start <= span.start
+  span.end = min(span.end, if is_inside { next.end } else { next.start })
+  is_inside
+}
