@@ -125,3 +125,25 @@ pub fn all_siblings(operator: Operator) -> sql.Writable<Members, sql.Everyone> {
 pub fn Sibling.siblings(self) -> sql.Rows<Members> {
   Members.readable(@family).where("role = 'sibling'")
 }
+
+// ## Schedules
+
+pub type Schedules {}
+
+Schedules is tables.OfTenant {
+  Tenant = FamilyKind
+  name = "schedule"
+  tenant_column = "family_id"
+}
+
+pub Schedules is row_ids.Table {
+  Key = Int
+  fn column() -> row_ids.Column { Schedules.whole().ids_in("id") }
+}
+
+pub fn Sibling.schedules(self) -> sql.Rows<Schedules> { Schedules.readable(@family) }
+
+// Any sibling keeps Dad's schedules, but only their own availability.
+pub fn Sibling.editable_schedules(self) -> sql.Writable<Schedules> {
+  Schedules.writable(@family).restrict_to("sibling_id is null or sibling_id = {@id}")
+}

@@ -32,5 +32,23 @@ pub Migrations is db.Schema {
           unique (family_id, id))
         """,
     ),
+    db.step(
+      "create_schedule",
+      """
+        create table schedule (
+          id bigserial primary key,
+          family_id bigint not null references family,
+          kind text not null check (kind in ('need', 'day_center', 'availability')),
+          sibling_id bigint check ((sibling_id is not null) = (kind = 'availability')),
+          first_day date not null,
+          last_day date check (last_day >= first_day),
+          weekdays text[] not null,
+          skipped_days date[] not null,
+          start_time time not null,
+          end_time time not null,
+          foreign key (family_id, sibling_id) references member (family_id, id));
+        create index schedule_by_family on schedule (family_id, id)
+        """,
+    ),
   ]
 }

@@ -11,9 +11,11 @@ import server/http
 import ./access
 import ./database
 import ./families
+import ./schedules
 
 fn add_routes(edit router: http.Router<Text>) {
   families.add_routes(edit router)
+  schedules.add_routes(edit router)
   router.health("/healthz", () => true)
 }
 

@@ -5,6 +5,7 @@ import time { Date, TimeOfDay }
 import zone { Zone }
 import ./hours { Span }
 import ./local_time
+import ./refusals { check_that }
 
 pub table Weekday | number: Int {
   mon             | 1
@@ -22,11 +23,34 @@ pub Weekday is Json, Row
 // than `start_time`.
 pub data Pattern is Json, Row {
   first_day: Date,
-  last_day: Date?,
-  weekdays: List<Weekday>,
-  skipped_days: List<Date>,
+  last_day: Date? = none,
+  weekdays: List<Weekday> = [:mon, :tue, :wed, :thu, :fri, :sat, :sun],
+  skipped_days: List<Date> = [],
   start_time: TimeOfDay,
   end_time: TimeOfDay,
+}
+
+// Fails with 400 unless this pattern is worth saving.
+pub fn Pattern.validate(self) {
+  last_day = @last_day
+  check_that(not (last_day is some(last) and last < @first_day), "last_day", "is before first_day")
+  check_that(@start_time.ms_since_midnight() % 60_000 == 0, "start_time", "must be a whole minute")
+  check_that(@end_time.ms_since_midnight() % 60_000 == 0, "end_time", "must be a whole minute")
+  check_that(
+    not @weekdays.is_empty() and Set.of(@weekdays).size == @weekdays.size,
+    "weekdays",
+    "must list at least one day, and none twice",
+  )
+  check_that(
+    Set.of(@skipped_days).size == @skipped_days.size <= 1_000,
+    "skipped_days",
+    "must list at most 1,000 days, and none twice",
+  )
+  check_that(
+    @skipped_days.all(day => @first_day <= day <= (last_day else day)),
+    "skipped_days",
+    "must be from first_day to last_day",
+  )
 }
 
 // Adds the parts of this pattern's periods that are inside `window`.

@@ -13,8 +13,6 @@ fn daily(first_day: Str, last_day: Str, start_time: Str, end_time: Str) -> Patte
   Pattern {
     first_day: day(first_day),
     last_day: day(last_day),
-    weekdays: copy Weekday.all,
-    skipped_days: [],
     start_time: clock_time(start_time),
     end_time: clock_time(end_time),
   }

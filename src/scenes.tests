@@ -2,7 +2,7 @@
 // starts on Monday 2027-03-01, just after 09:00 UTC.
 import keys { FakeKeys }
 import server/db { Schema }
-import server/scenarios { TestClient, as_user }
+import server/scenarios { Reply, TestClient, as_user }
 import server/test_db
 import ./database
 import ./main
@@ -41,4 +41,14 @@ pub fn new_family(name: Str = "Okafor") -> Trio {
   }) else panic("three were added")
 
   Trio { ann, ben, cat }
+}
+
+// Adds a schedule that starts on 2027-03-01, and has no last day unless `more` gives it one.
+pub fn Person.schedule(self, kind: Str, start_time: Str, end_time: Str, more: Str = "") -> Reply {
+  @client.post("/schedules", schedule_body(kind, start_time, end_time, more))
+}
+
+pub fn schedule_body(kind: Str, start_time: Str, end_time: Str, more: Str = "") -> Text {
+  times = "\"start_time\": \"{start_time}\", \"end_time\": \"{end_time}\""
+  "\{\"kind\": \"{kind}\", \"first_day\": \"2027-03-01\", {times}{if more == "" { "" } else { ", " }}{more}}"
 }

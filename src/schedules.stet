@@ -1,0 +1,103 @@
+// The routes for schedules: when Dad needs company, when he's at the day center, and when each
+// sibling could come.
+import error
+import format { Flat }
+import json { Json }
+import sql { Row }
+import server/db { Page, Tx }
+import server/http { Created }
+import server/owned
+import server/row
+import server/row_ids { Id }
+import server/verbs { Verbs }
+import ./access { Schedules, Sibling }
+import ./horizon
+import ./pattern { Pattern }
+import ./refusals { check_quota }
+
+pub fn add_routes(edit router: http.Router<Text>) {
+  router.query("GET /schedules", list_schedules)
+  router.change("POST /schedules", add_schedule)
+  router.change("PUT /schedules/:id", replace_schedule)
+  router.change("DELETE /schedules/:id", delete_schedule)
+}
+
+pub type Kind = need | day_center | availability
+pub Kind is Json, Row
+
+// `sibling_id` says whose availability it is.
+pub data Schedule is Json, Row {
+  id: Id<Schedules>,
+  kind: Kind,
+  sibling_id: Int?,
+  pattern: Flat<Pattern>,
+}
+
+data Filter is http.Query { kind: Kind? = none }
+
+fn list_schedules(
+  me: Sibling,
+  edit tx: Tx,
+  filter: Filter,
+  paging: owned.Wanted<200>,
+) -> Page<Schedule> {
+  var rows = me.schedules()
+  if filter.kind is some(kind) { rows = rows.where("kind = {kind}") }
+  tx.page<Schedule>(rows, "id", paging.page())
+}
+
+data NewSchedule is Json { kind: Kind, pattern: Flat<Pattern> }
+
+// Checks what was sent, and returns whose availability it is, if anyone's.
+fn accept(me: Sibling, edit tx: Tx, new: NewSchedule) -> Int? {
+  horizon.load(me, edit tx).check_day("first_day", new.pattern.value.first_day)
+  new.pattern.value.validate()
+  if new.kind == :availability { me.id } else { none }
+}
+
+fn add_schedule(me: Sibling, edit tx: Tx, new: NewSchedule) -> Created<Schedule> {
+  sibling_id = accept(me, edit tx, new)
+  sent = new.pattern.value
+  added = row.required(tx.execute_one<Schedule>("""
+    insert into {me.editable_schedules()}
+      (kind, sibling_id, first_day, last_day, weekdays, skipped_days, start_time, end_time)
+    values ({new.kind}, {sibling_id}, {sent.first_day}, {sent.last_day}, {sent.weekdays}::text[],
+      {sent.skipped_days}::date[], {sent.start_time}, {sent.end_time})
+    returning *
+    """))
+
+  check_quotas(me, edit tx)
+  Created(added)
+}
+
+fn replace_schedule(me: Sibling, edit tx: Tx, id: Id<Schedules>, new: NewSchedule) -> Schedule {
+  before = error.found(tx.find<Schedule>(me.editable_schedules(), id))
+  after = Schedule {
+    id,
+    kind: new.kind,
+    sibling_id: accept(me, edit tx, new),
+    pattern: new.pattern,
+  }
+
+  tx.save(me.editable_schedules(), before, after)
+  check_quotas(me, edit tx)
+  after
+}
+
+fn delete_schedule(me: Sibling, edit tx: Tx, id: Id<Schedules>) {
+  tx.must_change("delete from {me.editable_schedules()} where id = {id}")
+}
+
+data Counts is Row { schedules: Int, long_ones: Int }
+
+// A report's work grows with the days that schedules run for, so long ones have a lower quota.
+fn check_quotas(me: Sibling, edit tx: Tx) {
+  counts = row.required(tx.one<Counts>("""
+    select count(*) as schedules,
+      count(*) filter (where last_day is null or last_day - first_day >= 31) as long_ones
+    from {me.schedules()}
+    """))
+
+  check_quota(counts.schedules, 10_000, "schedules")
+  check_quota(counts.long_ones, 500, "schedules that run for over 31 days")
+}
