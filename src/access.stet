@@ -147,3 +147,24 @@ pub fn Sibling.schedules(self) -> sql.Rows<Schedules> { Schedules.readable(@fami
 pub fn Sibling.editable_schedules(self) -> sql.Writable<Schedules> {
   Schedules.writable(@family).restrict_to("sibling_id is null or sibling_id = {@id}")
 }
+
+// ## Visits
+
+pub type Visits {}
+
+Visits is tables.OfTenant {
+  Tenant = FamilyKind
+  name = "visit"
+  tenant_column = "family_id"
+}
+
+pub Visits is row_ids.Table {
+  Key = Int
+  fn column() -> row_ids.Column { Visits.whole().ids_in("id") }
+}
+
+pub fn Sibling.visits(self) -> sql.Rows<Visits> { Visits.readable(@family) }
+
+pub fn Sibling.own_visits(self) -> sql.Writable<Visits> {
+  Visits.writable(@family).restrict_to("sibling_id = {@id}")
+}

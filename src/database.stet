@@ -50,5 +50,18 @@ pub Migrations is db.Schema {
         create index schedule_by_family on schedule (family_id, id)
         """,
     ),
+    db.step(
+      "create_visit",
+      """
+        create table visit (
+          id bigserial primary key,
+          family_id bigint not null references family,
+          sibling_id bigint not null,
+          starts_at timestamptz not null,
+          ends_at timestamptz not null check (ends_at > starts_at),
+          foreign key (family_id, sibling_id) references member (family_id, id));
+        create index visit_by_start on visit (family_id, starts_at, id)
+        """,
+    ),
   ]
 }

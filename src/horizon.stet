@@ -1,13 +1,17 @@
 // A family's clock, and the days that its records may be about. Balances are worked out from the
 // first of those days, so the limits keep a mistyped year from making that a walk through
 // centuries.
+import json { Json }
 import sql { Row }
 import time { Date }
 import tzdata
 import zone { Zone }
 import server/db { Tx }
+import server/http
 import server/row
 import ./access { Sibling }
+import ./hours { Span }
+import ./local_time { Stamp }
 import ./refusals { check_that }
 
 const years_back = 5
@@ -34,4 +38,25 @@ fn years_after(local: Zone, moment: Moment, years: Int) -> Date {
 pub fn Horizon.check_day(self, field: Literal, day: Date) {
   check_that(day >= @first_day, field, "is over five years before the family joined")
   check_that(day <= @last_day, field, "is over two years ahead")
+}
+
+// When a visit or a shift is.
+pub data Times is Json { starts_at: Stamp, ends_at: Stamp }
+
+pub fn Horizon.check_times(self, times: Times) {
+  check_that(times.starts_at.moment < times.ends_at.moment, "ends_at", "must be after starts_at")
+  @check_day("starts_at", @local.to_local(times.starts_at.moment).date)
+  @check_day("ends_at", @local.to_local(times.ends_at.moment).date)
+}
+
+// The days that a list is about, including both.
+pub data Days is http.Query { from: Date? = none, to: Date? = none }
+
+// Returns the minutes of those days. An end that's left out is the horizon's.
+pub fn Horizon.window(self, days: Days) -> Span {
+  (from, to) = (days.from else @first_day, days.to else @last_day)
+  @check_day("from", from)
+  @check_day("to", to)
+  check_that(from <= to, "to", "is before from")
+  Span { start: local_time.start_of(@local, from), end: local_time.end_of(@local, to) }
 }

@@ -1,5 +1,5 @@
 // Converts between the minutes that the rules count in, and what a family's clocks show.
-import time { Date, TimeOfDay }
+import time { Date, TimeOfDay, Timestamp }
 import zone { LocalTime, Zone }
 
 // Returns the minute that `moment` falls in.
@@ -20,4 +20,31 @@ pub fn minute_at(local: Zone, date: Date, time_of_day: TimeOfDay) -> Int {
     :unique(moment) | :ambiguous(moment, _) => moment
     :skipped(before, _) => local.next_change(before) else panic("the clocks jump after it")
   })
+}
+
+pub fn start_of(local: Zone, day: Date) -> Int { minute_of(local.start_of_day(day)) }
+
+pub fn end_of(local: Zone, day: Date) -> Int { start_of(local, days_after(day, 1)) }
+
+// A whole minute as it's sent and received, such as 2027-04-05T09:00:00+01:00.
+pub data Stamp { moment: Moment, offset: time.Offset }
+
+pub Stamp is Shown {
+  fn text(self) -> Text { Timestamp.of(@moment).format_with_offset(@offset) }
+}
+
+pub Stamp is FromText {
+  misfit = "must be a whole minute with its offset, such as 2027-04-05T09:00:00+01:00"
+
+  fn read(text: Str) -> Stamp? {
+    (timestamp, offset) = Timestamp.parse_zoned(text) catch _ { return none }
+    (seconds, nanoseconds) = timestamp.to_parts()
+    if seconds % 60 != 0 or nanoseconds != 0 { return none }
+    Stamp { moment: timestamp.moment(), offset }
+  }
+}
+
+// Returns `moment` as the family's clocks show it.
+pub fn stamp(local: Zone, moment: Moment) -> Stamp {
+  Stamp { moment, offset: local.offset_at(moment).seconds / 60 }
 }

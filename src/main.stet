@@ -12,10 +12,12 @@ import ./access
 import ./database
 import ./families
 import ./schedules
+import ./visits
 
 fn add_routes(edit router: http.Router<Text>) {
   families.add_routes(edit router)
   schedules.add_routes(edit router)
+  visits.add_routes(edit router)
   router.health("/healthz", () => true)
 }
 

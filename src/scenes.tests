@@ -1,5 +1,6 @@
 // Helpers for the tests that run the real server beside an empty database. The simulated clock
 // starts on Monday 2027-03-01, just after 09:00 UTC.
+import json
 import keys { FakeKeys }
 import server/db { Schema }
 import server/scenarios { Reply, TestClient, as_user }
@@ -51,4 +52,13 @@ pub fn Person.schedule(self, kind: Str, start_time: Str, end_time: Str, more: St
 pub fn schedule_body(kind: Str, start_time: Str, end_time: Str, more: Str = "") -> Text {
   times = "\"start_time\": \"{start_time}\", \"end_time\": \"{end_time}\""
   "\{\"kind\": \"{kind}\", \"first_day\": \"2027-03-01\", {times}{if more == "" { "" } else { ", " }}{more}}"
+}
+
+// Takes times in UTC, such as "03-01T10:00", which are in 2027.
+pub fn times(start: Str, end: Str) -> json.Writer {
+  json.object().text("starts_at", "2027-{start}:00Z").text("ends_at", "2027-{end}:00Z")
+}
+
+pub fn Person.visit(self, start: Str, end: Str) -> Reply {
+  @client.post("/visits", times(start, end).finish())
 }

@@ -1,0 +1,53 @@
+// The routes for siblings' visits. One in the future is a plan, and earns its credit as it passes.
+import json { Json }
+import sql { Row }
+import zone { Zone }
+import server/db { Page, Tx }
+import server/http { Created }
+import server/owned
+import server/row
+import server/row_ids { Id }
+import server/verbs { Verbs }
+import ./access { Sibling, Visits }
+import ./horizon { Days, Times }
+import ./local_time { Stamp, moment_of, stamp }
+import ./refusals { check_quota }
+
+pub fn add_routes(edit router: http.Router<Text>) {
+  router.query("GET /visits", list_visits)
+  router.change("POST /visits", add_visit)
+  router.change("DELETE /visits/:id", delete_visit)
+}
+
+data Visit is Row { id: Id<Visits>, sibling_id: Int, starts_at: Moment, ends_at: Moment }
+data VisitView is Json { id: Id<Visits>, sibling_id: Int, starts_at: Stamp, ends_at: Stamp }
+
+fn Visit.view(self, local: Zone) -> VisitView {
+  (starts_at, ends_at) = (stamp(local, @starts_at), stamp(local, @ends_at))
+  VisitView { id: @id, sibling_id: @sibling_id, starts_at, ends_at }
+}
+
+fn list_visits(me: Sibling, edit tx: Tx, days: Days, paging: owned.Wanted<200>) -> Page<VisitView> {
+  limits = horizon.load(me, edit tx)
+  window = limits.window(days)
+  rows =
+    me.visits().where("ends_at > {moment_of(window.start)} and starts_at < {moment_of(window.end)}")
+  page = tx.page<Visit>(rows, "starts_at, id", paging.page())
+  Page { items: page.items.map(visit => visit.view(limits.local)), next: page.next }
+}
+
+fn add_visit(me: Sibling, edit tx: Tx, times: Times) -> Created<VisitView> {
+  limits = horizon.load(me, edit tx)
+  limits.check_times(times)
+  added = row.required(tx.execute_one<Visit>("""
+    insert into {me.own_visits()} (sibling_id, starts_at, ends_at)
+    values ({me.id}, {times.starts_at.moment}, {times.ends_at.moment}) returning *
+    """))
+
+  check_quota(row.required(tx.one<Int>("select count(*) from {me.visits()}")), 100_000, "visits")
+  Created(added.view(limits.local))
+}
+
+fn delete_visit(me: Sibling, edit tx: Tx, id: Id<Visits>) {
+  tx.must_change("delete from {me.own_visits()} where id = {id}")
+}
