@@ -111,6 +111,7 @@ Members is tables.OfTenant {
 Members is tables.Admits {
   Row = Membership
   member_column = "id"
+  admits_if = "not is_removed"
 }
 
 pub Members is row_ids.Table {
@@ -126,6 +127,10 @@ pub fn Sibling.siblings(self) -> sql.Rows<Members> {
   Members.readable(@family).where("role = 'sibling'")
 }
 
+pub fn Sibling.helpers(self) -> sql.Writable<Members> {
+  Members.writable(@family).restrict_to("role = 'helper'")
+}
+
 // ## Schedules
 
 pub type Schedules {}
@@ -134,6 +139,7 @@ Schedules is tables.OfTenant {
   Tenant = FamilyKind
   name = "schedule"
   tenant_column = "family_id"
+  mentions = ["sibling_id"]
 }
 
 pub Schedules is row_ids.Table {
@@ -156,6 +162,7 @@ Visits is tables.OfTenant {
   Tenant = FamilyKind
   name = "visit"
   tenant_column = "family_id"
+  mentions = ["sibling_id"]
 }
 
 pub Visits is row_ids.Table {

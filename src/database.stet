@@ -63,5 +63,13 @@ pub Migrations is db.Schema {
         create index visit_by_start on visit (family_id, starts_at, id)
         """,
     ),
+    db.step(
+      "remove_helpers",
+      """
+        alter table member
+          add is_removed boolean not null default false,
+          add constraint removed_has_no_token check (not is_removed or token_hash is null)
+        """,
+    ),
   ]
 }

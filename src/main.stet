@@ -11,6 +11,7 @@ import server/http
 import ./access
 import ./database
 import ./families
+import ./helpers
 import ./schedules
 import ./visits
 
@@ -18,6 +19,7 @@ fn add_routes(edit router: http.Router<Text>) {
   families.add_routes(edit router)
   schedules.add_routes(edit router)
   visits.add_routes(edit router)
+  helpers.add_routes(edit router)
   router.health("/healthz", () => true)
 }
 

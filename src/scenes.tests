@@ -62,3 +62,8 @@ pub fn times(start: Str, end: Str) -> json.Writer {
 pub fn Person.visit(self, start: Str, end: Str) -> Reply {
   @client.post("/visits", times(start, end).finish())
 }
+
+pub fn Person.new_helper(self, name: Str) -> Person {
+  id = @client.post("/helpers", json.object().text("name", name).finish()).int_at("id")
+  Person { id, client: with_token(name, @client.post("/helpers/{id}/token", "").text_at("token")) }
+}
