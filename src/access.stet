@@ -13,8 +13,8 @@ import server/tables
 import server/verbs
 
 // ## Callers
-// A handler's first parameter is the Operator or a Sibling. A member belongs to one family, so
-// their token says which, and their paths don't.
+// A handler's first parameter is the Operator, a Sibling or a Helper. A member belongs to one
+// family, so their token says which, and their paths don't.
 
 // The operator runs the service, and is the library's only staff.
 pub type Operator = Staff<Text>
@@ -65,6 +65,17 @@ pub Sibling is verbs.Caller<Text> {
   }
 }
 
+pub check Helper { family: FamilyKey, id: Int }
+
+pub Helper is verbs.Caller<Text> {
+  checks = ["helper"]
+
+  fn admit(take by: SignedIn<Text>, _given: (), edit tx: Tx) -> Helper {
+    (family, id) = admit_as(:helper, by, edit tx)
+    Helper { family, id }
+  }
+}
+
 // ## Families
 
 pub type FamilyKind {}
@@ -96,6 +107,7 @@ pub fn add_family(
 }
 
 pub fn Sibling.own_family(self) -> sql.Rows<Families> { Families.readable(@family) }
+pub fn Helper.own_family(self) -> sql.Rows<Families> { Families.readable(@family) }
 
 // ## Members
 
@@ -174,4 +186,34 @@ pub fn Sibling.visits(self) -> sql.Rows<Visits> { Visits.readable(@family) }
 
 pub fn Sibling.own_visits(self) -> sql.Writable<Visits> {
   Visits.writable(@family).restrict_to("sibling_id = {@id}")
+}
+
+// ## Shifts
+
+pub type Shifts {}
+
+Shifts is tables.OfTenant {
+  Tenant = FamilyKind
+  name = "shift"
+  tenant_column = "family_id"
+  mentions = ["helper_id"]
+  fixed = ["helper_id", "starts_at"]
+}
+
+pub Shifts is row_ids.Table {
+  Key = Int
+  fn column() -> row_ids.Column { Shifts.whole().ids_in("id") }
+}
+
+pub fn Sibling.shifts(self) -> sql.Writable<Shifts> { Shifts.writable(@family) }
+
+fn Helper.editable_shifts(self) -> sql.Writable<Shifts> {
+  Shifts.writable(@family).where("helper_id = {@id}")
+}
+
+pub fn Helper.own_shifts(self) -> sql.Rows<Shifts> { @editable_shifts().read_only() }
+
+// This is the only write that a helper may make.
+pub fn Helper.confirmation(self, shift_id: Int) -> sql.Statement {
+  "update {@editable_shifts()} set is_confirmed = true where id = {shift_id}"
 }

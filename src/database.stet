@@ -71,5 +71,20 @@ pub Migrations is db.Schema {
           add constraint removed_has_no_token check (not is_removed or token_hash is null)
         """,
     ),
+    db.step(
+      "create_shift",
+      """
+        create table shift (
+          id bigserial primary key,
+          family_id bigint not null references family,
+          helper_id bigint not null,
+          starts_at timestamptz not null,
+          ends_at timestamptz not null check (ends_at > starts_at),
+          is_confirmed boolean not null default false,
+          foreign key (family_id, helper_id) references member (family_id, id));
+        create index shift_by_start on shift (family_id, starts_at, id);
+        create index shift_by_helper on shift (family_id, helper_id, starts_at, id)
+        """,
+    ),
   ]
 }

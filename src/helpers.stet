@@ -10,6 +10,7 @@ import server/row_ids { Id }
 import server/verbs { Verbs }
 import ./access { Members, Sibling }
 import ./families { Name }
+import ./horizon
 import ./refusals { check_quota }
 
 pub fn add_routes(edit router: http.Router<Text>) {
@@ -47,7 +48,12 @@ fn replace_token(me: Sibling, edit tx: Tx, id: Id<Members>) -> http.Response {
   http.json_with_token(201, "token", token)
 }
 
-// Her row stays, since the shifts that she worked are part of the family's history.
+// Her row stays, since the shifts that she worked are part of the family's history. What she
+// hasn't worked yet is dropped, so that it shows as a gap again.
 fn remove_helper(me: Sibling, edit tx: Tx, id: Id<Members>) {
   tx.must_change("update {me.helpers()} set is_removed = true, token_hash = null where id = {id}")
+
+  now = horizon.load(edit tx, me.own_family()).now.round_down(1m)
+  tx.execute("delete from {me.shifts()} where helper_id = {id} and starts_at >= {now}")
+  tx.execute("update {me.shifts()} set ends_at = {now} where helper_id = {id} and ends_at > {now}")
 }

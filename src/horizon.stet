@@ -9,7 +9,7 @@ import zone { Zone }
 import server/db { Tx }
 import server/http
 import server/row
-import ./access { Sibling }
+import ./access { Families }
 import ./hours { Span }
 import ./local_time { Stamp }
 import ./refusals { check_that }
@@ -22,8 +22,8 @@ pub data Horizon { local: Zone, now: Moment, first_day: Date, last_day: Date }
 data FamilyTimes is Row { time_zone: Text, created_at: Moment, now: Moment }
 
 // The time is the database's, so that every copy of the server agrees with its rules.
-pub fn load(me: Sibling, edit tx: Tx) -> Horizon {
-  family = row.required(tx.one<FamilyTimes>("select *, now() as now from {me.own_family()}"))
+pub fn load(edit tx: Tx, own_family: sql.Rows<Families>) -> Horizon {
+  family = row.required(tx.one<FamilyTimes>("select *, now() as now from {own_family}"))
   local = tzdata.load(family.time_zone) else panic("it was checked when the family was added")
   first_day = years_after(local, family.created_at, -years_back)
   last_day = years_after(local, family.now, years_ahead)

@@ -13,6 +13,7 @@ import ./database
 import ./families
 import ./helpers
 import ./schedules
+import ./shifts
 import ./visits
 
 fn add_routes(edit router: http.Router<Text>) {
@@ -20,6 +21,7 @@ fn add_routes(edit router: http.Router<Text>) {
   schedules.add_routes(edit router)
   visits.add_routes(edit router)
   helpers.add_routes(edit router)
+  shifts.add_routes(edit router)
   router.health("/healthz", () => true)
 }
 

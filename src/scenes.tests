@@ -67,3 +67,11 @@ pub fn Person.new_helper(self, name: Str) -> Person {
   id = @client.post("/helpers", json.object().text("name", name).finish()).int_at("id")
   Person { id, client: with_token(name, @client.post("/helpers/{id}/token", "").text_at("token")) }
 }
+
+pub fn Person.book(self, helper: Person, start: Str, end: Str) -> Reply {
+  @client.post("/shifts", times(start, end).int("helper_id", helper.id).finish())
+}
+
+pub fn Person.confirm(self, shift: Reply) -> Reply {
+  @client.post("/my/shifts/{shift.int_at("id")}/confirm", "")
+}

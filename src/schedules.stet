@@ -50,7 +50,7 @@ data NewSchedule is Json { kind: Kind, pattern: Flat<Pattern> }
 
 // Checks what was sent, and returns whose availability it is, if anyone's.
 fn accept(me: Sibling, edit tx: Tx, new: NewSchedule) -> Int? {
-  horizon.load(me, edit tx).check_day("first_day", new.pattern.value.first_day)
+  horizon.load(edit tx, me.own_family()).check_day("first_day", new.pattern.value.first_day)
   new.pattern.value.validate()
   if new.kind == :availability { me.id } else { none }
 }

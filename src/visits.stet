@@ -28,7 +28,7 @@ fn Visit.view(self, local: Zone) -> VisitView {
 }
 
 fn list_visits(me: Sibling, edit tx: Tx, days: Days, paging: owned.Wanted<200>) -> Page<VisitView> {
-  limits = horizon.load(me, edit tx)
+  limits = horizon.load(edit tx, me.own_family())
   window = limits.window(days)
   rows =
     me.visits().where("ends_at > {moment_of(window.start)} and starts_at < {moment_of(window.end)}")
@@ -37,7 +37,7 @@ fn list_visits(me: Sibling, edit tx: Tx, days: Days, paging: owned.Wanted<200>) 
 }
 
 fn add_visit(me: Sibling, edit tx: Tx, times: Times) -> Created<VisitView> {
-  limits = horizon.load(me, edit tx)
+  limits = horizon.load(edit tx, me.own_family())
   limits.check_times(times)
   added = row.required(tx.execute_one<Visit>("""
     insert into {me.own_visits()} (sibling_id, starts_at, ends_at)

@@ -1,0 +1,70 @@
+import keys
+import tasks
+import server/scenarios
+import ./scenes { Trio, new_family, test_keys, with_server }
+
+with scenarios
+with Keys, keys.KeyChecks = test_keys()
+
+test "a helper sees and confirms only her own shifts, and nobody confirms for her" {
+  with_server(() => {
+    ann = new_family().ann
+    (rosa, mira) = (ann.new_helper("Rosa"), ann.new_helper("Mira"))
+    shift = ann.book(rosa, "03-02T10:00", "03-02T12:00")
+    _ = ann.book(mira, "03-02T12:00", "03-02T14:00")
+
+    own = rosa.client.get("/my/shifts")
+    expect own.int_at("items.size") == 1 and own.int_at("items.0.id") == shift.int_at("id")
+    expect rosa.client.get("/shifts").status() == 403
+    expect mira.confirm(shift).status() == 404 and ann.confirm(shift).status() == 403
+    expect ann.client.get("/shifts").json_at("items.0.is_confirmed") == "false"
+
+    expect rosa.confirm(shift).json_at("is_confirmed") == "true"
+    expect rosa.confirm(shift).status() == 200
+    expect ann.client.get("/shifts").json_at("items.1.is_confirmed") == "false"
+
+    expect ann.client.delete("/shifts/{shift.int_at("id")}").status() == 204
+    expect rosa.client.get("/my/shifts").int_at("items.size") == 0
+  })
+}
+
+test "a shift is for one of the family's present helpers" {
+  with_server(() => {
+    Trio { ann, ben, .. } = new_family()
+    (gone, stranger) = (ann.new_helper("Rosa"), new_family("Lind").ann.new_helper("Mira"))
+    _ = ann.client.delete("/helpers/{gone.id}")
+    for person in [ben, gone, stranger] {
+      expect ann.book(person, "03-02T10:00", "03-02T12:00").text_at("field") == "helper_id"
+    }
+  })
+}
+
+test "a helper who's removed keeps the time that she has worked, and no more" {
+  with_server(() => {
+    ann = new_family().ann
+    (rosa, mira) = (ann.new_helper("Rosa"), ann.new_helper("Mira"))
+    for day in ["02-28", "03-01", "03-02"] { _ = ann.book(rosa, "{day}T08:00", "{day}T12:00") }
+    _ = ann.book(mira, "03-03T08:00", "03-03T12:00")
+
+    _ = ann.client.delete("/helpers/{rosa.id}")
+    left = ann.client.get("/shifts")
+    expect left.int_at("items.size") == 3 and left.int_at("items.2.helper_id") == mira.id
+    expect left.text_at("items.0.ends_at") == "2027-02-28T12:00:00Z"
+    expect left.text_at("items.1.ends_at") == "2027-03-01T09:00:00Z"
+  })
+}
+
+test "a shift that's booked just as its helper is removed doesn't outlast her" {
+  with_server(() => {
+    Trio { ann, ben, .. } = new_family()
+    rosa = ann.new_helper("Rosa")
+    statuses = tasks.map_index(3, turn => {
+      if turn == 1 { return ben.client.delete("/helpers/{rosa.id}").status() }
+      ann.book(rosa, "03-02T10:00", "03-02T12:00").status()
+    })
+
+    // Whichever comes first, nothing is left.
+    expect statuses[1] == 204 and statuses[0] is 201 | 400 and statuses[2] is 201 | 400
+    expect ann.client.get("/shifts").int_at("items.size") == 0
+  })
+}
