@@ -217,3 +217,16 @@ pub fn Helper.own_shifts(self) -> sql.Rows<Shifts> { @editable_shifts().read_onl
 pub fn Helper.confirmation(self, shift_id: Int) -> sql.Statement {
   "update {@editable_shifts()} set is_confirmed = true where id = {shift_id}"
 }
+
+// ## Shares
+
+pub type Shares {}
+
+Shares is tables.OfTenant {
+  Tenant = FamilyKind
+  name = "share"
+  tenant_column = "family_id"
+  mentions = ["sibling_id", "set_by"]
+}
+
+pub fn Sibling.shares(self) -> sql.Writable<Shares> { Shares.writable(@family) }

@@ -1,5 +1,6 @@
 // The tables, and the rules that the database itself enforces.
 import server/db
+import server/db_rules
 import server/idempotency_sql
 
 pub type Migrations {}
@@ -85,6 +86,33 @@ pub Migrations is db.Schema {
         create index shift_by_start on shift (family_id, starts_at, id);
         create index shift_by_helper on shift (family_id, helper_id, starts_at, id)
         """,
+    ),
+    db.step(
+      "create_share",
+      """
+        alter table member
+          add opening_share int check (opening_share between 0 and 1000),
+          add constraint siblings_have_shares check ((opening_share is not null) = (role = 'sibling'));
+        create table share (
+          family_id bigint not null references family,
+          starts_at timestamptz not null,
+          sibling_id bigint not null,
+          share int not null check (share between 0 and 1000),
+          set_by bigint not null,
+          primary key (family_id, starts_at, sibling_id),
+          foreign key (family_id, sibling_id) references member (family_id, id),
+          foreign key (family_id, set_by) references member (family_id, id))
+        """,
+    ),
+
+    // Whichever route or program tries, the shares of a time that has passed stay as they were.
+    db_rules.on_insert("share_is_not_backdated", "share", "new.starts_at >= now()"),
+    db_rules.on_update("share_is_not_edited", "share", "false"),
+    db_rules.on_delete("share_that_began_is_kept", "share", "old.starts_at >= now()"),
+    db_rules.on_update(
+      "opening_share_is_final",
+      "member",
+      "new.opening_share is not distinct from old.opening_share",
     ),
   ]
 }

@@ -9,6 +9,8 @@ import server/row
 import server/row_ids { Id }
 import server/verbs { Verbs }
 import ./access { Families, Members, Operator, Sibling }
+import ./refusals { check_that }
+import ./tally { Weight }
 
 pub fn add_routes(edit router: http.Router<Text>) {
   router.change("POST /families", add_family)
@@ -22,19 +24,24 @@ pub type Name = Text where 1 <= it.char_count() <= 100
 
 type ZoneName = Text where tzdata.load(it) is not none, "must be a time zone, such as Europe/Berlin"
 
-data NewSibling is Json { name: Name }
+data NewSibling is Json { name: Name, share: Weight = 1 }
 type NewSiblings = List<NewSibling> where 1 <= it.size <= 12, "must list 1 to 12 siblings"
 data NewFamily is Json { name: Name, time_zone: ZoneName, siblings: NewSiblings }
 
-pub data Member is Json, Row { id: Id<Members>, name: Text }
+data Member is Json, Row { id: Id<Members>, name: Text }
 
 data FamilyRow is Row { id: Id<Families>, name: Text, time_zone: Text }
 data FamilyView is Json { id: Id<Families>, name: Text, time_zone: Text, siblings: List<Member> }
 
 fn add_family(operator: Operator, edit tx: Tx, new: NewFamily) -> Created<FamilyView> {
+  check_that(new.siblings.any(each => each.share > 0), "siblings", "can't all have a share of 0")
+
   (family, members) = access.add_family(operator, edit tx, new.name, new.time_zone)
   for sibling in new.siblings {
-    tx.execute("insert into {members} (name, role) values ({sibling.name}, 'sibling')")
+    tx.execute("""
+      insert into {members} (name, role, opening_share)
+      values ({sibling.name}, 'sibling', {sibling.share})
+      """)
   }
 
   Created(view(edit tx, family, members.read_only()))

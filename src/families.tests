@@ -12,6 +12,7 @@ test "only the operator adds a family, which needs a real time zone and a siblin
     expect new_family().ann.client.post("/families", body).status() == 403
     expect operator().post("/families", body.replace("London", "Narnia")).status() == 400
     expect operator().post("/families", body.replace(`{"name": "Eva"}`, "")).status() == 400
+    expect operator().post("/families", body.replace(`"Eva"`, `"Eva", "share": 0`)).status() == 400
     expect operator().post("/families", body).text_at("siblings.0.name") == "Eva"
   })
 }

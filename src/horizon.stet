@@ -40,6 +40,11 @@ pub fn Horizon.check_day(self, field: Literal, day: Date) {
   check_that(day <= @last_day, field, "is over two years ahead")
 }
 
+pub fn Horizon.whole_day(self, field: Literal, day: Date) -> Span {
+  @check_day(field, day)
+  Span { start: local_time.start_of(@local, day), end: local_time.end_of(@local, day) }
+}
+
 // When a visit or a shift is.
 pub data Times is Json { starts_at: Stamp, ends_at: Stamp }
 
@@ -54,9 +59,8 @@ pub data Days is http.Query { from: Date? = none, to: Date? = none }
 
 // Returns the minutes of those days. An end that's left out is the horizon's.
 pub fn Horizon.window(self, days: Days) -> Span {
-  (from, to) = (days.from else @first_day, days.to else @last_day)
-  @check_day("from", from)
-  @check_day("to", to)
-  check_that(from <= to, "to", "is before from")
-  Span { start: local_time.start_of(@local, from), end: local_time.end_of(@local, to) }
+  start = @whole_day("from", days.from else @first_day).start
+  end = @whole_day("to", days.to else @last_day).end
+  check_that(start < end, "to", "is before from")
+  Span { start, end }
 }

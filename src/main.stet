@@ -13,6 +13,7 @@ import ./database
 import ./families
 import ./helpers
 import ./schedules
+import ./shares
 import ./shifts
 import ./visits
 
@@ -22,6 +23,7 @@ fn add_routes(edit router: http.Router<Text>) {
   visits.add_routes(edit router)
   helpers.add_routes(edit router)
   shifts.add_routes(edit router)
+  shares.add_routes(edit router)
   router.health("/healthz", () => true)
 }
 

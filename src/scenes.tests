@@ -75,3 +75,14 @@ pub fn Person.book(self, helper: Person, start: Str, end: Str) -> Reply {
 pub fn Person.confirm(self, shift: Reply) -> Reply {
   @client.post("/my/shifts/{shift.int_at("id")}/confirm", "")
 }
+
+// Has Ann set the shares from a day in 2027, such as "03-08".
+pub fn Trio.set_shares(self, day: Str, shares: [Int]) -> Reply {
+  ids = [@ann.id, @ben.id, @cat.id]
+  var items = List<Text>()
+  for at, share in shares {
+    items.push(json.object().int("sibling_id", ids[at % 3]).int("share", share).finish())
+  }
+
+  @ann.client.put("/shares/2027-{day}", "\{\"shares\": [{items.join(",")}]}")
+}
