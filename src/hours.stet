@@ -63,3 +63,23 @@ pub fn Hours.trim(self, edit span: Span) -> Bool {
   span.end = min(span.end, if is_inside { next.end } else { next.start })
   is_inside
 }
+
+// Like `Hours.trim`, for several sets of hours at once.
+pub fn trim_by_each(sets: [Hours], edit span: Span) -> List<Bool> {
+  claim span.start == old span.start and span.end <= old span.end and result.size == sets.size
+  claim every minute in span.start..span.end {
+    every i in 0..sets.size { sets[i].has(minute) == result[i] }
+  }
+
+  var answers = List<Bool>()
+  for at, set in sets {
+    invariant span.start == old span.start and span.end <= old span.end and answers.size == at
+    invariant every minute in span.start..span.end {
+      every i in 0..at { sets[i].has(minute) == answers[i] }
+    }
+
+    answers.push(set.trim(edit span))
+  }
+
+  answers
+}
