@@ -31,6 +31,13 @@ pub fn Agreement.trim(self, edit span: Span) -> Weights {
   if started == 0 { @opening } else { @changes[started - 1].shares }
 }
 
+// Returns the agreement without the changes that start at `end` or later.
+pub fn Agreement.before(self, end: Int) -> Agreement {
+  claim result.opening == @opening and result.changes == @changes.filter(change => change.start < end)
+
+  Agreement { opening: @opening, changes: @changes.filter(change => change.start < end) }
+}
+
 // Returns the first minute of `day` that hasn't begun, which is when a change for that day starts.
 pub fn start_of_change(day: Span, now: Moment) -> Int? {
   // No change reaches back, even by part of a minute.
