@@ -33,7 +33,8 @@ pub fn Agreement.trim(self, edit span: Span) -> Weights {
 
 // Returns the agreement without the changes that start at `end` or later.
 pub fn Agreement.before(self, end: Int) -> Agreement {
-  claim result.opening == @opening and result.changes == @changes.filter(change => change.start < end)
+  claim result.opening == @opening
+    and result.changes == @changes.filter(change => change.start < end)
 
   Agreement { opening: @opening, changes: @changes.filter(change => change.start < end) }
 }

@@ -40,6 +40,12 @@ pub fn Horizon.check_day(self, field: Literal, day: Date) {
   check_that(day <= @last_day, field, "is over two years ahead")
 }
 
+pub fn Horizon.first_minute(self) -> Int { local_time.start_of(@local, @first_day) }
+
+pub fn Horizon.stamp(self, minute: Int) -> Stamp {
+  local_time.stamp(@local, local_time.moment_of(minute))
+}
+
 pub fn Horizon.whole_day(self, field: Literal, day: Date) -> Span {
   @check_day(field, day)
   Span { start: local_time.start_of(@local, day), end: local_time.end_of(@local, day) }

@@ -12,6 +12,7 @@ import ./access
 import ./database
 import ./families
 import ./helpers
+import ./reports
 import ./schedules
 import ./shares
 import ./shifts
@@ -24,6 +25,7 @@ fn add_routes(edit router: http.Router<Text>) {
   helpers.add_routes(edit router)
   shifts.add_routes(edit router)
   shares.add_routes(edit router)
+  reports.add_routes(edit router)
   router.health("/healthz", () => true)
 }
 

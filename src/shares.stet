@@ -8,10 +8,10 @@ import server/http
 import server/row
 import server/verbs { Verbs }
 import ./access { Sibling }
-import ./agreement
+import ./agreement { Agreement, Change }
 import ./horizon { Horizon }
 import ./hours { Span }
-import ./local_time { Stamp, moment_of, stamp }
+import ./local_time { Stamp, minute_of, moment_of, stamp }
 import ./refusals { check_quota, check_that }
 import ./tally { Weight }
 
@@ -38,6 +38,15 @@ fn stored_changes(me: Sibling, edit tx: Tx) -> List<StoredChange> {
     select starts_at, set_by, array_agg(share.share order by sibling_id) as shares
     from {me.shares()} group by starts_at, set_by order by starts_at
     """)
+}
+
+pub fn load_agreement(me: Sibling, edit tx: Tx) -> Agreement {
+  Agreement {
+    opening: opening_shares(me, edit tx).map(each => each.share),
+    changes: stored_changes(me, edit tx).map(change => {
+      Change { start: minute_of(change.starts_at), shares: change.shares }
+    }),
+  }
 }
 
 data ChangeView is Json { starts_at: Stamp, set_by: Int, shares: List<Share> }

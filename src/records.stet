@@ -1,0 +1,66 @@
+// Reads all that a family has recorded, and turns it into the hours that the rules work on.
+import sql { Row }
+import server/db { Tx }
+import ./access { Sibling }
+import ./agreement { Agreement }
+import ./calendar { Calendar }
+import ./horizon { Horizon }
+import ./hours { Hours, Span }
+import ./local_time { minute_of }
+import ./schedules { Kind, Schedule }
+import ./shares
+
+pub data Named is Row { id: Int, name: Text }
+data Stay is Row { member_id: Int, starts_at: Moment, ends_at: Moment }
+
+// `siblings` are in the order of their ids, which gives each their position in the rules' lists.
+pub type Records {
+  pub readonly limits: Horizon,
+  pub readonly siblings: List<Named>,
+  pub readonly agreement: Agreement,
+  schedules: List<Schedule>,
+  visits: List<Stay>,
+  confirmed_shifts: List<Stay>,
+}
+
+pub fn load(me: Sibling, edit tx: Tx) -> Records {
+  Records {
+    limits: horizon.load(edit tx, me.own_family()),
+    siblings: tx.all<Named>("select * from {me.siblings()} order by id"),
+    agreement: shares.load_agreement(me, edit tx),
+    schedules: tx.all<Schedule>("select * from {me.schedules()}"),
+    visits: tx.all<Stay>("select sibling_id as member_id, starts_at, ends_at from {me.visits()}"),
+    confirmed_shifts: tx.all<Stay>(
+      "select helper_id as member_id, starts_at, ends_at from {me.shifts()} where is_confirmed"
+    ),
+  }
+}
+
+// The result is only complete for the minutes of `period`.
+pub fn Records.calendar(self, period: Span) -> Calendar {
+  Calendar {
+    // Periods of need that follow each other are separate gaps, so they can go to different
+    // siblings.
+    need: Hours.of(@scheduled(:need, period), :kept_apart),
+    day_center: Hours.of(@scheduled(:day_center, period)),
+    shifts: Hours.of(@confirmed_shifts.map(shift => shift.span())),
+    visits: @siblings.map(sibling => {
+      Hours.of(@visits.filter(visit => visit.member_id == sibling.id).map(visit => visit.span()))
+    }),
+  }
+}
+
+fn Stay.span(self) -> Span {
+  Span { start: minute_of(@starts_at), end: minute_of(@ends_at) }
+}
+
+fn Records.scheduled(self, kind: Kind, period: Span, sibling_id: Int? = none) -> List<Span> {
+  var spans = List<Span>()
+  for schedule in @schedules {
+    if schedule.kind == kind and schedule.sibling_id == sibling_id {
+      schedule.pattern.value.add_spans(edit spans, @limits.local, period)
+    }
+  }
+
+  spans
+}

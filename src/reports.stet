@@ -1,0 +1,82 @@
+// The routes that work something out from a family's records. Nothing that they work out is stored,
+// so a correction shows at once.
+import json { Json }
+import time { Date }
+import server/db
+import server/http
+import server/verbs { Verbs }
+import ./access { Sibling }
+import ./hours { Span }
+import ./ledger
+import ./local_time { Stamp, minute_of }
+import ./records { Records }
+
+// These aren't `query` routes, so that they give back their connection before they compute.
+pub fn add_routes(edit router: http.Router<Text>) {
+  router.with(http.Options { slow: :finish }, group => {
+    group.read("GET /balances", show_balances)
+  })
+}
+
+// ## Balances
+
+type Standing = ahead | even | behind
+
+data Balance {
+  sibling_id: Int,
+  name: Text,
+  credited_minutes: Int,
+  owed_minutes: Int,
+  balance_minutes: Int,
+  standing: Standing,
+}
+
+data Balances is Json {
+  until: Stamp,
+  needed_minutes: Int,
+  day_center_minutes: Int,
+  sibling_minutes: Int,
+  helper_minutes: Int,
+  uncovered_minutes: Int,
+  siblings: List<Balance>,
+}
+
+data Through is http.Query { through: Date? = none }
+
+fn show_balances(me: Sibling, request: http.Request, query: Through) -> Balances {
+  family = db.snapshot(tx => records.load(me, edit tx))
+  end = if query.through is some(day) {
+    family.limits.whole_day("through", day).end
+  } else {
+    minute_of(family.limits.now)
+  }
+
+  request.compute(() => balances(family, Span { start: family.limits.first_minute(), end }))
+}
+
+fn balances(family: Records, period: Span) -> Balances {
+  totals = ledger.add_up(family.calendar(period), family.agreement, period)
+  Balances {
+    until: family.limits.stamp(period.end),
+    needed_minutes: totals.at_day_center
+      + totals.by_siblings
+      + totals.by_helpers
+      + totals.uncovered,
+    day_center_minutes: totals.at_day_center,
+    sibling_minutes: totals.by_siblings,
+    helper_minutes: totals.by_helpers,
+    uncovered_minutes: totals.uncovered,
+    siblings: List.filled_by(family.siblings.size, at => Balance {
+      sibling_id: family.siblings[at].id,
+      name: family.siblings[at].name,
+      credited_minutes: totals.credited.minutes[at],
+      owed_minutes: totals.owed.minutes[at],
+      balance_minutes: totals.balance(at),
+      standing: standing(totals.balance(at)),
+    }),
+  }
+}
+
+fn standing(balance: Int) -> Standing {
+  if balance > 0 { :ahead } else if balance < 0 { :behind } else { :even }
+}
