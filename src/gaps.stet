@@ -1,0 +1,128 @@
+// Finds the time in which Dad needs company and has none, and proposes someone for it.
+import ./agreement { Agreement }
+import ./calendar { Calendar, Cover }
+import ./hours { Hours, Span }
+import ./ledger { Ledger }
+import ./tally { Weight, Weights }
+
+pub data Offer { sibling: Int, balance: Int }
+
+// The first offer is the proposal. There are none if nobody is available, or the gap has passed.
+pub data Gap { span: Span, offers: List<Offer> }
+
+// The ledger is kept from `history_start`, and the gaps that are inside `window` are listed.
+pub data Search { history_start: Int, now: Int, window: Span, most: Int }
+  where history_start <= window.start
+
+pub data TooMany {}
+
+spec fn is_offered(offers: [Offer], sibling: Int) -> Bool {
+  any offer in offers { offer.sibling == sibling }
+}
+
+spec fn Offer.is_from(self, ledger: Ledger) -> Bool {
+  ledger.credited.minutes.get(@sibling) is some(credited)
+    and ledger.owed.minutes.get(@sibling) is some(owed)
+    and @balance == credited - owed
+}
+
+spec fn is_furthest_behind_first(offers: [Offer]) -> Bool {
+  every i in 0..offers.size {
+    every j in i..offers.size { offers[i].balance <= offers[j].balance }
+  }
+}
+
+// A gap that's to come is offered to just those who are available, and they are for all of it.
+spec fn Gap.is_fairly_offered(self, available: [Hours], now: Int) -> Bool {
+  is_furthest_behind_first(@offers) and every minute in @span.start..@span.end {
+    every sibling, hours in available {
+      is_offered(@offers, sibling) == (minute >= now and hours.has(minute))
+    }
+  }
+}
+
+spec fn is_listed(gaps: [Gap], minute: Int) -> Bool {
+  any gap in gaps { gap.span.start <= minute < gap.span.end }
+}
+
+// Each proposal is counted as taken when the later gaps are offered, so the siblings take turns.
+// The walk always starts from the same place, so no proposal depends on the window. It fails if
+// there are more than `search.most` gaps.
+pub fn find(
+  calendar: Calendar,
+  available: [Hours],
+  agreement: Agreement,
+  search: Search,
+) -> List<Gap> {
+  // Every uncovered minute of the window is listed, and no other.
+  claim if succeeds {
+    every minute: Int {
+      is_listed(result, minute)
+        == (search.window.start <= minute < search.window.end and calendar.is_gap(minute))
+    }
+  }
+
+  claim if succeeds {
+    every gap in result { gap.is_fairly_offered(available, search.now) }
+  }
+
+  Search { history_start, now, window, most } = search
+  var gaps = List<Gap>(), ledger = Ledger(available.size), at = history_start
+  while at < window.end {
+    invariant at <= window.end
+    invariant every minute: Int {
+      is_listed(gaps, minute) == (window.start <= minute < at and calendar.is_gap(minute))
+    }
+
+    invariant every gap in gaps { gap.is_fairly_offered(available, now) }
+
+    var span = Span { start: at, end: if at < now { min(now, window.end) } else { window.end } }
+    shares = agreement.trim(edit span)
+    var cover = calendar.trim(edit span)
+    if cover is :nobody {
+      offers = if at < now {
+        List<Offer>()
+      } else {
+        rank(hours.trim_by_each(available, edit span), ledger, shares)
+      }
+
+      if offers.first() is some(proposal) { cover = only(proposal.sibling, available.size) }
+      if span.end > window.start {
+        if gaps.size >= most { fail TooMany {} }
+        gaps.push(Gap { span: Span { start: max(at, window.start), end: span.end }, offers })
+      }
+    }
+
+    ledger.record(span.minutes(), cover, shares)
+    at = span.end
+  }
+
+  gaps
+}
+
+// A tie goes to the larger share, and then to the sibling who is first in the family's list.
+fn rank(is_available: [Bool], ledger: Ledger, shares: Weights) -> List<Offer> {
+  claim every sibling in 0..is_available.size {
+    is_offered(result, sibling) == is_available[sibling]
+  }
+
+  claim every offer in result { offer.is_from(ledger) }
+  claim is_furthest_behind_first(result)
+
+  var offers = List<Offer>()
+  for sibling, is_free in is_available {
+    invariant every offer in offers { offer.is_from(ledger) }
+
+    if is_free {
+      offers.push(Offer { sibling, balance: ledger.balance(sibling) })
+    }
+  }
+
+  offers.sort_by_int(offer => -shares[offer.sibling])
+  offers.sort_by_int(offer => offer.balance)
+  offers
+}
+
+fn only(sibling: Int, siblings: Size) -> Cover {
+  :siblings(List.filled_by(siblings, at => Weight(Int(at == sibling))))
+}
