@@ -50,6 +50,11 @@ pub fn Records.calendar(self, period: Span) -> Calendar {
   }
 }
 
+// Returns each sibling's availability in `period`.
+pub fn Records.availability(self, period: Span) -> List<Hours> {
+  @siblings.map(sibling => Hours.of(@scheduled(:availability, period, sibling.id)))
+}
+
 fn Stay.span(self) -> Span {
   Span { start: minute_of(@starts_at), end: minute_of(@ends_at) }
 }

@@ -1,11 +1,14 @@
 // The routes that work something out from a family's records. Nothing that they work out is stored,
 // so a correction shows at once.
+import error
 import json { Json }
 import time { Date }
 import server/db
 import server/http
 import server/verbs { Verbs }
 import ./access { Sibling }
+import ./gaps { Gap, Search }
+import ./horizon { Days }
 import ./hours { Span }
 import ./ledger
 import ./local_time { Stamp, minute_of }
@@ -15,6 +18,7 @@ import ./records { Records }
 pub fn add_routes(edit router: http.Router<Text>) {
   router.with(http.Options { slow: :finish }, group => {
     group.read("GET /balances", show_balances)
+    group.read("GET /gaps", list_gaps)
   })
 }
 
@@ -79,4 +83,69 @@ fn balances(family: Records, period: Span) -> Balances {
 
 fn standing(balance: Int) -> Standing {
   if balance > 0 { :ahead } else if balance < 0 { :behind } else { :even }
+}
+
+// ## Gaps
+
+const most_gaps = 10_000
+
+data OfferView { sibling_id: Int, name: Text, balance_minutes: Int }
+
+data GapView {
+  starts_at: Stamp,
+  ends_at: Stamp,
+  minutes: Int,
+  proposed_sibling_id: Int?,
+  offers: List<OfferView>,
+}
+
+GapView is Json { writes_null = true }
+
+data GapList is Json { items: List<GapView> }
+
+// Lists two weeks from today, unless it's asked for other days.
+fn list_gaps(me: Sibling, request: http.Request, days: Days) -> GapList {
+  family = db.snapshot(tx => records.load(me, edit tx))
+  limits = family.limits
+  now = minute_of(limits.now)
+  from = days.from else local_time.day_of(limits.local, now)
+  limits.check_day("from", from)
+  to = days.to else min(local_time.days_after(from, 13), limits.last_day)
+
+  window = limits.window(Days { from, to })
+  search = Search { history_start: limits.first_minute(), now, window, most: most_gaps }
+  request.compute(() => find_gaps(family, search))
+}
+
+fn find_gaps(family: Records, search: Search) -> GapList {
+  period = Span { start: search.history_start, end: search.window.end }
+  found = gaps.find(
+    family.calendar(period),
+    family.availability(period),
+    family.agreement,
+    search,
+  ) catch _ {
+    fail error.new(
+      422,
+      "those days have over {most_gaps} gaps, so ask for fewer",
+      code: "too_many_gaps",
+    )
+  }
+
+  GapList { items: found.map(gap => view(family, gap)) }
+}
+
+fn view(family: Records, gap: Gap) -> GapView {
+  offers = gap.offers.map(offer => {
+    sibling = family.siblings[offer.sibling]
+    OfferView { sibling_id: sibling.id, name: sibling.name, balance_minutes: offer.balance }
+  })
+
+  GapView {
+    starts_at: family.limits.stamp(gap.span.start),
+    ends_at: family.limits.stamp(gap.span.end),
+    minutes: gap.span.minutes(),
+    proposed_sibling_id: offers.first()?.sibling_id,
+    offers,
+  }
 }

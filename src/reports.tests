@@ -63,3 +63,84 @@ test "a change of shares leaves what was owed before it, even earlier that day" 
       == [340, 100, 160]
   })
 }
+
+// Returns each gap as "03-02T10:00 to 12:00 for Ann Okafor".
+fn listed(reply: Reply) -> List<Text> {
+  List.filled_by(reply.int_at("items.size"), at => {
+    (start, end) = (reply.text_at("items.{at}.starts_at"), reply.text_at("items.{at}.ends_at"))
+    is_offered = reply.json_at("items.{at}.proposed_sibling_id") != "null"
+    name: Text = if is_offered { reply.text_at("items.{at}.offers.0.name") } else { "nobody" }
+    "{start[5..16]} to {end[11..16]} for {name}"
+  })
+}
+
+test "a gap goes to the available sibling furthest behind, and closes when they take it" {
+  with_server(() => {
+    Trio { ann, ben, cat } = new_family()
+    _ = ann.schedule("need", "08:00", "14:00")
+    _ = ann.schedule("day_center", "10:00", "12:00", `"skipped_days": ["2027-03-03"]`)
+    _ = ann.visit("03-01T08:30", "03-01T14:00")
+    for sibling in [ann, ben] { _ = sibling.schedule("availability", "08:00", "13:00") }
+    _ = cat.schedule("availability", "08:00", "18:00", `"weekdays": ["wed"]`)
+
+    gaps = ann.client.get("/gaps?to=2027-03-03")
+    expect listed(gaps) == [
+      "03-01T08:00 to 08:30 for nobody",
+      "03-02T08:00 to 10:00 for Ben Okafor",
+      "03-02T12:00 to 13:00 for Ben Okafor",
+      "03-02T13:00 to 14:00 for nobody",
+      "03-03T08:00 to 13:00 for Cat Okafor",
+      "03-03T13:00 to 14:00 for Cat Okafor",
+    ]
+
+    expect gaps.int_at("items.1.proposed_sibling_id") == ben.id
+    expect gaps.int_at("items.1.offers.0.balance_minutes") == -80
+    expect gaps.int_at("items.1.offers.1.sibling_id") == ann.id
+
+    _ = ben.visit("03-02T08:00", "03-02T14:00")
+    expect listed(ann.client.get("/gaps?from=2027-03-02&to=2027-03-02")).is_empty()
+  })
+}
+
+test "a shift closes a gap only while it's confirmed and its helper is there to work it" {
+  with_server(() => {
+    ann = new_family().ann
+    rosa = ann.new_helper("Rosa")
+    _ = ann.schedule("need", "10:00", "12:00", `"last_day": "2027-03-01"`)
+    shift = ann.book(rosa, "03-01T10:00", "03-01T11:00")
+    expect listed(ann.client.get("/gaps")) == ["03-01T10:00 to 12:00 for nobody"]
+
+    _ = rosa.confirm(shift)
+    expect listed(ann.client.get("/gaps")) == ["03-01T11:00 to 12:00 for nobody"]
+
+    _ = ann.client.delete("/helpers/{rosa.id}")
+    expect listed(ann.client.get("/gaps")) == ["03-01T10:00 to 12:00 for nobody"]
+  })
+}
+
+test "a night is one gap, and the day after it is another, even as the clocks change" {
+  with_server(() => {
+    Trio { ann, ben, .. } = new_family()
+    _ = ann.schedule("need", "20:00", "08:00", `"weekdays": ["sat"]`)
+    _ = ann.schedule("need", "08:00", "20:00", `"weekdays": ["sun"]`)
+    for sibling in [ann, ben] { _ = sibling.schedule("availability", "00:00", "00:00") }
+
+    gaps = ann.client.get("/gaps?from=2027-03-27&to=2027-03-28")
+    expect listed(gaps)
+      == ["03-27T20:00 to 08:00 for Ann Okafor", "03-28T08:00 to 20:00 for Ben Okafor"]
+    expect gaps.int_at("items.0.minutes") == 11 * 60
+  })
+}
+
+test "reports are of two weeks unless asked, and stay within the family's days" {
+  with_server(() => {
+    ann = new_family().ann
+    _ = ann.schedule("need", "10:00", "12:00")
+    expect ann.client.get("/gaps").int_at("items.size") == 14
+    expect ann.client.get("/gaps?from=2029-03-01").int_at("items.size") == 1
+    expect ann.client.get("/balances?through=2022-03-01").int_at("needed_minutes") == 0
+    for path in ["/gaps?from=9999-12-31", "/gaps?to=2029-03-02", "/balances?through=2022-02-28"] {
+      expect ann.client.get(path).status() == 400
+    }
+  })
+}
