@@ -13,7 +13,7 @@ import server/verbs { Verbs }
 import ./access { Schedules, Sibling }
 import ./horizon
 import ./pattern { Pattern }
-import ./refusals { check_quota }
+import ./refusals { check_quota, check_that }
 
 pub fn add_routes(edit router: http.Router<Text>) {
   router.query("GET /schedules", list_schedules)
@@ -48,16 +48,16 @@ fn list_schedules(
 
 data NewSchedule is Json { kind: Kind, pattern: Flat<Pattern> }
 
-// Checks what was sent, and returns whose availability it is, if anyone's.
-fn accept(me: Sibling, edit tx: Tx, new: NewSchedule) -> Int? {
-  horizon.load(edit tx, me.own_family()).check_day("first_day", new.pattern.value.first_day)
-  new.pattern.value.validate()
-  if new.kind == :availability { me.id } else { none }
+fn validate(me: Sibling, edit tx: Tx, pattern: Pattern) {
+  horizon.load(edit tx, me.own_family()).check_day("first_day", pattern.first_day)
+  pattern.validate()
 }
 
 fn add_schedule(me: Sibling, edit tx: Tx, new: NewSchedule) -> Created<Schedule> {
-  sibling_id = accept(me, edit tx, new)
   sent = new.pattern.value
+  validate(me, edit tx, sent)
+
+  sibling_id: Int? = if new.kind == :availability { me.id } else { none }
   added = row.required(tx.execute_one<Schedule>("""
     insert into {me.editable_schedules()}
       (kind, sibling_id, first_day, last_day, weekdays, skipped_days, start_time, end_time)
@@ -72,13 +72,10 @@ fn add_schedule(me: Sibling, edit tx: Tx, new: NewSchedule) -> Created<Schedule>
 
 fn replace_schedule(me: Sibling, edit tx: Tx, id: Id<Schedules>, new: NewSchedule) -> Schedule {
   before = error.found(tx.find<Schedule>(me.editable_schedules(), id))
-  after = Schedule {
-    id,
-    kind: new.kind,
-    sibling_id: accept(me, edit tx, new),
-    pattern: new.pattern,
-  }
+  check_that(new.kind == before.kind, "kind", "can't be changed")
+  validate(me, edit tx, new.pattern.value)
 
+  after = Schedule { ..copy before, pattern: new.pattern }
   tx.save(me.editable_schedules(), before, after)
   check_quotas(me, edit tx)
   after

@@ -13,6 +13,9 @@ test "any sibling can correct or delete one of Dad's schedules" {
 
     closed = schedule_body("day_center", "09:00", "14:00", `"skipped_days": ["2027-03-04"]`)
     expect ben.client.put("/schedules/{id}", closed).status() == 200
+    expect ben.client.put("/schedules/{id}", closed.replace("day_center", "availability")).status()
+      == 400
+
     listed = ann.client.get("/schedules?kind=day_center")
     expect listed.int_at("items.size") == 1 and listed.text_at("items.0.end_time") == "14:00:00"
     expect listed.text_at("items.0.skipped_days.0") == "2027-03-04"

@@ -1,0 +1,54 @@
+import keys
+import server/access_test { Customer }
+import server/scenarios
+import server/test_db
+import ./scenes { Trio, new_family, schedule_body, test_keys, with_server }
+
+with scenarios
+with Keys, keys.KeyChecks = test_keys()
+
+fn set_up_family(name: Str) -> Customer {
+  family = new_family(name)
+  Trio { ann, ben, .. } = family
+  (rosa, spare) = (ann.new_helper("Rosa {name}"), ann.new_helper("Mira {name}"))
+  for kind in ["need", "day_center", "availability"] {
+    id = ann.schedule(kind, "12:00", "14:00", `"weekdays": ["mon", "tue"]`).int_at("id")
+    _ = ann.client.put(
+      "/schedules/{id}",
+      schedule_body(kind, "12:00", "15:00", `"weekdays": ["mon", "wed"]`),
+    )
+  }
+
+  _ = ann.schedule("need", "08:00", "20:00")
+  _ = ann.visit("03-01T08:00", "03-01T10:00")
+  _ = ann.visit("03-02T08:00", "03-02T10:00")
+  _ = rosa.confirm(ann.book(rosa, "03-02T10:00", "03-02T12:00"))
+  _ = ann.book(rosa, "03-03T10:00", "03-03T12:00")
+  _ = spare.confirm(ann.book(spare, "03-04T10:00", "03-04T12:00"))
+  _ = family.set_shares("04-05", [2, 1, 1])
+
+  Customer {
+    people: [ann.client, ben.client, rosa.client],
+    refused: [(rosa.client, "/* except /my/* /healthz")],
+    never_changes: [
+      ([rosa.client], "select * from shift where helper_id <> {rosa.id}"),
+      ([ben.client], "select * from visit where sibling_id = {ann.id}"),
+      ([ben.client], "select * from schedule where sibling_id = {ann.id}"),
+    ],
+    leavers: [(spare.client, ann.client.new_request("DELETE", "/helpers/{spare.id}", ""))],
+  }
+}
+
+// This finds each route by itself, including any that are added later.
+test "each route keeps families apart, and a helper to her own shifts" {
+  set_time_limit(10m)
+  access_test.run(
+    with_server,
+    set_up_family,
+    [
+      :untested("/families"),  // Only the operator calls these two, as families.tests checks.
+      :untested("/siblings/*"),
+    ],
+    read_rows: test_db.rows,
+  )
+}
