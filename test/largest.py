@@ -1,0 +1,81 @@
+#!/usr/bin/env python3
+# Fills a family to every quota, with need and availability that change every few minutes for seven
+# years. Each report still has to add up, and each write past a quota is refused.
+import os
+import shutil
+import subprocess
+import sys
+import time
+from datetime import date, timedelta
+
+from service import add_family, call, running
+
+if not shutil.which("psql"):
+    with open(os.environ["SKIP_FILE"], "w") as reason:
+        reason.write("it needs psql to load the rows")
+    sys.exit()
+
+# The siblings' ids are 1 to 12, and the first helper's is 13.
+FILL = """
+insert into member (family_id, name, role) select 1, 'Helper', 'helper' from generate_series(1, 1000);
+
+insert into schedule (family_id, kind, sibling_id, first_day, last_day, weekdays, skipped_days, start_time, end_time)
+select 1, case when n % 10 = 0 then 'availability' else 'need' end, case when n % 10 = 0 then 1 + n / 10 % 12 end,
+  first_day, case when n > 500 then first_day + 30 end, '{mon,tue,wed,thu,fri,sat,sun}',
+  array(select first_day + day from generate_series(1, case when n % 10 = 0 then 0 when n > 500 then 15 else 1000 end) day where n % 3 = 0),
+  time '00:00' + n % 700 * interval '2 minutes',
+  time '00:01' + n % 700 * interval '2 minutes' + case when n % 10 = 0 then interval '10 hours' else interval '0' end
+from generate_series(1, 10000) n, lateral (select current_date - 1820 + case when n > 500 then n / 4 else 0 end as first_day) days;
+
+create temporary view slot as
+select n, date_trunc('minute', now()) - interval '1800 days' + n * interval '36 minutes' as at from generate_series(1, 100000) n;
+insert into visit (family_id, sibling_id, starts_at, ends_at)
+select 1, 1 + n % 12, at, at + (1 + n % 40) * interval '1 minute' from slot;
+insert into shift (family_id, helper_id, starts_at, ends_at, is_confirmed)
+select 1, 13 + n % 1000, at + interval '20 minutes', at + interval '25 minutes', true from slot;
+
+insert into share (family_id, starts_at, sibling_id, share, set_by)
+select 1, date_trunc('minute', now()) + n * interval '3 hours', sibling, 1 + n * sibling % 1000, 1
+from generate_series(1, 5000) n, generate_series(1, 12) sibling;
+analyze;
+"""
+
+with running():
+    family, tokens = add_family([f"Sibling {n}" for n in range(12)], "Europe/London")
+    subprocess.run(["psql", os.environ["DATABASE_URL"], "-q", "-v", "ON_ERROR_STOP=1"], input=FILL, text=True, check=True)
+
+    def timed(method, path, body=None, status=200):
+        started = time.monotonic()
+        reply = call(tokens[0], method, path, body, status)
+        print(f"{time.monotonic() - started:5.2f} s  {method} {path}")
+        return reply
+
+    last = date.today() + timedelta(728)
+    for path in ["/balances", f"/balances?through={last}"]:
+        totals = timed("GET", path)
+        credited = sum(each["credited_minutes"] for each in totals["siblings"])
+        owed = sum(each["owed_minutes"] for each in totals["siblings"])
+        assert credited == totals["sibling_minutes"] > 0, totals
+        assert owed == credited + totals["uncovered_minutes"], totals
+
+    gaps = timed("GET", f"/gaps?from={last - timedelta(19)}&to={last}")["items"]
+    earlier = timed("GET", f"/balances?through={last - timedelta(20)}")
+    assert sum(gap["minutes"] for gap in gaps) == totals["uncovered_minutes"] - earlier["uncovered_minutes"] > 0
+    assert timed("GET", f"/gaps?to={last}", status=422)["code"] == "too_many_gaps"
+
+    assert len(timed("GET", "/shares")["changes"]) == 5000
+    for path in ["/schedules", "/visits", "/shifts", "/helpers"]:
+        assert len(timed("GET", path)["items"]) == 200
+
+    times = {"starts_at": f"{last}T10:00:00Z", "ends_at": f"{last}T11:00:00Z"}
+    one_day = {"kind": "need", "first_day": str(last), "last_day": str(last), "start_time": "10:00", "end_time": "11:00"}
+    shares = [{"sibling_id": sibling["id"], "share": 1} for sibling in family["siblings"]]
+    for method, path, body in [
+        ("POST", "/visits", times),
+        ("POST", "/shifts", {"helper_id": 13, **times}),
+        ("POST", "/helpers", {"name": "Rosa"}),
+        ("POST", "/schedules", one_day),
+        ("PUT", "/schedules/501", {**one_day, "last_day": None}),
+        ("PUT", f"/shares/{last}", {"shares": shares}),
+    ]:
+        assert timed(method, path, body, 409)["code"] == "over_quota"
