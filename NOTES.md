@@ -15,3 +15,22 @@
 4. Overlapping visits split their credit, so the siblings' credited minutes equal the needed minutes that they covered.
 5. A helper sees and confirms only her own shifts.
 6. No family sees or changes another's records.
+
+## Other rules
+
+- A family's siblings are fixed when it's added. One who isn't taking part yet, or any more, has a share of 0.
+- Any one sibling can change the shares, and the change records who did.
+- A change of shares starts at the family's midnight, or at the next whole minute if it's for today. It replaces one that's still to start on the same day.
+- Siblings who are there together split those minutes equally. A sibling's own overlapping visits count once.
+- Minutes are whole. All the minutes with the same shares, or the same visitors, are added up before they're divided, so a total can move by a minute in rounding.
+- A planned visit closes its gap at once, and earns its credit as it passes. If it doesn't happen, its sibling has to delete it.
+- Editing or deleting a schedule, a visit or a shift is a correction, and changes past balances too. To stop a schedule from now on, give it a `last_day`. Its `kind` can't be changed.
+- A shift covers nothing until its helper confirms it, which she can also do afterward.
+- Removing a helper ends her token, and drops the time that she hasn't worked yet.
+- A gap ends where a period of need ends, the shares change, or a sibling becomes or stops being available. It's also cut at the present, and at the edges of the days asked for.
+- A gap that has passed, or that nobody is available for, is listed with no proposal.
+- Of siblings who are equally far behind, the one with the larger share is asked first, and then the one listed first. A sibling whose share is 0 is still asked if they're available.
+- Nothing is sent to anyone, and an offer isn't stored. A sibling declines one by changing their availability.
+- In a schedule, a time that the clocks skip means the moment when they jump, and one that they repeat means the first.
+- Days run from five years before the family joined to two years after today. A schedule may go on past that.
+- A family may have 12 siblings, 1,000 helpers, 100,000 visits, 100,000 shifts, 5,000 changes of shares, and 10,000 schedules, of which 500 may run for over 31 days. A schedule may skip 1,000 days, a share is at most 1,000, and days that have over 10,000 gaps have to be asked for in parts.
