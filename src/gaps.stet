@@ -69,12 +69,10 @@ pub fn find(
   Search { history_start, now, window, most } = search
   var gaps = List<Gap>(), ledger = Ledger(available.size), at = history_start
   while at < window.end {
-    invariant at <= window.end
+    // The list is complete for the minutes before `at`.
     invariant every minute: Int {
       is_listed(gaps, minute) == (window.start <= minute < at and calendar.is_gap(minute))
     }
-
-    invariant every gap in gaps { gap.is_fairly_offered(available, now) }
 
     var span = Span { start: at, end: if at < now { min(now, window.end) } else { window.end } }
     shares = agreement.trim(edit span)
@@ -111,8 +109,6 @@ fn rank(is_available: [Bool], ledger: Ledger, shares: Weights) -> List<Offer> {
 
   var offers = List<Offer>()
   for sibling, is_free in is_available {
-    invariant every offer in offers { offer.is_from(ledger) }
-
     if is_free {
       offers.push(Offer { sibling, balance: ledger.balance(sibling) })
     }

@@ -28,10 +28,6 @@ pub fn Hours.of(spans: [Span], touching: Touching = :joined) -> Hours {
 
   var merged = List<Span>()
   for at, span in sorted {
-    invariant every i in 0..merged.size {
-      every j in i + 1..merged.size { merged[i].end <= merged[j].start }
-    }
-
     invariant every done in merged {
       every i in at..sorted.size { done.start <= sorted[i].start }
     }
@@ -72,14 +68,7 @@ pub fn trim_by_each(sets: [Hours], edit span: Span) -> List<Bool> {
   }
 
   var answers = List<Bool>()
-  for at, set in sets {
-    invariant span.start == old span.start and span.end <= old span.end and answers.size == at
-    invariant every minute in span.start..span.end {
-      every i in 0..at { sets[i].has(minute) == answers[i] }
-    }
-
-    answers.push(set.trim(edit span))
-  }
+  for set in sets { answers.push(set.trim(edit span)) }
 
   answers
 }

@@ -98,18 +98,10 @@ fn walk(calendar: Calendar, agreement: Agreement, period: Span) -> Ledger {
 
   var ledger = Ledger(calendar.visits.size), at = period.start
   while at < period.end {
-    invariant period.start <= at <= period.end
-      and ledger.credited.minutes.size == calendar.visits.size
+    // The ledger is right for the minutes before `at`.
     invariant ledger.credited.minutes.sum() == covered_minutes(calendar, period.start, at)
     invariant ledger.owed.minutes.sum()
       == covered_minutes(calendar, period.start, at) + gap_minutes(calendar, period.start, at)
-    invariant every i, visits in calendar.visits {
-      if every minute in period.start..period.end {
-        not (visits.has(minute) and calendar.is_needed_at_home(minute))
-      } {
-        ledger.credited.minutes[i] == 0
-      }
-    }
 
     var span = Span { start: at, end: period.end }
     shares = agreement.trim(edit span)

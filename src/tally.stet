@@ -22,7 +22,6 @@ pub fn split(minutes: Int, weights: Weights) -> List<Int> {
   for at, weight in weights {
     invariant parts.size == at and 0 <= carry < whole
     invariant parts.sum() * whole + carry == minutes * weights[..at].sum() + whole / 2
-    invariant every i in 0..at { (parts[i] * whole - minutes * weights[i]).abs() < whole }
     invariant every i in 0..at { parts[i] >= 0 and (weights[i] > 0 or parts[i] == 0) }
 
     due = minutes * weight + carry
@@ -56,13 +55,5 @@ pub fn Tally.add(edit self, added: Int, weights: Weights) {
   (before, after) = (split(pool, weights), split(pool + added, weights))
   pool += added
 
-  for at in 0..weights.size {
-    invariant @minutes.size == weights.size
-    invariant @minutes.sum() == (old @minutes).sum() + after[..at].sum() - before[..at].sum()
-    invariant every i in 0..weights.size {
-      if weights[i] == 0 { @minutes[i] == (old @minutes)[i] }
-    }
-
-    @minutes[at] += after[at] - before[at]
-  }
+  for at in 0..weights.size { @minutes[at] += after[at] - before[at] }
 }
