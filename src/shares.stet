@@ -41,6 +41,7 @@ fn stored_changes(me: Sibling, edit tx: Tx) -> List<StoredChange> {
 }
 
 pub fn load_agreement(me: Sibling, edit tx: Tx) -> Agreement {
+  // allow(slow-guard): stored rows are checked once as they load, and the quota keeps that short
   Agreement {
     opening: opening_shares(me, edit tx).map(each => each.share),
     changes: stored_changes(me, edit tx).map(change => {
