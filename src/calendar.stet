@@ -20,6 +20,14 @@ pub spec fn Calendar.is_covered_by_siblings(self, minute: Int) -> Bool {
   @is_needed_at_home(minute) and @has_visitor(minute)
 }
 
+pub spec fn Calendar.is_covered_by_day_center(self, minute: Int) -> Bool {
+  @need.has(minute) and @day_center.has(minute)
+}
+
+pub spec fn Calendar.is_covered_by_helper(self, minute: Int) -> Bool {
+  @is_needed_at_home(minute) and not @has_visitor(minute) and @shifts.has(minute)
+}
+
 pub spec fn Calendar.is_gap(self, minute: Int) -> Bool {
   @is_needed_at_home(minute) and not @has_visitor(minute) and not @shifts.has(minute)
 }
@@ -30,6 +38,9 @@ pub fn Calendar.trim(self, edit span: Span) -> Cover {
   claim every minute in span.start..span.end {
     (result is :nobody) == @is_gap(minute)
       and (result is :siblings(_)) == @is_covered_by_siblings(minute)
+      and (result is :day_center) == @is_covered_by_day_center(minute)
+      and (result is :helper) == @is_covered_by_helper(minute)
+      and (result is :not_needed) == not @need.has(minute)
   }
 
   claim if result is :siblings(present) {

@@ -18,6 +18,8 @@ pub fn Ledger.new(siblings: Size) -> Ledger {
   Ledger { credited: Tally(siblings), owed: Tally(siblings) }
 }
 
+pub fn Ledger.needed(self) -> Int { @at_day_center + @by_siblings + @by_helpers + @uncovered }
+
 // It's negative for a sibling who is behind.
 pub fn Ledger.balance(self, sibling: Int) -> Int {
   @credited.minutes[sibling] - @owed.minutes[sibling]
@@ -63,28 +65,25 @@ pub proof fn later_changes_alter_nothing(
   }
 }
 
-spec fn covered_minutes(calendar: Calendar, start: Int, end: Int) -> Int {
-  decreases end - start
-
-  if end <= start { return 0 }
-  covered_minutes(calendar, start, end - 1) + Int(calendar.is_covered_by_siblings(end - 1))
-}
-
-spec fn gap_minutes(calendar: Calendar, start: Int, end: Int) -> Int {
-  decreases end - start
-
-  if end <= start { return 0 }
-  gap_minutes(calendar, start, end - 1) + Int(calendar.is_gap(end - 1))
+// Each of the family's totals counts the right minutes from `start` up to `end`.
+spec fn Ledger.has_totals(self, calendar: Calendar, start: Int, end: Int) -> Bool {
+  minutes = range_list(start, end)
+  @at_day_center == minutes.count(minute => calendar.is_covered_by_day_center(minute))
+    and @by_siblings == minutes.count(minute => calendar.is_covered_by_siblings(minute))
+    and @by_helpers == minutes.count(minute => calendar.is_covered_by_helper(minute))
+    and @uncovered == minutes.count(minute => calendar.is_gap(minute))
+    and @at_day_center + @by_siblings + @by_helpers + @uncovered
+      == minutes.count(minute => calendar.need.has(minute))
 }
 
 fn walk(calendar: Calendar, agreement: Agreement, period: Span) -> Ledger {
+  claim result.has_totals(calendar, period.start, period.end)
+
   // The siblings' credited minutes equal the needed minutes that they covered.
-  claim result.credited.minutes.sum() == covered_minutes(calendar, period.start, period.end)
+  claim result.credited.minutes.sum() == result.by_siblings
 
   // Between them they owe those minutes and the gaps.
-  claim result.owed.minutes.sum()
-    == covered_minutes(calendar, period.start, period.end)
-      + gap_minutes(calendar, period.start, period.end)
+  claim result.owed.minutes.sum() == result.by_siblings + result.uncovered
 
   // A sibling who covered nothing is credited with nothing.
   claim result.credited.minutes.size == calendar.visits.size
@@ -99,15 +98,49 @@ fn walk(calendar: Calendar, agreement: Agreement, period: Span) -> Ledger {
   var ledger = Ledger(calendar.visits.size), at = period.start
   while at < period.end {
     // The ledger is right for the minutes before `at`.
-    invariant ledger.credited.minutes.sum() == covered_minutes(calendar, period.start, at)
-    invariant ledger.owed.minutes.sum()
-      == covered_minutes(calendar, period.start, at) + gap_minutes(calendar, period.start, at)
+    invariant ledger.has_totals(calendar, period.start, at)
+    invariant ledger.credited.minutes.sum() == ledger.by_siblings
+    invariant ledger.owed.minutes.sum() == ledger.by_siblings + ledger.uncovered
 
     var span = Span { start: at, end: period.end }
     shares = agreement.trim(edit span)
     cover = calendar.trim(edit span)
     ledger.record(span.minutes(), cover, shares)
-    proof counts_grow(calendar, period.start, at, span.end, cover is :siblings(_), cover is :nobody)
+    proof count_grows(
+      period.start,
+      at,
+      span.end,
+      minute => calendar.is_covered_by_day_center(minute),
+      cover is :day_center,
+    )
+    proof count_grows(
+      period.start,
+      at,
+      span.end,
+      minute => calendar.is_covered_by_siblings(minute),
+      cover is :siblings(_),
+    )
+    proof count_grows(
+      period.start,
+      at,
+      span.end,
+      minute => calendar.is_covered_by_helper(minute),
+      cover is :helper,
+    )
+    proof count_grows(
+      period.start,
+      at,
+      span.end,
+      minute => calendar.is_gap(minute),
+      cover is :nobody,
+    )
+    proof count_grows(
+      period.start,
+      at,
+      span.end,
+      minute => calendar.need.has(minute),
+      cover is not :not_needed,
+    )
     at = span.end
   }
 
@@ -115,26 +148,13 @@ fn walk(calendar: Calendar, agreement: Agreement, period: Span) -> Ledger {
 }
 
 // Minutes that are all alike are all counted, or none is.
-proof fn counts_grow(
-  calendar: Calendar,
-  start: Int,
-  from: Int,
-  to: Int,
-  is_covered: Bool,
-  is_gap: Bool,
-) {
+proof fn count_grows(start: Int, from: Int, to: Int, counts: fn(Int) -> Bool, is_counted: Bool) {
   decreases to - from
   require start <= from <= to
-  require every minute in from..to {
-    calendar.is_covered_by_siblings(minute) == is_covered and calendar.is_gap(minute) == is_gap
-  }
+  require every minute in from..to { counts(minute) == is_counted }
 
-  claim covered_minutes(calendar, start, to)
-    == covered_minutes(calendar, start, from) + if is_covered { to - from } else { 0 }
-  claim gap_minutes(calendar, start, to)
-    == gap_minutes(calendar, start, from) + if is_gap { to - from } else { 0 }
+  claim range_list(start, to).count(counts)
+    == range_list(start, from).count(counts) + if is_counted { to - from } else { 0 }
 
-  if from < to {
-    counts_grow(calendar, start, from, to - 1, is_covered, is_gap)
-  }
+  if from < to { count_grows(start, from, to - 1, counts, is_counted) }
 }

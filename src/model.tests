@@ -151,6 +151,12 @@ test "the ledger agrees with the model" {
   expected = world.outcome(now: hours_in_all)
   expect totals.credited.minutes == expected.credited and totals.owed.minutes == expected.owed
   expect totals.uncovered == expected.gaps.sum(gap => gap.span.end - gap.span.start)
+
+  needed = List.filled_by(hours_in_all, hour => hour).filter(hour => world.has(:need, hour))
+  at_home = needed.filter(hour => not world.has(:day_center, hour))
+  expect totals.needed() == 60 * needed.size
+  expect totals.at_day_center == 60 * (needed.size - at_home.size)
+  expect totals.by_helpers == 60 * at_home.count(hour => not world.falls_to_siblings(hour))
 }
 
 test "the gaps and their offers agree with the model" {

@@ -62,10 +62,7 @@ fn balances(family: Records, period: Span) -> Balances {
   totals = ledger.add_up(family.calendar(period), family.agreement, period)
   Balances {
     until: family.limits.stamp(period.end),
-    needed_minutes: totals.at_day_center
-      + totals.by_siblings
-      + totals.by_helpers
-      + totals.uncovered,
+    needed_minutes: totals.needed(),
     day_center_minutes: totals.at_day_center,
     sibling_minutes: totals.by_siblings,
     helper_minutes: totals.by_helpers,
