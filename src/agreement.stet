@@ -21,14 +21,53 @@ pub spec fn Agreement.gives(self, minute: Int, shares: Weights) -> Bool {
   }
 }
 
+pub spec fn Agreement.shares_at(self, minute: Int) -> Weights {
+  opaque
+
+  claim @gives(minute, result)
+
+  if @changes.find_last_where(change => change.start <= minute) is some(at) {
+    @changes[at].shares
+  } else {
+    @opening
+  }
+}
+
 // Returns the shares in the first minute of `span`, and shortens it to end at the next change.
 pub fn Agreement.trim(self, edit span: Span) -> Weights {
   claim span.start == old span.start and span.end <= old span.end
   claim every minute in span.start..span.end { @gives(minute, result) }
+  claim every minute in span.start..span.end { result == @shares_at(minute) }
 
   started = @changes.partition_point(change => change.start <= span.start)
   if @changes.get(started) is some(next) { span.end = min(span.end, next.start) }
   if started == 0 { @opening } else { @changes[started - 1].shares }
+}
+
+pub spec fn Agreement.is_same_before(self, other: Agreement, end: Int) -> Bool {
+  @opening == other.opening
+    and @changes.filter(change => change.start < end)
+      == other.changes.filter(change => change.start < end)
+}
+
+pub proof fn earlier_shares_stay(before: Agreement, after: Agreement, end: Int, minute: Int) {
+  require before.is_same_before(after, end), minute < end
+
+  claim before.shares_at(minute) == after.shares_at(minute)
+
+  prove every change in before.changes {
+    if change.start < end {
+      before.changes.filter(each => each.start < end).has(change) and after.changes.has(change)
+    }
+  }
+
+  prove every change in after.changes {
+    if change.start < end {
+      after.changes.filter(each => each.start < end).has(change) and before.changes.has(change)
+    }
+  }
+
+  prove after.gives(minute, before.shares_at(minute))
 }
 
 // Returns the agreement without the changes that start at `end` or later.

@@ -16,6 +16,12 @@ pub spec fn Calendar.has_visitor(self, minute: Int) -> Bool {
   any visits in @visits { visits.has(minute) }
 }
 
+pub spec fn Calendar.visitors(self, minute: Int) -> Weights {
+  require @has_visitor(minute)
+
+  @visits.map(visits => Weight(Int(visits.has(minute))))
+}
+
 pub spec fn Calendar.is_covered_by_siblings(self, minute: Int) -> Bool {
   @is_needed_at_home(minute) and @has_visitor(minute)
 }
@@ -32,22 +38,20 @@ pub spec fn Calendar.is_gap(self, minute: Int) -> Bool {
   @is_needed_at_home(minute) and not @has_visitor(minute) and not @shifts.has(minute)
 }
 
+pub spec fn Calendar.has_cover(self, minute: Int, cover: Cover) -> Bool {
+  match cover {
+    :not_needed => not @need.has(minute)
+    :day_center => @is_covered_by_day_center(minute)
+    :siblings(present) => @is_covered_by_siblings(minute) and present == @visitors(minute)
+    :helper => @is_covered_by_helper(minute)
+    :nobody => @is_gap(minute)
+  }
+}
+
 // Returns who covers the first minute of `span`, and shortens it to a part in which that holds.
 pub fn Calendar.trim(self, edit span: Span) -> Cover {
   claim span.start == old span.start and span.end <= old span.end
-  claim every minute in span.start..span.end {
-    (result is :nobody) == @is_gap(minute)
-      and (result is :siblings(_)) == @is_covered_by_siblings(minute)
-      and (result is :day_center) == @is_covered_by_day_center(minute)
-      and (result is :helper) == @is_covered_by_helper(minute)
-      and (result is :not_needed) == not @need.has(minute)
-  }
-
-  claim if result is :siblings(present) {
-    present.size == @visits.size and every minute in span.start..span.end {
-      every i in 0..present.size { present[i] == Int(@visits[i].has(minute)) }
-    }
-  }
+  claim every minute in span.start..span.end { @has_cover(minute, result) }
 
   if not @need.trim(edit span) { return :not_needed }
   if @day_center.trim(edit span) { return :day_center }

@@ -1,8 +1,10 @@
 // What each sibling has done, and what their shares ask of them.
+part lemmas/ledger
+
 import ./agreement { Agreement }
 import ./calendar { Calendar, Cover }
 import ./hours { Span }
-import ./tally { Tally, Weights }
+import ./tally { Tally, Weights, repeated, total_of }
 
 // The last four fields divide up the needed minutes, by who covered them.
 pub data Ledger {
@@ -46,7 +48,21 @@ pub fn Ledger.record(edit self, minutes: Int, cover: Cover, shares: Weights) {
 // Returns the ledger for the minutes of `period`. The walk is never shown the changes of shares
 // that come after it, so they can't affect it.
 pub fn add_up(calendar: Calendar, agreement: Agreement, period: Span) -> Ledger {
-  walk(calendar, agreement.before(period.end), period)
+  claim result.has_totals(calendar, period.start, period.end)
+
+  // Each sibling is credited by who was there in each minute, and owes by that minute's shares.
+  claim result.credited.minutes.size == result.owed.minutes.size == calendar.visits.size
+  claim every sibling, minutes in result.credited.minutes {
+    minutes == total_of(credit_history(calendar, period.start, period.end), sibling)
+  }
+
+  claim every sibling, minutes in result.owed.minutes {
+    minutes == total_of(owed_history(calendar, agreement, period.start, period.end), sibling)
+  }
+
+  so_far = agreement.before(period.end)
+  proof owed_history_stays(calendar, agreement, so_far, period.end, period.start, period.end)
+  walk(calendar, so_far, period)
 }
 
 // Changing the shares never alters what was owed before the change, or anything else in the ledger.
@@ -56,9 +72,7 @@ pub proof fn later_changes_alter_nothing(
   after: Agreement,
   period: Span,
 ) {
-  require before.opening == after.opening
-  require before.changes.filter(change => change.start < period.end)
-    == after.changes.filter(change => change.start < period.end)
+  require before.is_same_before(after, period.end)
 
   claim if add_up(calendar, before, period) returns was {
     if add_up(calendar, after, period) returns became { identical(was, became) }
@@ -76,6 +90,34 @@ spec fn Ledger.has_totals(self, calendar: Calendar, start: Int, end: Int) -> Boo
       == minutes.count(minute => calendar.need.has(minute))
 }
 
+// The visitors in each needed minute that siblings covered.
+pub spec fn credit_history(calendar: Calendar, start: Int, end: Int) -> List<Weights> {
+  decreases end - start
+
+  if end <= start { return [] }
+  (earlier, minute) = (credit_history(calendar, start, end - 1), end - 1)
+  if calendar.is_covered_by_siblings(minute) {
+    earlier + [calendar.visitors(minute)]
+  } else {
+    earlier
+  }
+}
+
+// The shares in each needed minute that was left to the siblings.
+pub spec fn owed_history(
+  calendar: Calendar,
+  agreement: Agreement,
+  start: Int,
+  end: Int,
+) -> List<Weights> {
+  decreases end - start
+
+  if end <= start { return [] }
+  (earlier, minute) = (owed_history(calendar, agreement, start, end - 1), end - 1)
+  is_owed = calendar.is_covered_by_siblings(minute) or calendar.is_gap(minute)
+  if is_owed { earlier + [agreement.shares_at(minute)] } else { earlier }
+}
+
 fn walk(calendar: Calendar, agreement: Agreement, period: Span) -> Ledger {
   claim result.has_totals(calendar, period.start, period.end)
 
@@ -85,8 +127,11 @@ fn walk(calendar: Calendar, agreement: Agreement, period: Span) -> Ledger {
   // Between them they owe those minutes and the gaps.
   claim result.owed.minutes.sum() == result.by_siblings + result.uncovered
 
+  claim result.credited.minutes.size == result.owed.minutes.size == calendar.visits.size
+  claim result.credited.history == credit_history(calendar, period.start, period.end)
+  claim result.owed.history == owed_history(calendar, agreement, period.start, period.end)
+
   // A sibling who covered nothing is credited with nothing.
-  claim result.credited.minutes.size == calendar.visits.size
   claim every i, visits in calendar.visits {
     if every minute in period.start..period.end {
       not (visits.has(minute) and calendar.is_needed_at_home(minute))
@@ -99,62 +144,21 @@ fn walk(calendar: Calendar, agreement: Agreement, period: Span) -> Ledger {
   while at < period.end {
     // The ledger is right for the minutes before `at`.
     invariant ledger.has_totals(calendar, period.start, at)
+    invariant ledger.credited.history == credit_history(calendar, period.start, at)
+    invariant ledger.owed.history == owed_history(calendar, agreement, period.start, at)
     invariant ledger.credited.minutes.sum() == ledger.by_siblings
     invariant ledger.owed.minutes.sum() == ledger.by_siblings + ledger.uncovered
 
     var span = Span { start: at, end: period.end }
     shares = agreement.trim(edit span)
     cover = calendar.trim(edit span)
+    spec before = ledger
     ledger.record(span.minutes(), cover, shares)
-    proof count_grows(
-      period.start,
-      at,
-      span.end,
-      minute => calendar.is_covered_by_day_center(minute),
-      cover is :day_center,
-    )
-    proof count_grows(
-      period.start,
-      at,
-      span.end,
-      minute => calendar.is_covered_by_siblings(minute),
-      cover is :siblings(_),
-    )
-    proof count_grows(
-      period.start,
-      at,
-      span.end,
-      minute => calendar.is_covered_by_helper(minute),
-      cover is :helper,
-    )
-    proof count_grows(
-      period.start,
-      at,
-      span.end,
-      minute => calendar.is_gap(minute),
-      cover is :nobody,
-    )
-    proof count_grows(
-      period.start,
-      at,
-      span.end,
-      minute => calendar.need.has(minute),
-      cover is not :not_needed,
-    )
+    proof totals_grow(calendar, period.start, span, cover, before, ledger)
+    proof credit_grows(calendar, period.start, at, span.end, cover)
+    proof owed_grows(calendar, agreement, period.start, at, span.end, cover, shares)
     at = span.end
   }
 
   ledger
-}
-
-// Minutes that are all alike are all counted, or none is.
-proof fn count_grows(start: Int, from: Int, to: Int, counts: fn(Int) -> Bool, is_counted: Bool) {
-  decreases to - from
-  require start <= from <= to
-  require every minute in from..to { counts(minute) == is_counted }
-
-  claim range_list(start, to).count(counts)
-    == range_list(start, from).count(counts) + if is_counted { to - from } else { 0 }
-
-  if from < to { count_grows(start, from, to - 1, counts, is_counted) }
 }

@@ -1,14 +1,44 @@
 // Divides whole minutes among siblings, so that none is lost or made up. Here and in the other
 // rules, a sibling is a position in the family's list.
+part lemmas/tally
 
 pub type Weight = Int where 0 <= it <= 1_000
 pub type Weights = List<Weight> where it.sum() > 0
+
+// What the first `count` siblings get between them, to the nearest minute.
+spec fn running_total(minutes: Int, weights: Weights, count: Int) -> Int {
+  require 0 <= count <= weights.size
+
+  (minutes * weights[..count].sum() + weights.sum() / 2) / weights.sum()
+}
+
+spec fn part_of(minutes: Int, weights: Weights, sibling: Int) -> Int {
+  opaque
+
+  if not 0 <= sibling < weights.size { return 0 }
+  running_total(minutes, weights, sibling + 1) - running_total(minutes, weights, sibling)
+}
+
+// A history lists the weights of each minute that's to be divided. A sibling's total has one part
+// for each different set of weights, which is of all the minutes that have that set.
+pub spec fn total_of(history: [Weights], sibling: Int) -> Int {
+  decreases history.size
+
+  weights = history.first() else return 0
+  part_of(history.count(each => each == weights), weights, sibling)
+    + total_of(history[1..].filter(each => each != weights), sibling)
+}
+
+pub spec fn repeated(weights: Weights, minutes: Int) -> List<Weights> {
+  if minutes <= 0 { [] } else { repeated(weights, minutes - 1) + [weights] }
+}
 
 // Rounds each running total to the nearest minute, so the errors never add up.
 pub fn split(minutes: Int, weights: Weights) -> List<Int> {
   require minutes >= 0
 
   claim result.size == weights.size and result.sum() == minutes
+  claim every i in 0..weights.size { result[i] == part_of(minutes, weights, i) }
 
   // Each part is less than a minute from its exact share.
   claim every i in 0..weights.size {
@@ -23,10 +53,15 @@ pub fn split(minutes: Int, weights: Weights) -> List<Int> {
     invariant parts.size == at and 0 <= carry < whole
     invariant parts.sum() * whole + carry == minutes * weights[..at].sum() + whole / 2
     invariant every i in 0..at { parts[i] >= 0 and (weights[i] > 0 or parts[i] == 0) }
+    invariant every i in 0..at { parts[i] == part_of(minutes, weights, i) }
 
+    prove parts.sum() == running_total(minutes, weights, at)
     due = minutes * weight + carry
     parts.push(due / whole)
     carry = due % whole
+    prove parts.sum() * whole + carry == minutes * weights[..at + 1].sum() + whole / 2
+    prove parts.sum() == running_total(minutes, weights, at + 1)
+    prove parts[at] == part_of(minutes, weights, at)
   }
 
   parts
@@ -34,11 +69,20 @@ pub fn split(minutes: Int, weights: Weights) -> List<Int> {
 
 // Minutes for each sibling. All the minutes that have the same weights are pooled and split as one.
 // So the odd minutes don't keep going to one sibling, and it doesn't matter how time is cut up.
-pub type Tally { pub readonly minutes: List<Int>, pools: Map<Weights, Int> }
+pub type Tally {
+  pub readonly minutes: List<Int>,
+  pools: Map<Weights, Int>,
+  pub readonly history: ProofOnly<List<Weights>> = proof_only([]),
+}
+  claim every i in 0..@minutes.size { @minutes[i] == total_of(@history, i) }
+  claim every weights: Weights {
+    (@pools.get(weights) else 0) == @history.count(each => each == weights)
+  }
 
 pub fn Tally.new(siblings: Size) -> Tally {
   claim result.minutes.size == siblings and result.minutes.sum() == 0
   claim every each in result.minutes { each == 0 }
+  claim result.history.size == 0
 
   Tally { minutes: List.filled(siblings, 0), pools: Map() }
 }
@@ -46,6 +90,7 @@ pub fn Tally.new(siblings: Size) -> Tally {
 pub fn Tally.add(edit self, added: Int, weights: Weights) {
   require added >= 0 and weights.size == @minutes.size
 
+  claim @history == old @history + repeated(weights, added)
   claim @minutes.size == (old @minutes).size and @minutes.sum() == (old @minutes).sum() + added
   claim every i in 0..weights.size {
     if weights[i] == 0 { @minutes[i] == (old @minutes)[i] }
@@ -56,4 +101,19 @@ pub fn Tally.add(edit self, added: Int, weights: Weights) {
   pool += added
 
   for at in 0..weights.size { @minutes[at] += after[at] - before[at] }
+
+  prove every i in 0..weights.size {
+    @minutes[i] == total_of(@history + repeated(weights, added), i)
+  } by {
+    total_grows(@history, weights, added, i)
+  }
+
+  prove every other: Weights {
+    (@history + repeated(weights, added)).count(each => each == other)
+      == @history.count(each => each == other) + if other == weights { added } else { 0 }
+  } by {
+    pool_grows(@history, weights, added, other)
+  }
+
+  @history = proof_only(@history + repeated(weights, added))
 }

@@ -1,0 +1,62 @@
+part of tally
+
+proof fn pool_grows(history: [Weights], weights: Weights, added: Int, other: Weights) {
+  decreases added
+  require added >= 0
+
+  claim (history + repeated(weights, added)).count(each => each == other)
+    == history.count(each => each == other) + if other == weights { added } else { 0 }
+
+  if added > 0 { pool_grows(history, weights, added - 1, other) }
+}
+
+// More minutes with the same weights change only that pool's part of a total.
+proof fn total_grows(history: [Weights], weights: Weights, added: Int, sibling: Int) {
+  decreases added
+  require added >= 0
+
+  spec pool = history.count(each => each == weights)
+  claim total_of(history + repeated(weights, added), sibling) - total_of(history, sibling)
+    == part_of(pool + added, weights, sibling) - part_of(pool, weights, sibling)
+
+  if added > 0 {
+    total_grows(history, weights, added - 1, sibling)
+    pool_grows(history, weights, added - 1, weights)
+    total_grows_by_a_minute(history + repeated(weights, added - 1), weights, sibling)
+  }
+}
+
+proof fn total_grows_by_a_minute(history: [Weights], weights: Weights, sibling: Int) {
+  decreases history.size
+
+  spec pool = history.count(each => each == weights)
+  claim total_of(history + [weights], sibling) - total_of(history, sibling)
+    == part_of(pool + 1, weights, sibling) - part_of(pool, weights, sibling)
+
+  if history.first() is some(first) {
+    others = history[1..].filter(each => each != first)
+    total_grows_by_a_minute(others, weights, sibling)
+    prove (history + [weights])[1..] == history[1..] + [weights]
+    prove (history + [weights])[1..].filter(each => each != first)
+      == if weights == first { others } else { others + [weights] }
+    prove if weights != first { others.count(each => each == weights) == pool } by {
+      pool_is_kept(history[1..], first, weights)
+    }
+
+    prove (history + [weights]).count(each => each == first)
+      == history.count(each => each == first) + Int(weights == first)
+    prove total_of(history + [weights], sibling)
+      == part_of((history + [weights]).count(each => each == first), first, sibling)
+        + total_of(if weights == first { others } else { others + [weights] }, sibling)
+  } else {
+    prove part_of(0, weights, sibling) == 0
+    prove total_of(history + [weights], sibling) == part_of(1, weights, sibling)
+  }
+}
+
+proof fn pool_is_kept(history: [Weights], removed: Weights, kept: Weights) {
+  require kept != removed
+
+  claim history.filter(each => each != removed).count(each => each == kept)
+    == history.count(each => each == kept)
+}
