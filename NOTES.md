@@ -6,6 +6,7 @@
 - **Does "before the change" mean before it takes effect, or before it's recorded?** Both hold here, because a change can't be backdated. The price is that a family can't enter the changes that it made before it joined.
 - **Does a sibling earn credit while a helper is there too?** Here they do, in full, since they covered needed minutes. They earn none during day center hours, when Dad isn't at home.
 - **Furthest behind as of when?** Here it's as of the start of each gap, supposing that planned visits happen and that the earlier proposals are taken. Going by today's balances would hand every gap to the same sibling.
+- **Is rule 7 close enough?** Rounding doesn't grow with time, but it can with each different set of shares: ten of them can put what a sibling owes five minutes from exact. A bound that doesn't grow would need another way of rounding, which would move balances that families have already seen.
 
 ## Rules that must always hold
 
@@ -15,6 +16,7 @@
 4. Overlapping visits split their credit, so the siblings' credited minutes equal the needed minutes that they covered.
 5. A helper sees and confirms only her own shifts.
 6. No family sees or changes another's records.
+7. A sibling's credited minutes are less than a minute from exact for each different group that they visited in. Their owed minutes are less than a minute from exact for each different set of shares that gives a part to them and to somebody else. With no such group or set, they're exact.
 
 ## Other rules
 
@@ -22,7 +24,7 @@
 - Any one sibling can change the shares, and the change records who did.
 - A change of shares starts at the family's midnight, or at the next whole minute if it's for today. It replaces one that's still to start on the same day.
 - Siblings who are there together split those minutes equally. A sibling's own overlapping visits count once.
-- Minutes are whole. All the minutes with the same shares, or the same visitors, are added up before they're divided, so a total can move by a minute in rounding.
+- Minutes are whole. All the minutes with the same shares, or the same visitors, are added up before they're divided. Going down the family's list, the running total of the parts is rounded to the nearest minute, and a half is rounded up.
 - A planned visit closes its gap at once, and earns its credit as it passes. If it doesn't happen, its sibling has to delete it.
 - Editing or deleting a schedule, a visit or a shift is a correction, and changes past balances too. To stop a schedule from now on, give it a `last_day`. Its `kind` can't be changed.
 - A shift covers nothing until its helper confirms it, which she can also do afterward.

@@ -117,3 +117,37 @@ pub fn Tally.add(edit self, added: Int, weights: Weights) {
 
   @history = proof_only(@history + repeated(weights, added))
 }
+
+// ## How far rounding can move a total
+
+// A sibling's total with no rounding, in units of which a minute has `per_minute`.
+spec fn exact_total(history: [Weights], sibling: Int, per_minute: Int) -> Int {
+  history.sum(weights => (weights.get(sibling) else 0) * (per_minute / weights.sum()))
+}
+
+// Counts the different sets of weights by which a sibling splits minutes with somebody else.
+spec fn shared_sets(history: [Weights], sibling: Int) -> Int {
+  decreases history.size
+
+  weights = history.first() else return 0
+  Int(0 < (weights.get(sibling) else 0) < weights.sum())
+    + shared_sets(history[1..].filter(each => each != weights), sibling)
+}
+
+// A total is less than a minute from exact for each of those sets, however long the history is.
+// Any unit will do that lets every set divide a minute exactly.
+pub proof fn rounding_is_bounded(history: [Weights], sibling: Int, per_minute: Int) {
+  decreases history.size
+  require per_minute > 0, every weights in history { per_minute % weights.sum() == 0 }
+
+  claim (total_of(history, sibling) * per_minute - exact_total(history, sibling, per_minute)).abs()
+    <= shared_sets(history, sibling) * (per_minute - 1)
+
+  if history.first() is some(first) {
+    others = history[1..].filter(each => each != first)
+    rounding_is_bounded(others, sibling, per_minute)
+    prove history.filter(each => each != first) == others
+    exact_total_by_pool(history, first, sibling, per_minute)
+    part_is_near(history.count(each => each == first), first, sibling, per_minute)
+  }
+}

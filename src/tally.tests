@@ -18,3 +18,11 @@ test "it doesn't matter how the minutes are cut up" (pieces: List<u8>, a: Weight
 
   expect tally.minutes == split(total, [a, b, 1])
 }
+
+// The second sibling's exact part of each of these minutes is about a half, and each rounds to
+// nothing.
+test "each different set of weights can move a total further from exact" {
+  var tally = Tally(2)
+  for share in 991..=1_000 { tally.add(1, [share, share - 1]) }
+  expect tally.minutes == [10, 0]
+}

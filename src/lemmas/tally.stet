@@ -60,3 +60,38 @@ proof fn pool_is_kept(history: [Weights], removed: Weights, kept: Weights) {
   claim history.filter(each => each != removed).count(each => each == kept)
     == history.count(each => each == kept)
 }
+
+proof fn exact_total_by_pool(history: [Weights], weights: Weights, sibling: Int, per_minute: Int) {
+  decreases history.size
+
+  spec rate = (weights.get(sibling) else 0) * (per_minute / weights.sum())
+  claim exact_total(history, sibling, per_minute)
+    == history.count(each => each == weights) * rate
+      + exact_total(history.filter(each => each != weights), sibling, per_minute)
+
+  if history.last() is some(last) {
+    earlier = history[..history.size - 1]
+    exact_total_by_pool(earlier, weights, sibling, per_minute)
+    prove history == earlier + [last]
+  }
+}
+
+proof fn part_is_near(minutes: Int, weights: Weights, sibling: Int, per_minute: Int) {
+  require minutes >= 0, per_minute > 0, per_minute % weights.sum() == 0
+
+  spec weight = weights.get(sibling) else 0
+  spec unit = per_minute / weights.sum()
+  claim (part_of(minutes, weights, sibling) * per_minute - minutes * (weight * unit)).abs()
+    <= if 0 < weight < weights.sum() { per_minute - 1 } else { 0 }
+
+  if 0 <= sibling < weights.size {
+    (whole, part) = (weights.sum(), part_of(minutes, weights, sibling))
+    prove weights[..sibling + 1].sum() == weights[..sibling].sum() + weight
+    error = part * whole - minutes * weight
+    prove error.abs() < whole
+    prove if weight == 0 or weight >= whole { error == 0 }
+    prove per_minute == whole * unit and unit >= 1
+    prove part * per_minute - minutes * (weight * unit) == error * unit
+    prove (error * unit).abs() <= (whole - 1) * unit
+  }
+}
