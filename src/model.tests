@@ -1,169 +1,131 @@
-// Compares the rules with a plain model, which looks at one hour at a time. Shares add up to at
-// most 6, so an hour always divides exactly, and the two have to agree to the minute.
-import random
-import ./agreement { Agreement, Change }
-import ./calendar { Calendar }
-import ./gaps { Gap, Offer, Search }
-import ./hours { Hours, Span }
-import ./ledger
-import ./tally { Weights }
+// A plain model of NOTES.md, which uses none of the program's code. model_rules.tests compares the
+// calculation with it.
 
-const hours_in_all = 16
-
-type Hour = Int where 0 <= it < 12
-type Length = Int where 1 <= it <= 5
-type Who = Int where 0 <= it < 3
-type SmallShare = Int where 0 <= it <= 2
-
-type Kind = need | day_center | shift | visit(Who) | available(Who)
-data Entry { kind: Kind, start: Hour, length: Length }
-
-// The shares of `who` and the two after them, which are never all 0.
-data NewShares { start: Hour, who: Who, is_double: Bool, next: SmallShare, last: SmallShare }
-
-data World { entries: List<Entry>, changes: List<NewShares> }
-
-fn NewShares.weights(self) -> Weights {
-  shares: [SmallShare; 3] = [if @is_double { 2 } else { 1 }, @next, @last]
-  List.filled_by(3, who => tally.Weight(shares[(who + 3 - @who) % 3]))
+// A stretch of time in which nothing changes. The lists have an item for each sibling.
+pub data Slot {
+  start: Int,
+  end: Int,
+  is_needed: Bool,
+  is_same_need: Bool,  // One period of need has both this slot and the one before it.
+  is_at_day_center: Bool,
+  has_helper: Bool,
+  is_visiting: List<Bool>,
+  is_available: List<Bool>,
+  shares: List<Int>,
+  has_new_shares: Bool,
 }
 
-// ## The model
-
-fn World.has(self, kind: Kind, hour: Int) -> Bool {
-  @entries.any(entry => entry.kind == kind and entry.start <= hour < entry.start + entry.length)
+fn Slot.falls_to_siblings(self) -> Bool {
+  @is_needed and not @is_at_day_center and (@is_visiting.has(true) or not @has_helper)
 }
 
-fn World.shares(self, hour: Int) -> Weights {
-  latest = @changes.filter(change => change.start <= hour).max_by(change => change.start)?.start
-  change = @changes.first_where(each => some(each.start) == latest) else return [1, 1, 1]
-  change.weights()
+fn Slot.is_gap(self) -> Bool { @falls_to_siblings() and not @is_visiting.has(true) }
+
+fn Slot.continues_gap(self, previous: Slot, now: Int) -> Bool {
+  previous.is_gap()
+    and @is_same_need
+    and not @has_new_shares
+    and (@start < now or (@start > now and @is_available == previous.is_available))
 }
 
-fn World.visitors(self, hour: Int) -> List<Int> { [0, 1, 2].filter(who => @has(:visit(who), hour)) }
-fn World.free(self, hour: Int) -> List<Int> { [0, 1, 2].filter(who => @has(:available(who), hour)) }
+// The minutes that are to be divided by each set of weights.
+pub type Pools { minutes: Map<List<Int>, Int> = Map() }
 
-fn World.falls_to_siblings(self, hour: Int) -> Bool {
-  @has(:need, hour)
-    and not @has(:day_center, hour)
-    and not (@has(:shift, hour) and @visitors(hour).is_empty())
+fn Pools.add(edit self, slot: Slot, weights: List<Int>) {
+  @minutes.get_or_insert(weights, 0) += slot.end - slot.start
 }
 
-fn World.is_gap(self, hour: Int) -> Bool { @falls_to_siblings(hour) and @visitors(hour).is_empty() }
+pub fn Pools.rounded(self, who: Int) -> Int {
+  var total = 0
+  for weights, minutes in @minutes {
+    total += nearest(minutes * weights[..who + 1].sum(), weights.sum())
+    total -= nearest(minutes * weights[..who].sum(), weights.sum())
+  }
 
-fn World.continues_gap(self, hour: Int, now: Int) -> Bool {
-  @is_gap(hour - 1)
-    and @entries.any(
-      entry => entry.kind == :need and entry.start < hour < entry.start + entry.length
-    )
-    and not @changes.any(change => change.start == hour)
-    and (hour < now or (hour > now and @free(hour) == @free(hour - 1)))
+  total
 }
 
-data Outcome { credited: List<Int> = [0, 0, 0], owed: List<Int> = [0, 0, 0], gaps: List<Gap> = [] }
+fn nearest(numerator: Int, denominator: Int) -> Int {
+  numerator / denominator + Int(2 * (numerator % denominator) >= denominator)
+}
 
-fn World.outcome(self, now: Int) -> Outcome {
-  var outcome = Outcome {}
-  for hour in 0..hours_in_all {
-    if not @falls_to_siblings(hour) { continue }
+pub fn Pools.exact(self, who: Int) -> F64 {
+  var total = 0.0
+  for weights, minutes in @minutes { total += F64(minutes * weights[who]) / F64(weights.sum()) }
 
-    (shares, end) = (@shares(hour), hour * 60 + 60)
-    var present = @visitors(hour)
-    if @is_gap(hour) {
-      if not @continues_gap(hour, now) {
-        offers = @free(hour)
-          .filter(_ => hour >= now)
-          .map(who => Offer { sibling: who, balance: outcome.credited[who] - outcome.owed[who] })
-          .sorted_by(offer => (offer.balance, -shares[offer.sibling], offer.sibling))
-        outcome.gaps.push(Gap { span: Span { start: hour * 60, end }, offers })
+  total
+}
+
+pub fn Pools.shared_sets(self, who: Int) -> Int {
+  @minutes.count((weights, _) => 0 < weights[who] < weights.sum())
+}
+
+// Each offer is a sibling and their balance.
+pub data Gap { start: Int, end: Int, offers: List<(Int, Int)> }
+
+pub data Outcome {
+  needed: Int = 0,
+  at_day_center: Int = 0,
+  by_siblings: Int = 0,
+  by_helpers: Int = 0,
+  uncovered: Int = 0,
+  credited: Pools = Pools {},
+  owed: Pools = Pools {},
+}
+
+fn Outcome.add(edit self, slot: Slot) {
+  if not slot.is_needed { return }
+
+  minutes = slot.end - slot.start
+  @needed += minutes
+  if slot.is_at_day_center {
+    @at_day_center += minutes
+  } else if slot.is_visiting.has(true) {
+    @by_siblings += minutes
+    @credited.add(slot, slot.is_visiting.map(is_there => Int(is_there)))
+  } else if slot.has_helper {
+    @by_helpers += minutes
+  } else {
+    @uncovered += minutes
+  }
+
+  if slot.falls_to_siblings() { @owed.add(slot, slot.shares) }
+}
+
+pub fn Outcome.balance(self, who: Int) -> Int { @credited.rounded(who) - @owed.rounded(who) }
+
+pub fn outcome(slots: [Slot], end: Int) -> Outcome {
+  var so_far = Outcome {}
+  for slot in slots {
+    if slot.start < end { so_far.add(slot) }
+  }
+
+  so_far
+}
+
+// Finds the gaps in all of the slots, and only then cuts them to the window.
+pub fn gaps_between(slots: [Slot], now: Int, start: Int, end: Int) -> List<Gap> {
+  var so_far = Outcome {}, gaps = List<Gap>()
+  for at, slot in slots {
+    var planned = copy slot
+    if slot.is_gap() {
+      if at == 0 or not slot.continues_gap(slots[at - 1], now) {
+        offers = List
+          .filled_by(slot.shares.size, who => (Int(who), so_far.balance(who)))
+          .filter(((who, _)) => slot.start >= now and slot.is_available[who])
+          .sorted_by(((who, balance)) => (balance, -slot.shares[who], who))
+        gaps.push(Gap { start: slot.start, end: slot.end, offers })
       }
 
-      edit gap = outcome.gaps[outcome.gaps.size - 1]
-      gap.span.end = end
-      if gap.offers.first() is some(proposal) { present.push(proposal.sibling) }
+      edit gap = gaps[gaps.size - 1]
+      gap.end = slot.end
+      if gap.offers.first() is some((who, _)) { planned.is_visiting[who] = true }
     }
 
-    for who in present { outcome.credited[who] += 60 / present.size }
-    for who in 0..3 { outcome.owed[who] += 60 * shares[who] / shares.sum() }
+    so_far.add(planned)
   }
 
-  outcome
-}
-
-// ## The same world, as the rules take it
-
-fn World.hours_of(self, kind: Kind) -> Hours {
-  spans = @entries
-    .filter(entry => entry.kind == kind)
-    .map(entry => Span { start: entry.start * 60, end: (entry.start + entry.length) * 60 })
-
-  Hours.of(spans, if kind == :need { :kept_apart } else { :joined })
-}
-
-fn World.as_calendar(self) -> Calendar {
-  Calendar {
-    need: @hours_of(:need),
-    day_center: @hours_of(:day_center),
-    shifts: @hours_of(:shift),
-    visits: [0, 1, 2].map(who => @hours_of(:visit(who))),
-  }
-}
-
-fn World.as_agreement(self) -> Agreement {
-  var changes =
-    @changes.map(change => Change { start: change.start * 60, shares: change.weights() })
-  changes.sort_by(change => change.start)
-  changes.dedup_by(change => change.start)
-  Agreement { opening: [1, 1, 1], changes }
-}
-
-// ## The comparison
-
-// Generated lists are too short to make ties and overlaps common, so these are drawn from a seed.
-fn random_world(seed: Int) -> World {
-  var rng = random.new(u64(seed)), world = World { entries: [], changes: [] }
-  for _ in 0..rng.below(30) {
-    who = Who(rng.below(3))
-    kind: Kind = match rng.below(12) {
-      0 => :day_center
-      1 => :shift
-      2..=4 => :visit(who)
-      5..=7 => :need
-      else => :available(who)
-    }
-
-    world.entries.push(Entry { kind, start: rng.below(12), length: 1 + rng.below(5) })
-  }
-
-  for _ in 0..rng.below(4) {
-    (start, who, is_double) = (rng.below(12), rng.below(3), rng.below(2) == 0)
-    world.changes.push(NewShares { start, who, is_double, next: rng.below(3), last: rng.below(3) })
-  }
-
-  world
-}
-
-const all_hours = Span { start: 0, end: hours_in_all * 60 }
-
-test "the ledger agrees with the model" {
-  world = random_world(each(0..2_000))
-  totals = ledger.add_up(world.as_calendar(), world.as_agreement(), all_hours)
-  expected = world.outcome(now: hours_in_all)
-  expect totals.credited.minutes == expected.credited and totals.owed.minutes == expected.owed
-  expect totals.uncovered == expected.gaps.sum(gap => gap.span.end - gap.span.start)
-
-  needed = List.filled_by(hours_in_all, hour => hour).filter(hour => world.has(:need, hour))
-  at_home = needed.filter(hour => not world.has(:day_center, hour))
-  expect totals.needed() == 60 * needed.size
-  expect totals.at_day_center == 60 * (needed.size - at_home.size)
-  expect totals.by_helpers == 60 * at_home.count(hour => not world.falls_to_siblings(hour))
-}
-
-test "the gaps and their offers agree with the model" {
-  seed = each(0..2_000)
-  (world, now) = (random_world(seed), seed % 8)
-  available = [0, 1, 2].map(who => world.hours_of(:available(who)))
-  search = Search { history_start: 0, now: now * 60, window: all_hours, most: hours_in_all }
-  expect gaps.find(world.as_calendar(), available, world.as_agreement(), search)
-    == world.outcome(now).gaps
+  gaps
+    .map(gap => Gap { start: max(gap.start, start), end: min(gap.end, end), offers: gap.offers })
+    .filter(gap => gap.start < gap.end)
 }
