@@ -33,11 +33,17 @@ pub spec fn Agreement.shares_at(self, minute: Int) -> Weights {
   }
 }
 
+pub spec fn Agreement.changes_at(self, minute: Int) -> Bool {
+  any change in @changes { change.start == minute }
+}
+
 // Returns the shares in the first minute of `span`, and shortens it to end at the next change.
 pub fn Agreement.trim(self, edit span: Span) -> Weights {
   claim span.start == old span.start and span.end <= old span.end
   claim every minute in span.start..span.end { @gives(minute, result) }
   claim every minute in span.start..span.end { result == @shares_at(minute) }
+  claim span.end == old span.end or @changes_at(span.end)
+  claim every minute in span.start + 1..span.end { not @changes_at(minute) }
 
   started = @changes.partition_point(change => change.start <= span.start)
   if @changes.get(started) is some(next) { span.end = min(span.end, next.start) }

@@ -48,10 +48,21 @@ pub spec fn Calendar.has_cover(self, minute: Int, cover: Cover) -> Bool {
   }
 }
 
+pub spec fn Calendar.has_edge(self, minute: Int) -> Bool {
+  @need.has_edge(minute)
+    or @day_center.has_edge(minute)
+    or @shifts.has_edge(minute)
+    or any visits in @visits { visits.has_edge(minute) }
+}
+
 // Returns who covers the first minute of `span`, and shortens it to a part in which that holds.
 pub fn Calendar.trim(self, edit span: Span) -> Cover {
   claim span.start == old span.start and span.end <= old span.end
   claim every minute in span.start..span.end { @has_cover(minute, result) }
+  claim span.end == old span.end or @has_edge(span.end)
+  claim if result is :nobody {
+    every minute in span.start + 1..span.end { not @has_edge(minute) }
+  }
 
   if not @need.trim(edit span) { return :not_needed }
   if @day_center.trim(edit span) { return :day_center }

@@ -2,8 +2,9 @@
 import ./agreement { Agreement }
 import ./calendar { Calendar, Cover }
 import ./hours { Hours, Span }
-import ./ledger { Ledger }
+import ./ledger { Ledger, count_grows }
 import ./tally { Weight, Weights }
+import ./turns { Facts }
 
 pub data Offer { sibling: Int, balance: Int }
 
@@ -45,6 +46,17 @@ spec fn is_listed(gaps: [Gap], minute: Int) -> Bool {
   any gap in gaps { gap.span.start <= minute < gap.span.end }
 }
 
+spec fn is_in_order(gaps: [Gap]) -> Bool {
+  every i in 0..gaps.size {
+    every j in i + 1..gaps.size { gaps[i].span.end <= gaps[j].span.start }
+  }
+}
+
+spec fn Gap.is_rightly_cut(self, facts: Facts, window: Span) -> Bool {
+  (@span.start == window.start or facts.is_cut(@span.start))
+    and every minute in @span.start + 1..@span.end { not facts.is_cut(minute) }
+}
+
 // Each proposal is counted as taken when the later gaps are offered, so the siblings take turns.
 // The walk always starts from the same place, so no proposal depends on the window. It fails if
 // there are more than `search.most` gaps.
@@ -66,6 +78,28 @@ pub fn find(
     every gap in result { gap.is_fairly_offered(available, search.now) }
   }
 
+  // They're in order, and no minute is listed twice.
+  claim if succeeds { is_in_order(result) }
+
+  // They're cut where the rules say, and are refused only if that makes too many.
+  spec facts = Facts {
+    calendar,
+    available,
+    agreement,
+    start: search.history_start,
+    now: search.now,
+  }
+
+  claim if succeeds {
+    every gap in result { gap.is_rightly_cut(facts, search.window) }
+  }
+
+  claim if succeeds {
+    result.size == facts.gap_count(search.window.start, search.window.end)
+  }
+
+  claim fails == (facts.gap_count(search.window.start, search.window.end) > max(search.most, 0))
+
   Search { history_start, now, window, most } = search
   var gaps = List<Gap>(), ledger = Ledger(available.size), at = history_start
   while at < window.end {
@@ -73,6 +107,11 @@ pub fn find(
     invariant every minute: Int {
       is_listed(gaps, minute) == (window.start <= minute < at and calendar.is_gap(minute))
     }
+
+    invariant at == window.end or facts.is_cut(at)
+    invariant is_in_order(gaps) and every gap in gaps { gap.span.end <= at }
+    invariant every gap in gaps { gap.is_rightly_cut(facts, window) }
+    invariant gaps.size == facts.gap_count(window.start, at) and gaps.size <= max(most, 0)
 
     var span = Span { start: at, end: if at < now { min(now, window.end) } else { window.end } }
     shares = agreement.trim(edit span)
@@ -84,11 +123,14 @@ pub fn find(
         rank(hours.trim_by_each(available, edit span), ledger, shares)
       }
 
+      proof turns.gap_counts_once(facts, window, span)
       if offers.first() is some(proposal) { cover = only(proposal.sibling, available.size) }
       if span.end > window.start {
         if gaps.size >= most { fail TooMany {} }
         gaps.push(Gap { span: Span { start: max(at, window.start), end: span.end }, offers })
       }
+    } else {
+      proof turns.no_gap_counts_nothing(facts, window, span)
     }
 
     ledger.record(span.minutes(), cover, shares)

@@ -19,9 +19,29 @@ pub type Hours { spans: List<Span> }
 
 pub spec fn Hours.has(self, minute: Int) -> Bool { includes(@spans, minute) }
 
+// Whether a span starts or ends just as `minute` starts.
+pub spec fn Hours.has_edge(self, minute: Int) -> Bool {
+  any span in @spans { span.start == minute or span.end == minute }
+}
+
+// Whether one span has both this minute and the one before it.
+spec fn runs_into(spans: [Span], minute: Int) -> Bool {
+  any span in spans { span.start < minute < span.end }
+}
+
+spec fn is_unbroken(spans: [Span], touching: Touching, minute: Int) -> Bool {
+  match touching {
+    :joined => includes(spans, minute - 1) and includes(spans, minute)
+    :kept_apart => runs_into(spans, minute)
+  }
+}
+
 // The spans may overlap, and be in any order.
 pub fn Hours.of(spans: [Span], touching: Touching = :joined) -> Hours {
   claim every minute: Int { result.has(minute) == includes(spans, minute) }
+  claim every minute: Int {
+    runs_into(result.spans, minute) == is_unbroken(spans, touching, minute)
+  }
 
   var sorted = copy spans
   sorted.sort_by_int(span => span.start)
@@ -33,6 +53,15 @@ pub fn Hours.of(spans: [Span], touching: Touching = :joined) -> Hours {
     }
 
     invariant every minute: Int { includes(merged, minute) == includes(sorted[..at], minute) }
+    invariant if touching == :kept_apart {
+      every minute: Int { runs_into(merged, minute) == runs_into(sorted[..at], minute) }
+    }
+
+    invariant if touching == :joined {
+      every i in 0..merged.size {
+        every j in i + 1..merged.size { merged[i].end < merged[j].start }
+      }
+    }
 
     if merged.last() is some(last) and continues(last, span, touching) {
       merged[merged.size - 1] = Span { start: last.start, end: max(last.end, span.end) }
@@ -53,6 +82,8 @@ fn continues(earlier: Span, later: Span, touching: Touching) -> Bool {
 pub fn Hours.trim(self, edit span: Span) -> Bool {
   claim span.start == old span.start and span.end <= old span.end
   claim every minute in span.start..span.end { @has(minute) == result }
+  claim span.end == old span.end or @has_edge(span.end)
+  claim every minute in span.start + 1..span.end { not @has_edge(minute) }
 
   next = @spans.get(@spans.partition_point(each => each.end <= span.start)) else return false
   is_inside = next.start <= span.start
@@ -65,6 +96,11 @@ pub fn trim_by_each(sets: [Hours], edit span: Span) -> List<Bool> {
   claim span.start == old span.start and span.end <= old span.end and result.size == sets.size
   claim every minute in span.start..span.end {
     every i in 0..sets.size { sets[i].has(minute) == result[i] }
+  }
+
+  claim span.end == old span.end or any set in sets { set.has_edge(span.end) }
+  claim every minute in span.start + 1..span.end {
+    every set in sets { not set.has_edge(minute) }
   }
 
   var answers = List<Bool>()

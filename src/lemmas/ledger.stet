@@ -2,7 +2,13 @@
 part of ledger
 
 // Minutes that are all alike are all counted, or none is.
-proof fn count_grows(start: Int, from: Int, to: Int, counts: fn(Int) -> Bool, is_counted: Bool) {
+pub proof fn count_grows(
+  start: Int,
+  from: Int,
+  to: Int,
+  counts: fn(Int) -> Bool,
+  is_counted: Bool,
+) {
   decreases to - from
   require start <= from <= to
   require every minute in from..to { counts(minute) == is_counted }
