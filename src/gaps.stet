@@ -2,9 +2,9 @@
 import ./agreement { Agreement }
 import ./calendar { Calendar, Cover }
 import ./hours { Hours, Span }
-import ./ledger { Ledger, count_grows }
+import ./ledger { Ledger, owed_grows, owed_history }
 import ./tally { Weight, Weights }
-import ./turns { Facts }
+import ./turns { Facts, Turn, alone, wins_tie }
 
 pub data Offer { sibling: Int, balance: Int }
 
@@ -40,6 +40,19 @@ spec fn Gap.is_fairly_offered(self, available: [Hours], now: Int) -> Bool {
       is_offered(@offers, sibling) == (minute >= now and hours.has(minute))
     }
   }
+}
+
+// Everyone who is free is asked, in their turn, and is shown with their real balance.
+spec fn follow(offers: [Offer], turn: Turn) -> Bool {
+  opaque
+
+  (every sibling, is_free in turn.is_free { is_offered(offers, sibling) == is_free })
+    and (every offer in offers {
+      0 <= offer.sibling < turn.is_free.size and offer.balance == turn.balance(offer.sibling)
+    })
+    and every i in 0..offers.size {
+      every j in i + 1..offers.size { turn.asks_before(offers[i].sibling, offers[j].sibling) }
+    }
 }
 
 spec fn is_listed(gaps: [Gap], minute: Int) -> Bool {
@@ -100,6 +113,11 @@ pub fn find(
 
   claim fails == (facts.gap_count(search.window.start, search.window.end) > max(search.most, 0))
 
+  // An offer's balance counts the visits and the proposals before its gap, even outside the window.
+  claim if succeeds {
+    every gap in result { follow(gap.offers, facts.turn_for(gap.span.start)) }
+  }
+
   Search { history_start, now, window, most } = search
   var gaps = List<Gap>(), ledger = Ledger(available.size), at = history_start
   while at < window.end {
@@ -112,6 +130,9 @@ pub fn find(
     invariant is_in_order(gaps) and every gap in gaps { gap.span.end <= at }
     invariant every gap in gaps { gap.is_rightly_cut(facts, window) }
     invariant gaps.size == facts.gap_count(window.start, at) and gaps.size <= max(most, 0)
+    invariant every gap in gaps { follow(gap.offers, facts.turn_for(gap.span.start)) }
+    invariant ledger.credited.history == facts.planned_credit(at)
+    invariant ledger.owed.history == owed_history(calendar, agreement, history_start, at)
 
     var span = Span { start: at, end: if at < now { min(now, window.end) } else { window.end } }
     shares = agreement.trim(edit span)
@@ -124,13 +145,21 @@ pub fn find(
       }
 
       proof turns.gap_counts_once(facts, window, span)
+      spec turn = facts.turn(at, facts.planned_credit(at))
+      prove follow(offers, turn)
+      proof first_offer_is_proposal(offers, turn)
+      proof turns.credit_grows_in_gap(facts, at, span.end)
+      proof owed_grows(calendar, agreement, history_start, at, span.end, cover, shares)
       if offers.first() is some(proposal) { cover = only(proposal.sibling, available.size) }
       if span.end > window.start {
         if gaps.size >= most { fail TooMany {} }
+        proof turns.cut_stays_latest(facts, at, max(at, window.start))
         gaps.push(Gap { span: Span { start: max(at, window.start), end: span.end }, offers })
       }
     } else {
       proof turns.no_gap_counts_nothing(facts, window, span)
+      proof turns.credit_grows_outside_gaps(facts, at, span.end, cover)
+      proof owed_grows(calendar, agreement, history_start, at, span.end, cover, shares)
     }
 
     ledger.record(span.minutes(), cover, shares)
@@ -140,17 +169,31 @@ pub fn find(
   gaps
 }
 
-// A tie goes to the larger share, and then to the sibling who is first in the family's list.
 fn rank(is_available: [Bool], ledger: Ledger, shares: Weights) -> List<Offer> {
+  require shares.size == is_available.size
+
   claim every sibling in 0..is_available.size {
     is_offered(result, sibling) == is_available[sibling]
   }
 
   claim every offer in result { offer.is_from(ledger) }
   claim is_furthest_behind_first(result)
+  claim every offer in result { 0 <= offer.sibling < is_available.size }
+  claim every i in 0..result.size {
+    every j in i + 1..result.size {
+      if result[i].balance == result[j].balance {
+        wins_tie(shares, result[i].sibling, result[j].sibling)
+      }
+    }
+  }
 
   var offers = List<Offer>()
   for sibling, is_free in is_available {
+    invariant every offer in offers { 0 <= offer.sibling < sibling }
+    invariant every i in 0..offers.size {
+      every j in i + 1..offers.size { offers[i].sibling < offers[j].sibling }
+    }
+
     if is_free {
       offers.push(Offer { sibling, balance: ledger.balance(sibling) })
     }
@@ -162,5 +205,17 @@ fn rank(is_available: [Bool], ledger: Ledger, shares: Weights) -> List<Offer> {
 }
 
 fn only(sibling: Int, siblings: Size) -> Cover {
+  require 0 <= sibling < siblings
+
+  claim result is :siblings(present) and present == alone(sibling, siblings)
+
   :siblings(List.filled_by(siblings, at => Weight(Int(at == sibling))))
+}
+
+proof fn first_offer_is_proposal(offers: [Offer], turn: Turn) {
+  require follow(offers, turn)
+
+  claim turn.proposal() == offers.first()?.sibling
+
+  if offers.first() is some(first) { prove turn.asks_first(first.sibling) }
 }
