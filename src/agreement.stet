@@ -60,6 +60,7 @@ pub proof fn earlier_shares_stay(before: Agreement, after: Agreement, end: Int, 
   require before.is_same_before(after, end), minute < end
 
   claim before.shares_at(minute) == after.shares_at(minute)
+  claim before.changes_at(minute) == after.changes_at(minute)
 
   prove every change in before.changes {
     if change.start < end {

@@ -55,8 +55,10 @@ spec fn follow(offers: [Offer], turn: Turn) -> Bool {
     }
 }
 
+spec fn Gap.has(self, minute: Int) -> Bool { @span.start <= minute < @span.end }
+
 spec fn is_listed(gaps: [Gap], minute: Int) -> Bool {
-  any gap in gaps { gap.span.start <= minute < gap.span.end }
+  any gap in gaps { gap.has(minute) }
 }
 
 spec fn is_in_order(gaps: [Gap]) -> Bool {
@@ -169,6 +171,67 @@ pub fn find(
   gaps
 }
 
+// A minute's offers, with their order and their balances, aren't altered by changes of shares that
+// start after it. Nor do they depend on the window, which may reach past those changes.
+pub proof fn later_changes_alter_no_offer(
+  calendar: Calendar,
+  available: [Hours],
+  before: Agreement,
+  after: Agreement,
+  first: Search,
+  second: Search,
+  minute: Int,
+) {
+  require before.is_same_before(after, minute + 1)
+  require first.history_start == second.history_start, first.now == second.now
+
+  claim if find(calendar, available, before, first) returns was {
+    if find(calendar, available, after, second) returns became {
+      every old_gap in was {
+        every new_gap in became {
+          if old_gap.has(minute) and new_gap.has(minute) { old_gap.offers == new_gap.offers }
+        }
+      }
+    }
+  }
+
+  facts = Facts {
+    calendar,
+    available,
+    agreement: before,
+    start: first.history_start,
+    now: first.now,
+  }
+
+  changed = Facts { ..facts, agreement: after }
+  turns.earlier_turns_stay(facts, after, minute + 1, minute)
+  if find(calendar, available, before, first) returns was {
+    if find(calendar, available, after, second) returns became {
+      prove every gap in was {
+        if gap.has(minute) { follow(gap.offers, facts.turn_for(minute)) }
+      } by {
+        prove is_listed(was, gap.span.start)
+        one_turn_per_gap(facts, first.window, gap, minute)
+      }
+
+      prove every gap in became {
+        if gap.has(minute) { follow(gap.offers, changed.turn_for(minute)) }
+      } by {
+        prove is_listed(became, gap.span.start)
+        one_turn_per_gap(changed, second.window, gap, minute)
+      }
+
+      prove every old_gap in was {
+        every new_gap in became {
+          if old_gap.has(minute) and new_gap.has(minute) { old_gap.offers == new_gap.offers }
+        }
+      } by {
+        turn_decides_offers(old_gap.offers, new_gap.offers, facts.turn_for(minute))
+      }
+    }
+  }
+}
+
 fn rank(is_available: [Bool], ledger: Ledger, shares: Weights) -> List<Offer> {
   require shares.size == is_available.size
 
@@ -218,4 +281,29 @@ proof fn first_offer_is_proposal(offers: [Offer], turn: Turn) {
   claim turn.proposal() == offers.first()?.sibling
 
   if offers.first() is some(first) { prove turn.asks_first(first.sibling) }
+}
+
+proof fn one_turn_per_gap(facts: Facts, window: Span, gap: Gap, minute: Int) {
+  decreases minute - gap.span.start
+  require facts.start <= gap.span.start, gap.is_rightly_cut(facts, window), gap.has(minute)
+
+  claim facts.latest_cut(minute) == facts.latest_cut(gap.span.start)
+
+  if minute > gap.span.start { one_turn_per_gap(facts, window, gap, minute - 1) }
+}
+
+proof fn turn_decides_offers(first: [Offer], second: [Offer], turn: Turn) {
+  require follow(first, turn), follow(second, turn)
+
+  claim first == second
+
+  prove every offer in first {
+    is_offered(first, offer.sibling) and turn.is_free[offer.sibling] and second.has(offer)
+  }
+
+  prove every offer in second {
+    is_offered(second, offer.sibling) and turn.is_free[offer.sibling] and first.has(offer)
+  }
+
+  same_members_sorted(first, second, (a, b) => turn.asks_before(a.sibling, b.sibling))
 }

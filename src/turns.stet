@@ -208,3 +208,61 @@ pub proof fn credit_grows_outside_gaps(facts: Facts, from: Int, to: Int, cover: 
 
   if from < to { credit_grows_outside_gaps(facts, from, to - 1, cover) }
 }
+
+// ## Later changes of shares
+
+pub proof fn earlier_turns_stay(facts: Facts, changed: Agreement, first_change: Int, minute: Int) {
+  require facts.agreement.is_same_before(changed, first_change), minute < first_change
+
+  claim identical(facts.turn_for(minute), Facts { ..facts, agreement: changed }.turn_for(minute))
+
+  cut = facts.latest_cut(minute)
+  latest_cut_stays(facts, changed, first_change, minute)
+  planned_credit_stays(facts, changed, first_change, cut)
+  turn_stays(facts, changed, first_change, cut, facts.planned_credit(cut))
+}
+
+proof fn latest_cut_stays(facts: Facts, changed: Agreement, first_change: Int, minute: Int) {
+  decreases minute - facts.start
+  require facts.agreement.is_same_before(changed, first_change), minute < first_change
+
+  claim facts.latest_cut(minute) == Facts { ..facts, agreement: changed }.latest_cut(minute)
+
+  agreement.earlier_shares_stay(facts.agreement, changed, first_change, minute)
+  if minute > facts.start { latest_cut_stays(facts, changed, first_change, minute - 1) }
+}
+
+proof fn turn_stays(
+  facts: Facts,
+  changed: Agreement,
+  first_change: Int,
+  minute: Int,
+  credit: List<Weights>,
+) {
+  require facts.agreement.is_same_before(changed, first_change), minute < first_change
+
+  claim identical(
+    facts.turn(minute, credit),
+    Facts { ..facts, agreement: changed }.turn(minute, credit),
+  )
+
+  agreement.earlier_shares_stay(facts.agreement, changed, first_change, minute)
+  ledger.owed_history_stays(
+    facts.calendar, facts.agreement, changed, first_change, facts.start, minute,
+  )
+}
+
+proof fn planned_credit_stays(facts: Facts, changed: Agreement, first_change: Int, end: Int) {
+  decreases end - facts.start
+  require facts.agreement.is_same_before(changed, first_change), end <= first_change
+
+  claim facts.planned_credit(end) == Facts { ..facts, agreement: changed }.planned_credit(end)
+
+  if end > facts.start {
+    cut = facts.latest_cut(end - 1)
+    latest_cut_stays(facts, changed, first_change, end - 1)
+    planned_credit_stays(facts, changed, first_change, end - 1)
+    planned_credit_stays(facts, changed, first_change, cut)
+    turn_stays(facts, changed, first_change, cut, facts.planned_credit(cut))
+  }
+}
