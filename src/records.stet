@@ -38,6 +38,19 @@ pub fn load(me: Sibling, edit tx: Tx) -> Records {
 
 // The result is only complete for the minutes of `period`.
 pub fn Records.calendar(self, period: Span) -> Calendar {
+  // A sibling's hours are those of their own visits, and the helpers' are those of the shifts.
+  claim result.visits.size == @siblings.size
+  claim every at, sibling in @siblings {
+    every minute: Int {
+      result.visits[at].has(minute)
+        == any visit in @visits { visit.member_id == sibling.id and visit.has(minute) }
+    }
+  }
+
+  claim every minute: Int {
+    result.shifts.has(minute) == any shift in @confirmed_shifts { shift.has(minute) }
+  }
+
   Calendar {
     // Periods of need that follow each other are separate gaps, so they can go to different
     // siblings.
@@ -53,6 +66,10 @@ pub fn Records.calendar(self, period: Span) -> Calendar {
 // Returns each sibling's availability in `period`.
 pub fn Records.availability(self, period: Span) -> List<Hours> {
   @siblings.map(sibling => Hours.of(@scheduled(:availability, period, sibling.id)))
+}
+
+spec fn Stay.has(self, minute: Int) -> Bool {
+  @starts_at.seconds() < (minute + 1) * 60 <= @ends_at.seconds()
 }
 
 fn Stay.span(self) -> Span {

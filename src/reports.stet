@@ -10,9 +10,9 @@ import ./access { Sibling }
 import ./gaps { Gap, Search }
 import ./horizon { Days }
 import ./hours { Span }
-import ./ledger
+import ./ledger { Ledger }
 import ./local_time { Stamp, minute_of }
-import ./records { Records }
+import ./records { Named, Records }
 
 // These aren't `query` routes, so that they give back their connection before they compute.
 pub fn add_routes(edit router: http.Router<Text>) {
@@ -58,7 +58,31 @@ fn show_balances(me: Sibling, request: http.Request, query: Through) -> Balances
   request.compute(() => balances(family, Span { start: family.limits.first_minute(), end }))
 }
 
+spec fn Balances.shows(self, totals: Ledger, siblings: [Named]) -> Bool {
+  @day_center_minutes == totals.at_day_center
+    and @sibling_minutes == totals.by_siblings
+    and @helper_minutes == totals.by_helpers
+    and @uncovered_minutes == totals.uncovered
+    and @needed_minutes
+      == @day_center_minutes + @sibling_minutes + @helper_minutes + @uncovered_minutes
+    and @siblings.size == siblings.size
+    and every at, shown in @siblings {
+      shown.sibling_id == siblings[at].id
+        and totals.credited.minutes.get(at) == shown.credited_minutes
+        and totals.owed.minutes.get(at) == shown.owed_minutes
+        and shown.balance_minutes == shown.credited_minutes - shown.owed_minutes
+        and (shown.standing == :ahead) == (shown.credited_minutes > shown.owed_minutes)
+        and (shown.standing == :behind) == (shown.credited_minutes < shown.owed_minutes)
+    }
+}
+
 fn balances(family: Records, period: Span) -> Balances {
+  claim if family.calendar(period) returns calendar {
+    if ledger.add_up(calendar, family.agreement, period) returns added {
+      result.shows(added, family.siblings)
+    }
+  }
+
   totals = ledger.add_up(family.calendar(period), family.agreement, period)
   Balances {
     until: family.limits.stamp(period.end),
@@ -133,6 +157,16 @@ fn find_gaps(family: Records, search: Search) -> GapList {
 }
 
 fn view(family: Records, gap: Gap) -> GapView {
+  claim result.starts_at.moment.seconds() == gap.span.start * 60
+    and result.ends_at.moment.seconds() == gap.span.end * 60
+    and result.minutes == gap.span.end - gap.span.start
+
+  claim result.proposed_sibling_id == result.offers.first()?.sibling_id
+  claim result.offers.size == gap.offers.size and every at, offer in gap.offers {
+    family.siblings.get(offer.sibling)?.id == result.offers[at].sibling_id
+      and result.offers[at].balance_minutes == offer.balance
+  }
+
   offers = gap.offers.map(offer => {
     sibling = family.siblings[offer.sibling]
     OfferView { sibling_id: sibling.id, name: sibling.name, balance_minutes: offer.balance }

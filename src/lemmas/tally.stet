@@ -1,3 +1,4 @@
+// How a history's total follows from its pools.
 part of tally
 
 proof fn pool_grows(history: [Weights], weights: Weights, added: Int, other: Weights) {
