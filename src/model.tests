@@ -1,5 +1,5 @@
 // A plain model of NOTES.md, which uses none of the program's code. model_rules.tests compares the
-// calculation with it.
+// calculation with it, and model_server.tests the whole server.
 
 // A stretch of time in which nothing changes. The lists have an item for each sibling.
 pub data Slot {

@@ -1,6 +1,8 @@
 import keys
 import server/scenarios { Reply, wait }
-import ./scenes { Trio, new_family, test_keys, with_server }
+import ./scenes {
+  Trio, new_family, operator, schedule_body, test_keys, times, with_server, with_token,
+}
 
 with scenarios
 with Keys, keys.KeyChecks = test_keys()
@@ -142,5 +144,39 @@ test "reports are of two weeks unless asked, and stay within the family's days" 
     for path in ["/gaps?from=9999-12-31", "/gaps?to=2029-03-02", "/balances?through=2022-02-28"] {
       expect ann.client.get(path).status() == 400
     }
+  })
+}
+
+test "balances and offers count from the first day that a family may record" {
+  with_server(() => {
+    Trio { ann, ben, .. } = new_family()
+    first_hour = schedule_body("need", "00:00", "01:00", `"last_day": "2027-03-01"`)
+    _ = ann.client.post("/schedules", first_hour.replace("2027", "2022"))
+    _ = ann.client.post(
+      "/visits",
+      times("03-01T00:00", "03-01T01:00").finish().replace("2027", "2022"),
+    )
+    expect each_siblings(ann.client.get("/balances"), "balance_minutes") == [40, -20, -20]
+
+    _ = ann.schedule("need", "10:00", "12:00")
+    for sibling in [ann, ben] { _ = sibling.schedule("availability", "00:00", "00:00") }
+    gaps = ann.client.get("/gaps?to=2027-03-01")
+    expect listed(gaps) == ["03-01T10:00 to 12:00 for Ben Okafor"]
+    expect [0, 1].map(at => gaps.int_at("items.0.offers.{at}.balance_minutes")) == [-20, 40]
+  })
+}
+
+test "the opening shares go to the siblings that they were given to" {
+  with_server(() => {
+    siblings = `[{"name": "Eva", "share": 3}, {"name": "Ada", "share": 0}, {"name": "Bo"}]`
+    added = operator()
+      .post("/families", `{"name": "Lind", "time_zone": "UTC", "siblings": ` + siblings + "}")
+    id = added.int_at("siblings.0.id")
+    eva = with_token("Eva", operator().post("/siblings/{id}/token", "").text_at("token"))
+    _ = eva.post("/schedules", schedule_body("need", "07:00", "08:00"))
+
+    balances = eva.get("/balances")
+    expect [0, 1, 2].map(at => balances.text_at("siblings.{at}.name")) == ["Eva", "Ada", "Bo"]
+    expect each_siblings(balances, "owed_minutes") == [45, 0, 15]
   })
 }

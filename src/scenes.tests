@@ -28,11 +28,11 @@ pub data Person { id: Int, client: TestClient }
 pub data Trio { ann: Person, ben: Person, cat: Person }
 
 // Adds a family of three siblings. London's clocks show UTC until 2027-03-28.
-pub fn new_family(name: Str = "Okafor") -> Trio {
+pub fn new_family(name: Str = "Okafor", time_zone: Str = "Europe/London") -> Trio {
   siblings = ["Ann", "Ben", "Cat"].map(first => "\{\"name\": \"{first} {name}\"}").join(",")
   added = operator().post(
     "/families",
-    "\{\"name\": \"{name}\", \"time_zone\": \"Europe/London\", \"siblings\": [{siblings}]}",
+    "\{\"name\": \"{name}\", \"time_zone\": \"{time_zone}\", \"siblings\": [{siblings}]}",
   )
 
   [ann, ben, cat] = [0, 1, 2].map(at => {

@@ -1,0 +1,116 @@
+// A plain model of a family's records, which says what holds in each minute. Like model.tests, it
+// uses none of the program's code, and not even the time zone library.
+import time { Date }
+import ./model { Slot }
+
+// Clocks that change from one offset to another, in minutes. If a country changes its rules, its
+// row has to follow.
+pub table Clocks    | time_zone: Str        | changes_at: Str        | before: Int | after: Int {
+  skip_an_hour      | "Europe/London"       | "2027-03-28T01:00:00Z" | 0           | 60
+  repeat_an_hour    | "Europe/London"       | "2027-10-31T01:00:00Z" | 60          | 0
+  skip_first_hour   | "America/Havana"      | "2028-03-12T05:00:00Z" | -300        | -240
+  repeat_first_hour | "America/Havana"      | "2027-11-07T05:00:00Z" | -240        | -300
+  skip_last_hour    | "America/Nuuk"        | "2027-03-28T01:00:00Z" | -120        | -60
+  repeat_last_hour  | "America/Santiago"    | "2027-04-04T03:00:00Z" | -180        | -240
+  repeat_half_hour  | "Australia/Lord_Howe" | "2027-04-03T15:00:00Z" | 660         | 630
+  stay              | "Asia/Kathmandu"      | "2028-02-29T00:00:00Z" | 345         | 345
+}
+
+pub fn parse_minute(text: Str) -> Int { (time.parse(text) else panic("not a time")).seconds() / 60 }
+
+// Days are counted from 1970.
+pub fn date(day: Int) -> Date {
+  Date { year: 1970, month: 1, day: 1 }.plus_days(day) else panic("not a day")
+}
+
+// The latest time that the clocks have shown. It stands still while they repeat themselves.
+fn Clocks.reached(self, change: Int, minute: Int) -> Int {
+  if minute < change { minute + @before } else { max(minute + @after, change - 1 + @before) }
+}
+
+// `who` counts only for availability. A weekday is 0 for Monday, and times are minutes of the day.
+pub data Schedule {
+  id: Int,
+  kind: Text,
+  who: Int,
+  first_day: Int,
+  last_day: Int?,
+  weekdays: List<Int>,
+  skipped_days: List<Int>,
+  start_time: Int,
+  end_time: Int,
+}
+
+// Returns the day on which the period that has this local minute started.
+fn Schedule.period_at(self, local: Int) -> Int? {
+  (day, elapsed) = ((local - @start_time) / 1_440, (local - @start_time) % 1_440)
+  length = @end_time - @start_time + if @end_time > @start_time { 0 } else { 1_440 }
+  runs = @first_day <= day <= (@last_day else day)
+    and @weekdays.has((day + 3) % 7)
+    and not @skipped_days.has(day)
+
+  if runs and elapsed < length { day } else { none }
+}
+
+// A sibling's visit or a helper's shift.
+pub data Stay { id: Int, who: Int, start: Int, end: Int, is_confirmed: Bool = false }
+
+pub data Change { start: Int, shares: List<Int> }
+
+// The model covers a week, in the middle of which the clocks change.
+pub const days_in_all = 7
+
+pub data Records {
+  clocks: Clocks,
+  clocks_change: Int,
+  schedules: List<Schedule> = [],
+  visits: List<Stay> = [],
+  shifts: List<Stay> = [],
+  changes: List<Change> = [],
+}
+
+pub fn Records.new(clocks: Clocks) -> Records {
+  Records { clocks, clocks_change: parse_minute(clocks.changes_at) }
+}
+
+fn Records.local(self, minute: Int) -> Int { @clocks.reached(@clocks_change, minute) }
+pub fn Records.day_of(self, minute: Int) -> Int { @local(minute) / 1_440 }
+pub fn Records.first_day(self) -> Int { @day_of(@clocks_change) - days_in_all / 2 }
+
+// Returns the first minute at which the clocks have reached this time.
+pub fn Records.minute_at(self, day: Int, time_of_day: Int = 0) -> Int {
+  wanted = day * 1_440 + time_of_day
+  var minute = wanted - max(@clocks.before, @clocks.after)
+  while @local(minute) < wanted { minute += 1 }
+
+  minute
+}
+
+pub fn Records.slots(self) -> List<Slot> {
+  (start, end) = (@minute_at(@first_day()), @minute_at(@first_day() + days_in_all))
+  List.filled_by(end - start, at => @slot(start + at))
+}
+
+fn Records.slot(self, minute: Int) -> Slot {
+  (local, previous) = (@local(minute), @local(minute - 1))
+  running = @schedules.filter(schedule => schedule.period_at(local) is not none)
+  started = @changes.filter(change => change.start <= minute)
+  Slot {
+    start: minute,
+    end: minute + 1,
+    is_needed: running.any(each => each.kind == "need"),
+    is_same_need: running.any(
+      each => each.kind == "need" and each.period_at(previous) == each.period_at(local)
+    ),
+    is_at_day_center: running.any(each => each.kind == "day_center"),
+    has_helper: @shifts.any(shift => shift.is_confirmed and shift.start <= minute < shift.end),
+    is_visiting: [0, 1, 2].map(
+      who => @visits.any(visit => visit.who == who and visit.start <= minute < visit.end)
+    ),
+    is_available: [0, 1, 2].map(
+      who => running.any(each => each.kind == "availability" and each.who == who)
+    ),
+    shares: started.max_by(change => change.start)?.shares else [1, 1, 1],
+    has_new_shares: @changes.any(change => change.start == minute),
+  }
+}

@@ -1,0 +1,291 @@
+// Has a family act at random on both the real server and the model, and compares their reports.
+import json
+import keys
+import random { Rng }
+import server/scenarios { Reply, move_clock }
+import ./model { Slot }
+import ./model_records { Change, Clocks, Records, Schedule, Stay, date, days_in_all, parse_minute }
+import ./scenes { Person, new_family, test_keys, with_server }
+
+with scenarios
+with Keys, keys.KeyChecks = test_keys()
+
+test "the reports agree with the model, whatever is recorded and however the clocks change" {
+  set_time_limit(120s)
+  clocks = each(Clocks.all)
+  seed = Int(clocks) * 100 + each(0..5)
+  with_server(() => {
+    var family = Family(clocks, seed)
+    for _ in 0..4 {
+      for _ in 0..15 { family.act() }
+
+      slots = family.records.slots()
+      family.check_balances(slots)
+      family.check_gaps(slots)
+    }
+  })
+}
+
+type Family { rng: Rng, records: Records, now: Int, siblings: List<Person>, helpers: List<Person> }
+
+fn Family.new(clocks: Clocks, seed: Int) -> Family {
+  records = Records(clocks)
+  now = records.minute_at(records.first_day() + 1)
+  move_clock(1m * (now - parse_minute("2027-03-01T09:00:00Z")))
+
+  // Another family's records must make no difference, and it keeps ids apart from positions.
+  _ = new_family("Lind").ann.schedule("need", "00:00", "00:00")
+
+  trio = new_family("Okafor", clocks.time_zone)
+  helpers = ["Rosa", "Mira"].map(name => trio.ann.new_helper(name))
+  Family {
+    rng: random.new(u64(seed)),
+    records,
+    now,
+    siblings: [trio.ann, trio.ben, trio.cat],
+    helpers,
+  }
+}
+
+// ## What the family does
+
+fn Family.act(edit self) {
+  match @rng.below(26) {
+    0..=7 => @add_schedule()
+    8 => @replace_schedule()
+    9 => @delete_schedule()
+    10..=14 => @add_visit()
+    15 => @delete_visit()
+    16..=18 => @book_shift()
+    19 => @cancel_shift()
+    20 => @replace_helper()
+    21 | 22 => @set_shares()
+    23 => @withdraw_shares()
+    else => @let_time_pass()
+  }
+}
+
+fn Family.any_day(edit self) -> Int { @records.first_day() + @rng.below(days_in_all) }
+
+// Most are from a short list, so that periods touch, and start or end as the clocks change.
+fn Family.any_time(edit self) -> Int {
+  usual = [0, 30, 60, 105, 120, 480, 1_020, 1_380, 1_410]
+  usual.get(@rng.below(13)) else @rng.below(1_440)
+}
+
+fn Family.any_schedule(edit self, id: Int, kind: Str, who: Int) -> Schedule {
+  first_day = min(@any_day(), @any_day())
+  last_day: Int? = if @rng.below(2) == 0 { first_day + @rng.below(6) } else { none }
+  days_off = [@rng.below(10), @rng.below(10)]
+  weekdays = [0, 1, 2, 3, 4, 5, 6].filter(day => not days_off.has(day))
+  skipped_days = [@any_day()].filter(day => first_day <= day <= (last_day else day))
+  (start_time, end_time) = (@any_time(), @any_time())
+  Schedule { id, kind, who, first_day, last_day, weekdays, skipped_days, start_time, end_time }
+}
+
+const weekday_names: List<Text> = ["mon", "tue", "wed", "thu", "fri", "sat", "sun"]
+
+fn clock_time(minutes: Int) -> Text { "{(minutes / 60).zero_pad(2)}:{(minutes % 60).zero_pad(2)}" }
+
+fn schedule_body(schedule: Schedule) -> Text {
+  fields = json.object()
+    .text("kind", schedule.kind)
+    .put("first_day", date(schedule.first_day))
+    .put("weekdays", schedule.weekdays.map(day => copy weekday_names[day]))
+    .put("skipped_days", schedule.skipped_days.map(date))
+    .text("start_time", clock_time(schedule.start_time))
+    .text("end_time", clock_time(schedule.end_time))
+
+  if schedule.last_day is some(day) {
+    fields.put("last_day", date(day)).finish()
+  } else {
+    fields.finish()
+  }
+}
+
+fn Family.add_schedule(edit self) {
+  kind = ["need", "need", "need", "day_center"].get(@rng.below(8)) else "availability"
+  who = @rng.below(3)
+  var schedule = @any_schedule(0, kind, who)
+  schedule.id = @siblings[who].client.post("/schedules", schedule_body(schedule)).int_at("id")
+  @records.schedules.push(schedule)
+}
+
+fn Family.replace_schedule(edit self) {
+  before = take_any(edit @rng, edit @records.schedules) else return
+  after = @any_schedule(before.id, before.kind, before.who)
+  expect @siblings[after.who].client.put("/schedules/{after.id}", schedule_body(after)).status()
+    == 200
+  @records.schedules.push(after)
+}
+
+fn Family.delete_schedule(edit self) {
+  schedule = take_any(edit @rng, edit @records.schedules) else return
+  expect @siblings[schedule.who].client.delete("/schedules/{schedule.id}").status() == 204
+}
+
+fn take_any<T>(edit rng: Rng, edit items: List<T>) -> T? {
+  if items.is_empty() { none } else { items.remove(rng.below(items.size)) }
+}
+
+fn Family.any_stay(edit self, who: Int) -> Stay {
+  (day, time_of_day) = (@any_day(), @any_time())
+  start = @records.minute_at(day, time_of_day)
+  Stay { id: 0, who, start, end: start + max(@any_time(), 1) }
+}
+
+fn times(stay: Stay) -> json.Writer {
+  json.object()
+    .put("starts_at", Moment.from_seconds(stay.start * 60))
+    .put("ends_at", Moment.from_seconds(stay.end * 60))
+}
+
+fn Family.add_visit(edit self) {
+  who = @rng.below(3)
+  var visit = @any_stay(who)
+  visit.id = @siblings[who].client.post("/visits", times(visit).finish()).int_at("id")
+  @records.visits.push(visit)
+}
+
+fn Family.delete_visit(edit self) {
+  visit = take_any(edit @rng, edit @records.visits) else return
+  expect @siblings[visit.who].client.delete("/visits/{visit.id}").status() == 204
+}
+
+fn Family.book_shift(edit self) {
+  helper = @helpers[@rng.below(2)]
+  var shift = @any_stay(helper.id)
+  booked = @siblings[0].client.post("/shifts", times(shift).int("helper_id", helper.id).finish())
+  shift.id = booked.int_at("id")
+  shift.is_confirmed = @rng.below(3) > 0
+  if shift.is_confirmed { expect helper.confirm(booked).status() == 200 }
+  @records.shifts.push(shift)
+}
+
+fn Family.cancel_shift(edit self) {
+  shift = take_any(edit @rng, edit @records.shifts) else return
+  expect @siblings[1].client.delete("/shifts/{shift.id}").status() == 204
+}
+
+fn Family.replace_helper(edit self) {
+  gone = @helpers.remove(0)
+  expect @siblings[2].client.delete("/helpers/{gone.id}").status() == 204
+  for edit shift in @records.shifts {
+    if shift.who == gone.id { shift.end = min(shift.end, @now) }
+  }
+
+  @records.shifts.retain(shift => shift.start < shift.end)
+  @helpers.push(@siblings[2].new_helper("After {gone.id}"))
+}
+
+// Drops any change that's still to start on `day`. Returns when a new one would, if it's not too
+// late.
+fn Family.clear_day(edit self, day: Int) -> Int? {
+  (start, end) = (max(@records.minute_at(day), @now + 1), @records.minute_at(day + 1))
+  @records.changes.retain(change => not start <= change.start < end)
+  if start < end { start } else { none }
+}
+
+data Share is json.Json { sibling_id: Int, share: Int }
+
+fn Family.set_shares(edit self) {
+  day = @any_day()
+  var shares: List<Int> = [@rng.below(4), @rng.below(4), @rng.below(4)]
+  shares[@rng.below(3)] = 1 + @rng.below(9)
+
+  // They needn't be sent in the family's order.
+  sent = [2, 0, 1].map(who => Share { sibling_id: @siblings[who].id, share: shares[who] })
+  reply = @siblings[@rng.below(3)].client.put(
+    "/shares/{date(day)}",
+    json.object().put("shares", sent).finish(),
+  )
+
+  start = @clear_day(day)
+  expect reply.status() == if start is none { 409 } else { 200 }
+  if start is some(minute) { @records.changes.push(Change { start: minute, shares }) }
+}
+
+fn Family.withdraw_shares(edit self) {
+  (day, count) = (@any_day(), @records.changes.size)
+  status = if @clear_day(day) is none {
+    409
+  } else if @records.changes.size < count {
+    204
+  } else {
+    404
+  }
+
+  expect @siblings[1].client.delete("/shares/{date(day)}").status() == status
+}
+
+fn Family.let_time_pass(edit self) {
+  left = @records.minute_at(@records.first_day() + days_in_all) - @now
+  minutes = min(@rng.below(700), left)
+  move_clock(1m * minutes)
+  @now += minutes
+}
+
+// ## The comparison
+
+fn Family.check_balances(edit self, slots: [Slot]) {
+  day = @any_day()
+  for (query, end) in [("", @now), ("?through={date(day)}", @records.minute_at(day + 1))] {
+    (reply, expected) = (@siblings[0].client.get("/balances{query}"), model.outcome(slots, end))
+    expect parse_minute(reply.text_at("until")) == end
+    expect ["needed", "day_center", "sibling", "helper", "uncovered"].map(
+      by => reply.int_at("{by}_minutes")
+    )
+      == [
+        expected.needed,
+        expected.at_day_center,
+        expected.by_siblings,
+        expected.by_helpers,
+        expected.uncovered,
+      ]
+
+    for who, sibling in @siblings {
+      fields = ["sibling_id", "credited_minutes", "owed_minutes", "balance_minutes"]
+      expect fields.map(field => reply.int_at("siblings.{who}.{field}")) == [
+        sibling.id,
+        expected.credited.rounded(who),
+        expected.owed.rounded(who),
+        expected.balance(who),
+      ]
+    }
+  }
+}
+
+fn Family.check_gaps(edit self, slots: [Slot]) {
+  (first, one, another) = (@records.first_day(), @any_day(), @any_day())
+  for (from, to) in [(first, first + days_in_all - 1), (min(one, another), max(one, another))] {
+    reply = @siblings[1].client.get("/gaps?from={date(from)}&to={date(to)}")
+    expect @listed_gaps(reply)
+      == model.gaps_between(slots, @now, @records.minute_at(from), @records.minute_at(to + 1))
+  }
+}
+
+data ListedOffer { sibling_id: Int, balance_minutes: Int }
+
+data ListedGap {
+  starts_at: Text,
+  ends_at: Text,
+  minutes: Int,
+  proposed_sibling_id: Int?,
+  offers: List<ListedOffer>,
+}
+
+data Listed is json.Json { items: List<ListedGap> }
+
+fn Family.listed_gaps(self, reply: Reply) -> List<model.Gap> {
+  listed = json.try_decode<Listed>(reply.body) else panic("not a list of gaps")
+  listed.items.map(gap => {
+    (start, end) = (parse_minute(gap.starts_at), parse_minute(gap.ends_at))
+    expect gap.minutes == end - start and gap.proposed_sibling_id == gap.offers.first()?.sibling_id
+    offers = gap.offers.map(offer => (@position_of(offer.sibling_id), offer.balance_minutes))
+    model.Gap { start, end, offers }
+  })
+}
+
+fn Family.position_of(self, id: Int) -> Int {
+  @siblings.find_where(sibling => sibling.id == id) else panic("not one of the siblings")
+}
