@@ -1,7 +1,8 @@
+import json
 import keys
 import tasks
 import server/scenarios
-import ./scenes { Trio, new_family, test_keys, with_server }
+import ./scenes { Person, Trio, new_family, test_keys, with_server }
 
 with scenarios
 with Keys, keys.KeyChecks = test_keys()
@@ -66,5 +67,42 @@ test "a shift that's booked just as its helper is removed doesn't outlast her" {
     // Whichever comes first, nothing is left.
     expect statuses[1] == 204 and statuses[0] is 201 | 400 and statuses[2] is 201 | 400
     expect ann.client.get("/shifts").int_at("items.size") == 0
+  })
+}
+
+// Follows the pages of a helper's shifts, and returns the ids on each.
+fn own_pages(helper: Person, query: Str) -> List<List<Int>> {
+  var pages = List<List<Int>>(), after = ""
+  loop {
+    page = helper.client.get("/my/shifts?{query}&after={after}")
+    pages.push(List.filled_by(page.int_at("items.size"), at => page.int_at("items.{at}.id")))
+    after = json.parse(page.body).at("next").opt_text() else return pages
+  }
+}
+
+test "a helper's pages have each of her shifts once, in order, even those that start together" {
+  with_server(() => {
+    ann = new_family().ann
+    (rosa, mira) = (ann.new_helper("Rosa"), ann.new_helper("Mira"))
+    var booked = List<(Int, Int)>()
+    for day in [4, 3, 2, 3, 5, 3] {
+      (start, end) = ("03-0{day}T10:00", "03-0{day}T12:00")
+      _ = ann.book(mira, start, end)
+      booked.push((day, ann.book(rosa, start, end).int_at("id")))
+    }
+
+    _ = ann.book(mira, "03-06T10:00", "03-06T12:00")
+    ids = booked.sorted().map(((_, id)) => id)
+    for limit in 1..=7 {
+      expect own_pages(rosa, "limit={limit}") == ids.chunks(limit).map(page => copy page)
+      expect own_pages(rosa, "limit={limit}&from=2027-03-03&to=2027-03-04")
+        == ids[1..5].chunks(limit).map(page => copy page)
+    }
+
+    // Another helper's cursor is only a place in her own list.
+    cursor = mira.client.get("/my/shifts?limit=4").text_at("next")
+    rest = rosa.client.get("/my/shifts?from=2027-03-04&after={cursor}")
+    expect rest.int_at("items.size") == 2 and rest.int_at("items.0.id") == ids[4]
+    expect rosa.client.get("/my/shifts?after=nonsense").status() == 400
   })
 }
