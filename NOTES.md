@@ -14,7 +14,7 @@
 2. A gap is offered first to the available sibling who is furthest behind, and never to one who isn't available.
 3. Changing the shares never alters what was owed before the change.
 4. Overlapping visits split their credit, so the siblings' credited minutes equal the needed minutes that they covered.
-5. A helper sees and confirms only her own shifts.
+5. A helper sees and confirms only her own shifts, and nothing that she's sent depends on another helper's.
 6. No family sees or changes another's records.
 7. A sibling's credited minutes are less than a minute from exact for each different group that they visited in. Their owed minutes are less than a minute from exact for each different set of shares that gives a part to them and to somebody else. With no such group or set, they're exact.
 
@@ -28,6 +28,7 @@
 - A planned visit closes its gap at once, and earns its credit as it passes. If it doesn't happen, its sibling has to delete it.
 - Editing or deleting a schedule, a visit or a shift is a correction, and changes past balances too. To stop a schedule from now on, give it a `last_day`. Its `kind` can't be changed.
 - A shift covers nothing until its helper confirms it, which she can also do afterward.
+- A new shift's id is a random number of 15 digits. Shifts are listed by their start, and then by id.
 - Removing a helper ends her token, and drops the time that she hasn't worked yet.
 - A gap ends where a period of need ends, the shares change, or a sibling becomes or stops being available. It's also cut at the present, and at the edges of the days asked for.
 - A gap that has passed, or that nobody is available for, is listed with no proposal.

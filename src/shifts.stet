@@ -1,4 +1,5 @@
 // The routes for helpers' shifts. A sibling books one, and it counts once its helper confirms it.
+import clock
 import error
 import json { Json }
 import sql { Row }
@@ -68,6 +69,11 @@ fn list_shifts(me: Sibling, edit tx: Tx, days: Days, paging: Paging) -> Page<Shi
 
 data NewShift is Json { helper_id: Int, starts_at: Stamp, ends_at: Stamp }
 
+// Ids from a counter would tell a helper how many shifts were booked between two of hers. These
+// have 15 digits, so JavaScript reads them exactly, and they're clear of those that the counter
+// gave out.
+fn new_id() -> Int { 100_000_000_000_000 + clock.random_id(900_000_000_000_000) }
+
 fn book_shift(me: Sibling, edit tx: Tx, new: NewShift) -> Created<ShiftView> {
   limits = horizon.load(edit tx, me.own_family())
   limits.check_times(Times { starts_at: new.starts_at, ends_at: new.ends_at })
@@ -78,8 +84,8 @@ fn book_shift(me: Sibling, edit tx: Tx, new: NewShift) -> Created<ShiftView> {
   )
 
   added = row.required(tx.execute_one<Shift>("""
-    insert into {me.shifts()} (helper_id, starts_at, ends_at)
-    values ({helper_id}, {new.starts_at.moment}, {new.ends_at.moment}) returning *
+    insert into {me.shifts()} (id, helper_id, starts_at, ends_at)
+    values ({new_id()}, {helper_id}, {new.starts_at.moment}, {new.ends_at.moment}) returning *
     """))
 
   check_quota(row.required(tx.one<Int>("select count(*) from {me.shifts()}")), 100_000, "shifts")

@@ -2,6 +2,7 @@ import json
 import keys
 import tasks
 import server/scenarios
+import server/two_worlds
 import ./scenes { Person, Trio, new_family, test_keys, with_server }
 
 with scenarios
@@ -104,5 +105,31 @@ test "a helper's pages have each of her shifts once, in order, even those that s
     rest = rosa.client.get("/my/shifts?from=2027-03-04&after={cursor}")
     expect rest.int_at("items.size") == 2 and rest.int_at("items.0.id") == ids[4]
     expect rosa.client.get("/my/shifts?after=nonsense").status() == 400
+  })
+}
+
+test "a helper can't tell that another has shifts, by any page, id or refusal" {
+  set_time_limit(5m)
+  two_worlds.run(with_server, worlds => {
+    ann = new_family().ann
+    (rosa, mira) = (ann.new_helper("Rosa"), ann.new_helper("Mira"))
+    _ = ann.schedule("need", "08:00", "20:00")
+    earlier = ann.book(rosa, "03-03T10:00", "03-03T12:00")
+
+    // Mira's shifts come before, beside, between and after Rosa's.
+    hidden = worlds.secretly(owner: mira.client, outsiders: [rosa.client], () => {
+      for day in [2, 3, 4, 6] {
+        _ = mira.confirm(ann.book(mira, "03-0{day}T10:00", "03-0{day}T12:00"))
+      }
+
+      ann.book(mira, "03-05T10:00", "03-05T12:00")
+    })
+
+    later = ann.book(rosa, "03-05T10:00", "03-05T12:00")
+    expect own_pages(rosa, "limit=1") == [[earlier.int_at("id")], [later.int_at("id")]]
+    expect own_pages(rosa, "limit=2").size == 1
+    expect rosa.confirm(hidden).status() == 404
+    expect rosa.confirm(earlier).status() == 200
+    worlds.also_get(["/my/shifts?from=2027-03-04&to=2027-03-04&limit=1"])
   })
 }
