@@ -1,11 +1,30 @@
 import keys
 import server/access_test { Customer }
+import server/db { Schema }
 import server/scenarios
 import server/test_db
-import ./scenes { Trio, new_family, schedule_body, test_keys, with_server }
+import ./database
+import ./main
+import ./scenes { Trio, new_family, schedule_body, test_keys }
 
 with scenarios
 with Keys, keys.KeyChecks = test_keys()
+
+// The test repeats its requests on new servers, and knows an id only by its value. If a schedule
+// that it has added has the same id as a member, it doesn't add that schedule again, and its PUT
+// gets 404.
+fn with_distinct_ids(scene: fn()) {
+  test_db.run(
+    main.main,
+    database.Migrations.steps,
+    inserts: [
+      "alter sequence member_id_seq restart with 20000",
+      "alter sequence schedule_id_seq restart with 30000",
+      "alter sequence visit_id_seq restart with 40000",
+    ],
+    scene,
+  )
+}
 
 fn set_up_family(name: Str) -> Customer {
   family = new_family(name)
@@ -25,6 +44,8 @@ fn set_up_family(name: Str) -> Customer {
   _ = rosa.confirm(ann.book(rosa, "03-02T10:00", "03-02T12:00"))
   _ = ann.book(rosa, "03-03T10:00", "03-03T12:00")
   _ = spare.confirm(ann.book(spare, "03-04T10:00", "03-04T12:00"))
+  _ = ann.book(spare, "02-28T10:00", "02-28T12:00")
+  _ = rosa.client.get("/my/shifts?after={rosa.client.get("/my/shifts?limit=1").text_at("next")}")
   _ = family.set_shares("04-05", [2, 1, 1])
 
   Customer {
@@ -43,7 +64,7 @@ fn set_up_family(name: Str) -> Customer {
 test "each route keeps families apart, and a helper to her own shifts" {
   set_time_limit(10m)
   access_test.run(
-    with_server,
+    with_distinct_ids,
     set_up_family,
     [
       :untested("/families"),  // Only the operator calls these two, as families.tests checks.

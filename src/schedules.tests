@@ -36,6 +36,28 @@ test "siblings see each other's availability, but change only their own" {
   })
 }
 
+test "a correction can be sent again, but not by another family or once the schedule is deleted" {
+  with_server(() => {
+    (ann, stranger) = (new_family().ann, new_family("Lind").ann)
+    path = "/schedules/{ann.schedule("day_center", "12:00", "14:00").int_at("id")}"
+    body = schedule_body("day_center", "12:00", "15:00", `"weekdays": ["mon", "wed"]`)
+    first = ann.client.put(path, body)
+    expect first.status() == 200
+
+    with_key = ann.client.with_header("idempotency-key", "k")
+    for client in [ann.client, with_key, with_key] {
+      again = client.put(path, body)
+      expect again.status() == 200 and again.body == first.body
+    }
+
+    expect stranger.client.put(path, body.replace("15:00", "16:00")).status() == 404
+    expect ann.client.get("/schedules").json_at("items.0") == first.body
+
+    expect ann.client.delete(path).status() == 204
+    expect ann.client.put(path, body).status() == 404
+  })
+}
+
 test "a schedule that makes no sense is refused, by the field that's wrong" {
   with_server(() => {
     ann = new_family().ann

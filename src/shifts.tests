@@ -56,6 +56,18 @@ test "a helper who's removed keeps the time that she has worked, and no more" {
   })
 }
 
+test "a helper who's removed can't list or confirm even the shifts that are kept" {
+  with_server(() => {
+    ann = new_family().ann
+    rosa = ann.new_helper("Rosa")
+    shift = ann.book(rosa, "02-28T08:00", "02-28T12:00")
+
+    _ = ann.client.delete("/helpers/{rosa.id}")
+    expect rosa.client.get("/my/shifts").status() == 401 and rosa.confirm(shift).status() == 401
+    expect ann.client.get("/shifts").json_at("items.0.is_confirmed") == "false"
+  })
+}
+
 test "a shift that's booked just as its helper is removed doesn't outlast her" {
   with_server(() => {
     Trio { ann, ben, .. } = new_family()
