@@ -61,20 +61,6 @@ pub proof fn earlier_shares_stay(before: Agreement, after: Agreement, end: Int, 
 
   claim before.shares_at(minute) == after.shares_at(minute)
   claim before.changes_at(minute) == after.changes_at(minute)
-
-  prove every change in before.changes {
-    if change.start < end {
-      before.changes.filter(each => each.start < end).has(change) and after.changes.has(change)
-    }
-  }
-
-  prove every change in after.changes {
-    if change.start < end {
-      after.changes.filter(each => each.start < end).has(change) and before.changes.has(change)
-    }
-  }
-
-  prove after.gives(minute, before.shares_at(minute))
 }
 
 // Returns the agreement without the changes that start at `end` or later.

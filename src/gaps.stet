@@ -130,11 +130,12 @@ pub fn find(
       is_listed(gaps, minute) == (window.start <= minute < at and calendar.is_gap(minute))
     }
 
+    // Each step starts at a cut, so it adds a whole gap or none.
     invariant at == window.end or facts.is_cut(at)
     invariant is_in_order(gaps) and every gap in gaps { gap.span.end <= at }
-    invariant every gap in gaps { gap.is_rightly_cut(facts, window) }
     invariant gaps.size == facts.gap_count(window.start, at) and gaps.size <= max(most, 0)
-    invariant every gap in gaps { follow(gap.offers, facts.turn_for(gap.span.start)) }
+
+    // The ledger has every minute before `at`, with each proposal counted as taken.
     invariant ledger.credited.history == facts.planned_credit(at)
     invariant ledger.owed.history == owed_history(calendar, agreement, history_start, at)
 
@@ -150,7 +151,6 @@ pub fn find(
 
       proof turns.gap_counts_once(facts, window, span)
       spec turn = facts.turn(at, facts.planned_credit(at))
-      prove follow(offers, turn)
       proof first_offer_is_proposal(offers, turn)
       proof turns.credit_grows_in_gap(facts, at, span.end)
       proof owed_grows(calendar, agreement, history_start, at, span.end, cover, shares)
@@ -213,6 +213,8 @@ pub proof fn later_changes_alter_no_offer(
         if gap.has(minute) { follow(gap.offers, facts.turn_for(minute)) }
       } by {
         prove is_listed(was, gap.span.start)
+
+        // In both lists, the gap's turn is also that of `minute`, wherever the window has cut it.
         one_turn_per_gap(facts, first.window, gap, minute)
       }
 

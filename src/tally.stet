@@ -52,8 +52,6 @@ pub fn split(minutes: Int, weights: Weights) -> List<Int> {
   for at, weight in weights {
     invariant parts.size == at and 0 <= carry < whole
     invariant parts.sum() * whole + carry == minutes * weights[..at].sum() + whole / 2
-    invariant every i in 0..at { parts[i] >= 0 and (weights[i] > 0 or parts[i] == 0) }
-    invariant every i in 0..at { parts[i] == part_of(minutes, weights, i) }
 
     prove parts.sum() == running_total(minutes, weights, at)
     due = minutes * weight + carry
@@ -146,7 +144,6 @@ pub proof fn rounding_is_bounded(history: [Weights], sibling: Int, per_minute: I
   if history.first() is some(first) {
     others = history[1..].filter(each => each != first)
     rounding_is_bounded(others, sibling, per_minute)
-    prove history.filter(each => each != first) == others
     exact_total_by_pool(history, first, sibling, per_minute)
     part_is_near(history.count(each => each == first), first, sibling, per_minute)
   }

@@ -38,20 +38,12 @@ proof fn total_grows_by_a_minute(history: [Weights], weights: Weights, sibling: 
     others = history[1..].filter(each => each != first)
     total_grows_by_a_minute(others, weights, sibling)
     prove (history + [weights])[1..] == history[1..] + [weights]
-    prove (history + [weights])[1..].filter(each => each != first)
-      == if weights == first { others } else { others + [weights] }
     prove if weights != first { others.count(each => each == weights) == pool } by {
       pool_is_kept(history[1..], first, weights)
     }
 
     prove (history + [weights]).count(each => each == first)
       == history.count(each => each == first) + Int(weights == first)
-    prove total_of(history + [weights], sibling)
-      == part_of((history + [weights]).count(each => each == first), first, sibling)
-        + total_of(if weights == first { others } else { others + [weights] }, sibling)
-  } else {
-    prove part_of(0, weights, sibling) == 0
-    prove total_of(history + [weights], sibling) == part_of(1, weights, sibling)
   }
 }
 
@@ -87,12 +79,8 @@ proof fn part_is_near(minutes: Int, weights: Weights, sibling: Int, per_minute: 
 
   if 0 <= sibling < weights.size {
     (whole, part) = (weights.sum(), part_of(minutes, weights, sibling))
-    prove weights[..sibling + 1].sum() == weights[..sibling].sum() + weight
     error = part * whole - minutes * weight
     prove error.abs() < whole
     prove if weight == 0 or weight >= whole { error == 0 }
-    prove per_minute == whole * unit and unit >= 1
-    prove part * per_minute - minutes * (weight * unit) == error * unit
-    prove (error * unit).abs() <= (whole - 1) * unit
   }
 }

@@ -15,19 +15,11 @@ pub proof fn gap_counts_once(facts: Facts, window: Span, span: Span) {
     first = max(span.start, window.start)
     count_grows(
       window.start,
-      first,
-      first + 1,
-      minute => facts.starts_gap(window.start, minute),
-      true,
-    )
-    count_grows(
-      window.start,
       first + 1,
       span.end,
       minute => facts.starts_gap(window.start, minute),
       false,
     )
-    range_list_join(window.start, span.end, window.end)
   }
 }
 
@@ -35,16 +27,6 @@ pub proof fn no_gap_counts_nothing(facts: Facts, window: Span, span: Span) {
   require every minute in span.start..span.end { not facts.calendar.is_gap(minute) }
 
   claim facts.gap_count(window.start, span.end) == facts.gap_count(window.start, span.start)
-
-  if span.end > window.start {
-    count_grows(
-      window.start,
-      max(span.start, window.start),
-      span.end,
-      minute => facts.starts_gap(window.start, minute),
-      false,
-    )
-  }
 }
 
 // ## How the planned credit grows over minutes that are all alike
@@ -128,7 +110,6 @@ proof fn turn_stays(
     Facts { ..facts, agreement: changed }.turn(minute, credit),
   )
 
-  agreement.earlier_shares_stay(facts.agreement, changed, first_change, minute)
   ledger.owed_history_stays(
     facts.calendar, facts.agreement, changed, first_change, facts.start, minute,
   )
