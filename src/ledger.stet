@@ -49,6 +49,8 @@ pub fn Ledger.record(edit self, minutes: Int, cover: Cover, shares: Weights) {
 // that come after it, so they can't affect it.
 pub fn add_up(calendar: Calendar, agreement: Agreement, period: Span) -> Ledger {
   claim result.has_totals(calendar, period.start, period.end)
+  claim result.credited.minutes.sum() == result.by_siblings
+  claim result.owed.minutes.sum() == result.by_siblings + result.uncovered
 
   // Each sibling is credited by who was there in each minute, and owes by that minute's shares.
   claim result.credited.minutes.size == result.owed.minutes.size == calendar.visits.size
