@@ -30,7 +30,7 @@
 - A shift covers nothing until its helper confirms it, which she can also do afterward.
 - A new shift's id is a random number of 15 digits. Shifts are listed by their start, and then by id.
 - Removing a helper ends her token, and drops the time that she hasn't worked yet.
-- A gap ends where a period of need ends, the shares change, or a sibling becomes or stops being available. It's also cut at the present, and at the edges of the days asked for.
+- A gap ends where a period of need ends, the shares change, or a sibling becomes or stops being available. Periods of need that overlap count as one. A gap is also cut at the present, and at the edges of the days asked for. One that's cut at those edges keeps the offers and balances of the whole gap.
 - A gap that has passed, or that nobody is available for, is listed with no proposal.
 - Of siblings who are equally far behind, the one with the larger share is asked first, and then the one listed first. A sibling whose share is 0 is still asked if they're available.
 - Nothing is sent to anyone, and an offer isn't stored. A sibling declines one by changing their availability.
