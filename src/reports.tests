@@ -1,3 +1,4 @@
+import json
 import keys
 import server/scenarios { Reply, wait }
 import ./scenes {
@@ -144,6 +145,24 @@ test "reports are of two weeks unless asked, and stay within the family's days" 
     for path in ["/gaps?from=9999-12-31", "/gaps?to=2029-03-02", "/balances?through=2022-02-28"] {
       expect ann.client.get(path).status() == 400
     }
+  })
+}
+
+test "a gap that runs to the end of the family's last day can be taken, or given to a helper" {
+  with_server(() => {
+    ann = new_family().ann
+    rosa = ann.new_helper("Rosa")
+    _ = ann.schedule("need", "20:00", "08:00")
+    last_day = "/gaps?from=2029-03-01"
+    gaps = ann.client.get(last_day)
+    expect listed(gaps) == ["03-01T00:00 to 08:00 for nobody", "03-01T20:00 to 00:00 for nobody"]
+
+    evening = json.object()
+      .text("starts_at", gaps.text_at("items.1.starts_at"))
+      .text("ends_at", gaps.text_at("items.1.ends_at"))
+    expect ann.client.post("/visits", evening.finish()).status() == 201
+    expect listed(ann.client.get(last_day)) == ["03-01T00:00 to 08:00 for nobody"]
+    expect ann.client.post("/shifts", evening.int("helper_id", rosa.id).finish()).status() == 201
   })
 }
 
