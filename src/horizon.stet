@@ -57,7 +57,9 @@ pub data Times is Json { starts_at: Stamp, ends_at: Stamp }
 pub fn Horizon.check_times(self, times: Times) {
   check_that(times.starts_at.moment < times.ends_at.moment, "ends_at", "must be after starts_at")
   @check_day("starts_at", @local.to_local(times.starts_at.moment).date)
-  @check_day("ends_at", @local.to_local(times.ends_at.moment).date)
+
+  // One that ends at midnight has no minute in the next day.
+  @check_day("ends_at", @local.to_local(times.ends_at.moment - 1m).date)
 }
 
 // The days that a list is about, including both.
