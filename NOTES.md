@@ -22,7 +22,7 @@
 
 - A family's siblings are fixed when it's added. One who isn't taking part yet, or any more, has a share of 0.
 - Any one sibling can change the shares, and the change records who did.
-- A change of shares starts at the family's midnight, or at the next whole minute if it's for today. It replaces one that's still to start on the same day.
+- A change of shares starts at the family's midnight, or at the next whole minute if it's for today. In a day's last minute it's refused, and has to be set for the next day. It replaces one that's still to start on the same day.
 - Siblings who are there together split those minutes equally. A sibling's own overlapping visits count once.
 - Minutes are whole. All the minutes with the same shares, or the same visitors, are added up before they're divided. Going down the family's list, the running total of the parts is rounded to the nearest minute, and a half is rounded up.
 - A planned visit closes its gap at once, and earns its credit as it passes. If it doesn't happen, its sibling has to delete it.

@@ -1,6 +1,6 @@
 import keys
 import tasks
-import server/scenarios { wait }
+import server/scenarios { move_clock, wait }
 import server/test_db
 import ./scenes { new_family, test_keys, with_server }
 
@@ -33,6 +33,18 @@ test "a change can't be backdated, and one that has started stays" {
     expect family.ann.client.delete("/shares/2027-03-01").status() == 404
     expect family.set_shares("03-01", [1, 1, 1]).text_at("starts_at") == "2027-03-01T09:06:00Z"
     expect family.ann.client.get("/shares").int_at("changes.size") == 2
+  })
+}
+
+test "in a day's last minute it's too late for that day, and the next day's change starts as soon" {
+  with_server(() => {
+    family = new_family()
+    move_clock(14h + 58m)
+    expect family.set_shares("03-01", [2, 1, 0]).text_at("starts_at") == "2027-03-01T23:59:00Z"
+
+    move_clock(1m)
+    expect family.set_shares("03-01", [1, 1, 0]).text_at("code") == "backdated"
+    expect family.set_shares("03-02", [1, 1, 0]).text_at("starts_at") == "2027-03-02T00:00:00Z"
   })
 }
 
