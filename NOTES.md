@@ -6,7 +6,14 @@
 - **Does "before the change" mean before it takes effect, or before it's recorded?** Both hold here, because a change can't be backdated. The price is that a family can't enter the changes that it made before it joined.
 - **Does a sibling earn credit while a helper is there too?** Here they do, in full, since they covered needed minutes. They earn none during day center hours, when Dad isn't at home.
 - **Furthest behind as of when?** Here it's as of the start of each gap, supposing that planned visits happen and that the earlier proposals are taken. Going by today's balances would hand every gap to the same sibling.
-- **Is rule 7 close enough?** Rounding doesn't grow with time, but it can with each different set of shares: ten of them can put what a sibling owes five minutes from exact. A bound that doesn't grow would need another way of rounding, which would move balances that families have already seen.
+- **Is rule 7 close enough?** Rounding doesn't grow with time, but it can with each different set of shares: ten of them can put what a sibling owes five minutes from exact, and 300 can put it 150 minutes away. Shares of 1 and 1 count as a different set from 2 and 2. A bound that doesn't grow would need another way of rounding, which would move balances that families have already seen.
+- **Should one sibling be able to rewrite past need?** Here any of them can, and nothing records who did. Lengthening a daily need from three hours to six doubles what everyone owed for all of its past days. The alternative is to date such changes, as shares are.
+- **What about a shift that a helper worked, but hadn't confirmed when she was removed?** Here nobody can confirm it any more, so it stays a gap that the siblings owe. The alternative is to let a sibling confirm a removed helper's shifts.
+- **Should a sibling be able to act as a helper?** Here siblings issue her token, so any of them can issue another and confirm her shifts with it. Her own then stops working. The alternative is to have the operator issue it.
+- **How long may a visit or a shift be?** Here there's no limit, so a visit that ends in the wrong year hides a year of gaps until it's deleted. A limit would also refuse a sibling who moves in.
+- **Should a gap have a longest length?** Here a day and a night of need that overlap make one period that never ends. If the siblings are always available, all of it is offered to one of them. The alternative is to cut gaps at each midnight.
+- **May ids show how many records there are?** Apart from new shifts' ids, they come from counters that all families share. So a family can count the visits that others add, and a helper who has shifts from before their ids were random can count those booked between them, which is an exception to rule 5. Renumbering would break the ids that clients hold.
+- **Should callers have a rate limit?** Here they have none. Each write that has an `Idempotency-Key` keeps a row for a day, so any member can add hundreds a second. A family at every quota that floods the reports delays others by seconds, and can make the server use nearly 3 GB.
 
 ## Rules that must always hold
 
