@@ -4,7 +4,7 @@ part lemmas/gaps
 import ./agreement { Agreement }
 import ./calendar { Calendar, Cover }
 import ./hours { Hours, Span }
-import ./ledger { Ledger, owed_grows, owed_history }
+import ./ledger { Ledger }
 import ./tally { Weight, Weights }
 import ./turns { Facts, Turn, alone, wins_tie }
 
@@ -136,8 +136,8 @@ pub fn find(
     invariant gaps.size == facts.gap_count(window.start, at) and gaps.size <= max(most, 0)
 
     // The ledger has every minute before `at`, with each proposal counted as taken.
-    invariant ledger.credited.history == facts.planned_credit(at)
-    invariant ledger.owed.history == owed_history(calendar, agreement, history_start, at)
+    invariant ledger.credited.history == facts.plan(at).credit
+    invariant ledger.owed.history == facts.plan(at).owed
 
     var span = Span { start: at, end: if at < now { min(now, window.end) } else { window.end } }
     shares = agreement.trim(edit span)
@@ -150,10 +150,9 @@ pub fn find(
       }
 
       proof turns.gap_counts_once(facts, window, span)
-      spec turn = facts.turn(at, facts.planned_credit(at))
+      spec turn = facts.turn(at, facts.plan(at))
       proof first_offer_is_proposal(offers, turn)
-      proof turns.credit_grows_in_gap(facts, at, span.end)
-      proof owed_grows(calendar, agreement, history_start, at, span.end, cover, shares)
+      proof turns.plan_grows_in_gap(facts, at, span.end, shares)
       if offers.first() is some(proposal) { cover = only(proposal.sibling, available.size) }
       if span.end > window.start {
         if gaps.size >= most { fail TooMany {} }
@@ -162,8 +161,7 @@ pub fn find(
       }
     } else {
       proof turns.no_gap_counts_nothing(facts, window, span)
-      proof turns.credit_grows_outside_gaps(facts, at, span.end, cover)
-      proof owed_grows(calendar, agreement, history_start, at, span.end, cover, shares)
+      proof turns.plan_grows_outside_gaps(facts, at, span.end, cover, shares)
     }
 
     ledger.record(span.minutes(), cover, shares)

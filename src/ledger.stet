@@ -27,7 +27,7 @@ pub fn Ledger.balance(self, sibling: Int) -> Int {
   @credited.minutes[sibling] - @owed.minutes[sibling]
 }
 
-// Siblings owe whatever the day center and the helpers leave to them, even if none of them comes.
+// Siblings owe shares of only the time that they covered, so nobody owes a gap.
 pub fn Ledger.record(edit self, minutes: Int, cover: Cover, shares: Weights) {
   match cover {
     :not_needed => {}
@@ -38,10 +38,7 @@ pub fn Ledger.record(edit self, minutes: Int, cover: Cover, shares: Weights) {
       @credited.add(minutes, present)
       @owed.add(minutes, shares)
     }
-    :nobody => {
-      @uncovered += minutes
-      @owed.add(minutes, shares)
-    }
+    :nobody => @uncovered += minutes
   }
 }
 
@@ -50,7 +47,7 @@ pub fn Ledger.record(edit self, minutes: Int, cover: Cover, shares: Weights) {
 pub fn add_up(calendar: Calendar, agreement: Agreement, period: Span) -> Ledger {
   claim result.has_totals(calendar, period.start, period.end)
   claim result.credited.minutes.sum() == result.by_siblings
-  claim result.owed.minutes.sum() == result.by_siblings + result.uncovered
+  claim result.owed.minutes.sum() == result.by_siblings
 
   // Each sibling is credited by who was there in each minute, and owes by that minute's shares.
   claim result.credited.minutes.size == result.owed.minutes.size == calendar.visits.size
@@ -105,7 +102,7 @@ pub spec fn credit_history(calendar: Calendar, start: Int, end: Int) -> List<Wei
   }
 }
 
-// The shares in each needed minute that was left to the siblings.
+// The shares in each needed minute that siblings covered.
 pub spec fn owed_history(
   calendar: Calendar,
   agreement: Agreement,
@@ -116,8 +113,11 @@ pub spec fn owed_history(
 
   if end <= start { return [] }
   (earlier, minute) = (owed_history(calendar, agreement, start, end - 1), end - 1)
-  is_owed = calendar.is_covered_by_siblings(minute) or calendar.is_gap(minute)
-  if is_owed { earlier + [agreement.shares_at(minute)] } else { earlier }
+  if calendar.is_covered_by_siblings(minute) {
+    earlier + [agreement.shares_at(minute)]
+  } else {
+    earlier
+  }
 }
 
 fn walk(calendar: Calendar, agreement: Agreement, period: Span) -> Ledger {
@@ -126,8 +126,8 @@ fn walk(calendar: Calendar, agreement: Agreement, period: Span) -> Ledger {
   // The siblings' credited minutes equal the needed minutes that they covered.
   claim result.credited.minutes.sum() == result.by_siblings
 
-  // Between them they owe those minutes and the gaps.
-  claim result.owed.minutes.sum() == result.by_siblings + result.uncovered
+  // Between them they owe just those minutes.
+  claim result.owed.minutes.sum() == result.by_siblings
 
   claim result.credited.minutes.size == result.owed.minutes.size == calendar.visits.size
   claim result.credited.history == credit_history(calendar, period.start, period.end)
@@ -149,7 +149,7 @@ fn walk(calendar: Calendar, agreement: Agreement, period: Span) -> Ledger {
     invariant ledger.credited.history == credit_history(calendar, period.start, at)
     invariant ledger.owed.history == owed_history(calendar, agreement, period.start, at)
     invariant ledger.credited.minutes.sum() == ledger.by_siblings
-    invariant ledger.owed.minutes.sum() == ledger.by_siblings + ledger.uncovered
+    invariant ledger.owed.minutes.sum() == ledger.by_siblings
 
     var span = Span { start: at, end: period.end }
     shares = agreement.trim(edit span)

@@ -15,11 +15,9 @@ pub data Slot {
   has_new_shares: Bool,
 }
 
-fn Slot.falls_to_siblings(self) -> Bool {
-  @is_needed and not @is_at_day_center and (@is_visiting.has(true) or not @has_helper)
+fn Slot.is_gap(self) -> Bool {
+  @is_needed and not @is_at_day_center and not @is_visiting.has(true) and not @has_helper
 }
-
-fn Slot.is_gap(self) -> Bool { @falls_to_siblings() and not @is_visiting.has(true) }
 
 fn Slot.continues_gap(self, previous: Slot, now: Int) -> Bool {
   previous.is_gap()
@@ -83,13 +81,12 @@ fn Outcome.add(edit self, slot: Slot) {
   } else if slot.is_visiting.has(true) {
     @by_siblings += minutes
     @credited.add(slot, slot.is_visiting.map(is_there => Int(is_there)))
+    @owed.add(slot, slot.shares)
   } else if slot.has_helper {
     @by_helpers += minutes
   } else {
     @uncovered += minutes
   }
-
-  if slot.falls_to_siblings() { @owed.add(slot, slot.shares) }
 }
 
 pub fn Outcome.balance(self, who: Int) -> Int { @credited.rounded(who) - @owed.rounded(who) }

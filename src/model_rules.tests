@@ -128,6 +128,7 @@ test "the ledger agrees with the model, and is near to exact" {
   expect totals.needed() == expected.needed and totals.at_day_center == expected.at_day_center
   expect totals.by_siblings == expected.by_siblings and totals.by_helpers == expected.by_helpers
   expect totals.uncovered == expected.uncovered
+  expect List.filled_by(world.siblings, who => totals.balance(who)).sum() == 0
 
   for (tally, pools) in [(totals.credited, expected.credited), (totals.owed, expected.owed)] {
     expect tally.minutes == List.filled_by(world.siblings, who => pools.rounded(who))

@@ -29,9 +29,9 @@ test "a day's need is divided among the day center, siblings, a helper and nobod
       by => day.int_at("{by}_minutes")
     ) == [720, 180, 270, 90, 180]
     expect each_siblings(day, "credited_minutes") == [150, 120, 0]
-    expect each_siblings(day, "owed_minutes") == [150, 150, 150]
-    expect each_siblings(day, "balance_minutes") == [0, -30, -150]
-    expect day.text_at("siblings.0.standing") == "even"
+    expect each_siblings(day, "owed_minutes") == [90, 90, 90]
+    expect each_siblings(day, "balance_minutes") == [60, 30, -90]
+    expect day.text_at("siblings.0.standing") == "ahead"
     expect day.text_at("siblings.2.standing") == "behind"
   })
 }
@@ -55,6 +55,7 @@ test "a change of shares leaves what was owed before it, even earlier that day" 
   with_server(() => {
     family = new_family()
     _ = family.ann.schedule("need", "07:01", "12:01")
+    _ = family.ann.visit("03-01T07:01", "03-02T12:01")
     before = family.ann.client.get("/balances").body
 
     _ = family.set_shares("03-01", [0, 1, 2])  // It starts at 09:01.
@@ -97,7 +98,7 @@ test "a gap goes to the available sibling furthest behind, and closes when they 
     ]
 
     expect gaps.int_at("items.1.proposed_sibling_id") == ben.id
-    expect gaps.int_at("items.1.offers.0.balance_minutes") == -80
+    expect gaps.int_at("items.1.offers.0.balance_minutes") == -70
     expect gaps.int_at("items.1.offers.1.sibling_id") == ann.id
 
     _ = ben.visit("03-02T08:00", "03-02T14:00")
@@ -193,9 +194,89 @@ test "the opening shares go to the siblings that they were given to" {
     id = added.int_at("siblings.0.id")
     eva = with_token("Eva", operator().post("/siblings/{id}/token", "").text_at("token"))
     _ = eva.post("/schedules", schedule_body("need", "07:00", "08:00"))
+    _ = eva.post("/visits", times("03-01T07:00", "03-01T08:00").finish())
 
     balances = eva.get("/balances")
     expect [0, 1, 2].map(at => balances.text_at("siblings.{at}.name")) == ["Eva", "Ada", "Bo"]
     expect each_siblings(balances, "owed_minutes") == [45, 0, 15]
+  })
+}
+
+// ## What's owed
+
+// Returns each gap's offers as "Cat -1344, Ann 672, Ben 672".
+fn offered(reply: Reply) -> List<Text> {
+  List.filled_by(reply.int_at("items.size"), gap => {
+    List
+      .filled_by(reply.int_at("items.{gap}.offers.size"), at => {
+        offer = "items.{gap}.offers.{at}"
+        "{reply.text_at("{offer}.name")[..3]} {reply.int_at("{offer}.balance_minutes")}"
+      })
+      .join(", ")
+  })
+}
+
+test "siblings owe shares of the time that they gave, so the one who never came is asked first" {
+  with_server(() => {
+    Trio { ann, ben, cat } = new_family("Okafor", "UTC", [2, 2, 1])
+    _ = ann.schedule_from("02-01", "need", "08:00", "20:00")
+    for number in 1..=28 {
+      day = "02-{number.zero_pad(2)}"
+      _ = ann.visit("{day}T08:00", "{day}T10:00")
+      _ = ben.visit("{day}T18:00", "{day}T20:00")
+    }
+
+    so_far = ann.client.get("/balances?through=2027-02-28")
+    expect so_far.int_at("sibling_minutes") == 6_720
+      and so_far.int_at("uncovered_minutes") == 13_440
+    expect each_siblings(so_far, "owed_minutes") == [2_688, 2_688, 1_344]
+    expect each_siblings(so_far, "balance_minutes") == [672, 672, -1_344]
+
+    for sibling in [ann, ben, cat] {
+      _ = sibling.schedule_from("03-02", "availability", "08:00", "20:00")
+    }
+
+    expect offered(ann.client.get("/gaps?from=2027-03-02&to=2027-03-05")) == [
+      "Cat -1344, Ann 672, Ben 672",
+      "Cat -768, Ann 384, Ben 384",
+      "Cat -192, Ann 96, Ben 96",
+      "Ann -192, Ben -192, Cat 384",
+    ]
+  })
+}
+
+test "nobody owes an uncovered minute, and a gap with no proposal counts for nothing" {
+  with_server(() => {
+    Trio { ann, ben, cat } = new_family("Okafor", "UTC")
+    _ = ann.schedule_from("03-02", "need", "08:00", "20:00")
+    for sibling in [ann, ben, cat] {
+      _ = sibling.schedule_from("03-03", "availability", "08:00", "20:00")
+    }
+
+    gaps = ann.client.get("/gaps?from=2027-03-02&to=2027-03-03")
+    expect listed(gaps)
+      == ["03-02T08:00 to 20:00 for nobody", "03-03T08:00 to 20:00 for Ann Okafor"]
+    expect offered(gaps) == ["", "Ann 0, Ben 0, Cat 0"]
+
+    balances = ann.client.get("/balances?through=2027-03-03")
+    expect balances.int_at("uncovered_minutes") == 1_440
+    expect each_siblings(balances, "owed_minutes") == [0, 0, 0]
+    for at in 0..3 { expect balances.text_at("siblings.{at}.standing") == "even" }
+  })
+}
+
+test "a visit is owed by the shares that held during it, even if its sibling had none" {
+  with_server(() => {
+    family = new_family("Okafor", "UTC")
+    _ = family.ann.schedule_from("03-02", "need", "08:00", "20:00")
+    _ = family.set_shares("03-03", [1, 1, 0])
+    _ = family.ann.visit("03-02T09:00", "03-02T12:00")
+    _ = family.cat.visit("03-03T09:00", "03-03T12:00")
+
+    first_day = family.ann.client.get("/balances?through=2027-03-02")
+    expect each_siblings(first_day, "owed_minutes") == [60, 60, 60]
+    both_days = family.ann.client.get("/balances?through=2027-03-03")
+    expect each_siblings(both_days, "owed_minutes") == [150, 150, 60]
+    expect each_siblings(both_days, "balance_minutes") == [30, -150, 120]
   })
 }

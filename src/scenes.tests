@@ -28,8 +28,22 @@ pub data Person { id: Int, client: TestClient }
 pub data Trio { ann: Person, ben: Person, cat: Person }
 
 // Adds a family of three siblings. London's clocks show UTC until 2027-03-28.
-pub fn new_family(name: Str = "Okafor", time_zone: Str = "Europe/London") -> Trio {
-  siblings = ["Ann", "Ben", "Cat"].map(first => "\{\"name\": \"{first} {name}\"}").join(",")
+pub fn new_family(
+  name: Str = "Okafor",
+  time_zone: Str = "Europe/London",
+  opening_shares: List<Int> = [],
+) -> Trio {
+  siblings = [0, 1, 2]
+    .map(at => {
+      fields = json.object().text("name", "{["Ann", "Ben", "Cat"][at]} {name}")
+      if opening_shares.get(at) is some(share) {
+        fields.int("share", share).finish()
+      } else {
+        fields.finish()
+      }
+    })
+    .join(",")
+
   added = operator().post(
     "/families",
     "\{\"name\": \"{name}\", \"time_zone\": \"{time_zone}\", \"siblings\": [{siblings}]}",
@@ -47,6 +61,11 @@ pub fn new_family(name: Str = "Okafor", time_zone: Str = "Europe/London") -> Tri
 // Adds a schedule that starts on 2027-03-01, and has no last day unless `more` gives it one.
 pub fn Person.schedule(self, kind: Str, start_time: Str, end_time: Str, more: Str = "") -> Reply {
   @client.post("/schedules", schedule_body(kind, start_time, end_time, more))
+}
+
+// Adds a daily schedule from a day in 2027, such as "03-02".
+pub fn Person.schedule_from(self, day: Str, kind: Str, start_time: Str, end_time: Str) -> Reply {
+  @client.post("/schedules", schedule_body(kind, start_time, end_time).replace("03-01", day))
 }
 
 pub fn schedule_body(kind: Str, start_time: Str, end_time: Str, more: Str = "") -> Text {

@@ -5,7 +5,7 @@ part lemmas/turns
 import ./agreement { Agreement }
 import ./calendar { Calendar, Cover }
 import ./hours { Hours, Span }
-import ./ledger { count_grows, owed_history }
+import ./ledger { count_grows }
 import ./tally { Weight, Weights, repeated, total_of }
 
 // All that a gap depends on, which doesn't include the days that are asked for. The family's
@@ -43,16 +43,18 @@ pub spec fn Facts.gap_count(self, start: Int, end: Int) -> Int {
 
 // ## Whose turn it is
 
-// How things stand as a minute starts. `credit` and `owed` are the histories of the minutes before.
-pub spec data Turn {
-  is_free: List<Bool>,
-  shares: Weights,
-  credit: List<Weights>,
-  owed: List<Weights>,
+// The visitors and the shares in each minute that siblings covered, or are proposed for.
+pub spec data Plan { credit: List<Weights>, owed: List<Weights> }
+
+spec fn Plan.with_visit(self, visitors: Weights, shares: Weights, minutes: Int) -> Plan {
+  Plan { credit: @credit + repeated(visitors, minutes), owed: @owed + repeated(shares, minutes) }
 }
 
+// How things stand as a minute starts. `plan` has the minutes before.
+pub spec data Turn { is_free: List<Bool>, shares: Weights, plan: Plan }
+
 pub spec fn Turn.balance(self, sibling: Int) -> Int {
-  total_of(@credit, sibling) - total_of(@owed, sibling)
+  total_of(@plan.credit, sibling) - total_of(@plan.owed, sibling)
 }
 
 // A tie goes to the larger share, and then to the sibling who is first in the family's list.
@@ -90,12 +92,11 @@ pub spec fn Facts.latest_cut(self, minute: Int) -> Int {
   if minute <= @start or @is_cut(minute) { minute } else { @latest_cut(minute - 1) }
 }
 
-pub spec fn Facts.turn(self, minute: Int, credit: List<Weights>) -> Turn {
+pub spec fn Facts.turn(self, minute: Int, plan: Plan) -> Turn {
   Turn {
     is_free: @available.map(hours => minute >= @now and hours.has(minute)),
     shares: @agreement.shares_at(minute),
-    credit,
-    owed: owed_history(@calendar, @agreement, @start, minute),
+    plan,
   }
 }
 
@@ -105,21 +106,25 @@ pub spec fn alone(sibling: Int, siblings: Int) -> Weights {
   range_list(0, siblings).map(at => Weight(Int(at == sibling)))
 }
 
-// Like `ledger.credit_history`, but supposes that each gap is taken by the sibling who's proposed.
-pub spec fn Facts.planned_credit(self, end: Int) -> List<Weights> {
+// Like the ledger's histories, but supposes that each gap is taken by the sibling who's proposed.
+pub spec fn Facts.plan(self, end: Int) -> Plan {
   decreases end - @start
 
-  if end <= @start { return [] }
-  (earlier, minute) = (@planned_credit(end - 1), end - 1)
-  if @calendar.is_covered_by_siblings(minute) { return earlier + [@calendar.visitors(minute)] }
+  if end <= @start { return Plan { credit: [], owed: [] } }
+  (earlier, minute) = (@plan(end - 1), end - 1)
+  shares = @agreement.shares_at(minute)
+  if @calendar.is_covered_by_siblings(minute) {
+    return earlier.with_visit(@calendar.visitors(minute), shares, 1)
+  }
+
   if not @calendar.is_gap(minute) { return earlier }
 
   gap_start = @latest_cut(minute)
-  sibling = @turn(gap_start, @planned_credit(gap_start)).proposal() else return earlier
-  earlier + [alone(sibling, @available.size)]
+  sibling = @turn(gap_start, @plan(gap_start)).proposal() else return earlier
+  earlier.with_visit(alone(sibling, @available.size), shares, 1)
 }
 
 // How things stood at the start of the gap that has this minute.
 pub spec fn Facts.turn_for(self, minute: Int) -> Turn {
-  @turn(@latest_cut(minute), @planned_credit(@latest_cut(minute)))
+  @turn(@latest_cut(minute), @plan(@latest_cut(minute)))
 }

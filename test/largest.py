@@ -56,7 +56,8 @@ with running():
         credited = sum(each["credited_minutes"] for each in totals["siblings"])
         owed = sum(each["owed_minutes"] for each in totals["siblings"])
         assert credited == totals["sibling_minutes"] > 0, totals
-        assert owed == credited + totals["uncovered_minutes"], totals
+        assert owed == credited, totals
+        assert sum(each["balance_minutes"] for each in totals["siblings"]) == 0, totals
 
     gaps = timed("GET", f"/gaps?from={last - timedelta(19)}&to={last}")["items"]
     earlier = timed("GET", f"/balances?through={last - timedelta(20)}")

@@ -60,7 +60,7 @@ proof fn credit_grows(calendar: Calendar, start: Int, from: Int, to: Int, cover:
   if from < to { credit_grows(calendar, start, from, to - 1, cover) }
 }
 
-pub proof fn owed_grows(
+proof fn owed_grows(
   calendar: Calendar,
   agreement: Agreement,
   start: Int,
@@ -77,14 +77,14 @@ pub proof fn owed_grows(
 
   spec earlier = owed_history(calendar, agreement, start, from)
   claim owed_history(calendar, agreement, start, to)
-    == if cover is :siblings(_) | :nobody { earlier + repeated(shares, to - from) } else { earlier }
+    == if cover is :siblings(_) { earlier + repeated(shares, to - from) } else { earlier }
 
   if from < to {
     owed_grows(calendar, agreement, start, from, to - 1, cover, shares)
   }
 }
 
-pub proof fn owed_history_stays(
+proof fn owed_history_stays(
   calendar: Calendar,
   before: Agreement,
   after: Agreement,

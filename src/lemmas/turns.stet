@@ -29,7 +29,7 @@ pub proof fn no_gap_counts_nothing(facts: Facts, window: Span, span: Span) {
   claim facts.gap_count(window.start, span.end) == facts.gap_count(window.start, span.start)
 }
 
-// ## How the planned credit grows over minutes that are all alike
+// ## How the plan grows over minutes that are all alike
 
 pub proof fn cut_stays_latest(facts: Facts, cut: Int, minute: Int) {
   decreases minute - cut
@@ -41,36 +41,51 @@ pub proof fn cut_stays_latest(facts: Facts, cut: Int, minute: Int) {
   if cut < minute { cut_stays_latest(facts, cut, minute - 1) }
 }
 
-pub proof fn credit_grows_in_gap(facts: Facts, from: Int, to: Int) {
+pub proof fn plan_grows_in_gap(facts: Facts, from: Int, to: Int, shares: Weights) {
   decreases to - from
   require facts.start <= from <= to, facts.is_cut(from)
-  require every minute in from..to { facts.calendar.is_gap(minute) }
+  require every minute in from..to {
+    facts.calendar.is_gap(minute) and facts.agreement.shares_at(minute) == shares
+  }
+
   require every minute in from + 1..to { not facts.is_cut(minute) }
 
-  spec earlier = facts.planned_credit(from)
-  claim facts.planned_credit(to)
+  spec earlier = facts.plan(from)
+  claim facts.plan(to)
     == if facts.turn(from, earlier).proposal() is some(sibling) {
-      earlier + repeated(alone(sibling, facts.available.size), to - from)
+      earlier.with_visit(alone(sibling, facts.available.size), shares, to - from)
     } else {
       earlier
     }
 
   if from < to {
-    credit_grows_in_gap(facts, from, to - 1)
+    plan_grows_in_gap(facts, from, to - 1, shares)
     cut_stays_latest(facts, from, to - 1)
   }
 }
 
-pub proof fn credit_grows_outside_gaps(facts: Facts, from: Int, to: Int, cover: Cover) {
+pub proof fn plan_grows_outside_gaps(
+  facts: Facts,
+  from: Int,
+  to: Int,
+  cover: Cover,
+  shares: Weights,
+) {
   decreases to - from
   require facts.start <= from <= to, cover is not :nobody
-  require every minute in from..to { facts.calendar.has_cover(minute, cover) }
+  require every minute in from..to {
+    facts.calendar.has_cover(minute, cover) and facts.agreement.shares_at(minute) == shares
+  }
 
-  spec earlier = facts.planned_credit(from)
-  claim facts.planned_credit(to)
-    == if cover is :siblings(present) { earlier + repeated(present, to - from) } else { earlier }
+  spec earlier = facts.plan(from)
+  claim facts.plan(to)
+    == if cover is :siblings(present) {
+      earlier.with_visit(present, shares, to - from)
+    } else {
+      earlier
+    }
 
-  if from < to { credit_grows_outside_gaps(facts, from, to - 1, cover) }
+  if from < to { plan_grows_outside_gaps(facts, from, to - 1, cover, shares) }
 }
 
 // ## Later changes of shares
@@ -82,8 +97,8 @@ pub proof fn earlier_turns_stay(facts: Facts, changed: Agreement, first_change: 
 
   cut = facts.latest_cut(minute)
   latest_cut_stays(facts, changed, first_change, minute)
-  planned_credit_stays(facts, changed, first_change, cut)
-  turn_stays(facts, changed, first_change, cut, facts.planned_credit(cut))
+  plan_stays(facts, changed, first_change, cut)
+  turn_stays(facts, changed, first_change, cut, facts.plan(cut))
 }
 
 proof fn latest_cut_stays(facts: Facts, changed: Agreement, first_change: Int, minute: Int) {
@@ -96,36 +111,29 @@ proof fn latest_cut_stays(facts: Facts, changed: Agreement, first_change: Int, m
   if minute > facts.start { latest_cut_stays(facts, changed, first_change, minute - 1) }
 }
 
-proof fn turn_stays(
-  facts: Facts,
-  changed: Agreement,
-  first_change: Int,
-  minute: Int,
-  credit: List<Weights>,
-) {
+proof fn turn_stays(facts: Facts, changed: Agreement, first_change: Int, minute: Int, plan: Plan) {
   require facts.agreement.is_same_before(changed, first_change), minute < first_change
 
   claim identical(
-    facts.turn(minute, credit),
-    Facts { ..facts, agreement: changed }.turn(minute, credit),
+    facts.turn(minute, plan),
+    Facts { ..facts, agreement: changed }.turn(minute, plan),
   )
 
-  ledger.owed_history_stays(
-    facts.calendar, facts.agreement, changed, first_change, facts.start, minute,
-  )
+  agreement.earlier_shares_stay(facts.agreement, changed, first_change, minute)
 }
 
-proof fn planned_credit_stays(facts: Facts, changed: Agreement, first_change: Int, end: Int) {
+proof fn plan_stays(facts: Facts, changed: Agreement, first_change: Int, end: Int) {
   decreases end - facts.start
   require facts.agreement.is_same_before(changed, first_change), end <= first_change
 
-  claim facts.planned_credit(end) == Facts { ..facts, agreement: changed }.planned_credit(end)
+  claim facts.plan(end) == Facts { ..facts, agreement: changed }.plan(end)
 
   if end > facts.start {
     cut = facts.latest_cut(end - 1)
+    agreement.earlier_shares_stay(facts.agreement, changed, first_change, end - 1)
     latest_cut_stays(facts, changed, first_change, end - 1)
-    planned_credit_stays(facts, changed, first_change, end - 1)
-    planned_credit_stays(facts, changed, first_change, cut)
-    turn_stays(facts, changed, first_change, cut, facts.planned_credit(cut))
+    plan_stays(facts, changed, first_change, end - 1)
+    plan_stays(facts, changed, first_change, cut)
+    turn_stays(facts, changed, first_change, cut, facts.plan(cut))
   }
 }
