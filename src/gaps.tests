@@ -7,7 +7,7 @@ const equal_shares = Agreement { opening: [1, 1, 1], changes: [] }
 
 fn needing(need: [(Int, Int)], first_siblings_visits: [(Int, Int)] = []) -> Calendar {
   Calendar {
-    need: Hours.of(spans(need), :kept_apart),
+    need: Hours.cut_at_ends(spans(need)),
     day_center: during([]),
     shifts: during([]),
     visits: [during(first_siblings_visits), during([]), during([])],

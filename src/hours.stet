@@ -9,9 +9,6 @@ pub spec fn includes(spans: [Span], minute: Int) -> Bool {
   any span in spans { span.start <= minute < span.end }
 }
 
-// What becomes of two spans when one starts just as the other ends.
-pub type Touching = joined | kept_apart
-
 pub type Hours { spans: List<Span> }
   claim every i in 0..@spans.size {
     every j in i + 1..@spans.size { @spans[i].end <= @spans[j].start }
@@ -29,18 +26,11 @@ spec fn runs_into(spans: [Span], minute: Int) -> Bool {
   any span in spans { span.start < minute < span.end }
 }
 
-spec fn is_unbroken(spans: [Span], touching: Touching, minute: Int) -> Bool {
-  match touching {
-    :joined => includes(spans, minute - 1) and includes(spans, minute)
-    :kept_apart => runs_into(spans, minute)
-  }
-}
-
-// The spans may overlap, and be in any order.
-pub fn Hours.of(spans: [Span], touching: Touching = :joined) -> Hours {
+// Joins the spans that overlap or touch. They may be in any order.
+pub fn Hours.of(spans: [Span]) -> Hours {
   claim every minute: Int { result.has(minute) == includes(spans, minute) }
   claim every minute: Int {
-    runs_into(result.spans, minute) == is_unbroken(spans, touching, minute)
+    runs_into(result.spans, minute) == (includes(spans, minute - 1) and includes(spans, minute))
   }
 
   var sorted = copy spans
@@ -53,17 +43,11 @@ pub fn Hours.of(spans: [Span], touching: Touching = :joined) -> Hours {
     }
 
     invariant every minute: Int { includes(merged, minute) == includes(sorted[..at], minute) }
-    invariant if touching == :kept_apart {
-      every minute: Int { runs_into(merged, minute) == runs_into(sorted[..at], minute) }
+    invariant every i in 0..merged.size {
+      every j in i + 1..merged.size { merged[i].end < merged[j].start }
     }
 
-    invariant if touching == :joined {
-      every i in 0..merged.size {
-        every j in i + 1..merged.size { merged[i].end < merged[j].start }
-      }
-    }
-
-    if merged.last() is some(last) and continues(last, span, touching) {
+    if merged.last() is some(last) and span.start <= last.end {
       merged[merged.size - 1] = Span { start: last.start, end: max(last.end, span.end) }
     } else {
       merged.push(span)
@@ -73,8 +57,39 @@ pub fn Hours.of(spans: [Span], touching: Touching = :joined) -> Hours {
   Hours { spans: merged }
 }
 
-fn continues(earlier: Span, later: Span, touching: Touching) -> Bool {
-  later.start < earlier.end or (later.start == earlier.end and touching == :joined)
+spec fn Span.is_inside_longer(self, other: Span) -> Bool {
+  other.start <= @start and @end <= other.end and other.end - other.start > @end - @start
+}
+
+// Whether a period that isn't wholly inside a longer one ends just as `minute` starts.
+spec fn has_end(periods: [Span], minute: Int) -> Bool {
+  any period in periods {
+    period.end == minute and every other in periods { not period.is_inside_longer(other) }
+  }
+}
+
+// Like `Hours.of`, but keeps an edge where a period ends, even if another carries on. One that lies
+// wholly inside a longer one makes no edge, and nor does the start of one during another.
+pub fn Hours.cut_at_ends(periods: [Span]) -> Hours {
+  claim every minute: Int { result.has(minute) == includes(periods, minute) }
+  claim every minute: Int {
+    result.has_edge(minute)
+      == (has_end(periods, minute)
+        or (includes(periods, minute) and not includes(periods, minute - 1)))
+  }
+
+  // In this order, a period comes after any longer one that it's inside.
+  var sorted = copy periods
+  sorted.sort_by_int(period => -period.end)
+  sorted.sort_by_int(period => period.start)
+
+  var parts = List<Span>()
+  for period in sorted {
+    start = if parts.last() is some(last) { max(period.start, last.end) } else { period.start }
+    if start < period.end { parts.push(Span { start, end: period.end }) }
+  }
+
+  Hours { spans: parts }
 }
 
 // Returns whether these hours have the first minute of `span`, and shortens it to the part for

@@ -6,7 +6,7 @@ pub data Slot {
   start: Int,
   end: Int,
   is_needed: Bool,
-  is_same_need: Bool,  // One period of need has both this slot and the one before it.
+  is_after_need_ends: Bool,  // It starts at one of the `cutting_ends` of the periods of need.
   is_at_day_center: Bool,
   has_helper: Bool,
   is_visiting: List<Bool>,
@@ -21,9 +21,18 @@ fn Slot.is_gap(self) -> Bool {
 
 fn Slot.continues_gap(self, previous: Slot, now: Int) -> Bool {
   previous.is_gap()
-    and @is_same_need
+    and not @is_after_need_ends
     and not @has_new_shares
     and (@start < now or (@start > now and @is_available == previous.is_available))
+}
+
+// Takes each period's start and end. Returns the ends of those that aren't inside a longer one.
+pub fn cutting_ends(periods: [(Int, Int)]) -> List<Int> {
+  periods
+    .filter(((start, end)) => {
+      not periods.any(((from, to)) => from <= start and end <= to and to - from > end - start)
+    })
+    .map(((_, end)) => end)
 }
 
 // The minutes that are to be divided by each set of weights.

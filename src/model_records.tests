@@ -41,15 +41,18 @@ pub data Schedule {
   end_time: Int,
 }
 
-// Returns the day on which the period that has this local minute started.
-fn Schedule.period_at(self, local: Int) -> Int? {
-  (day, elapsed) = ((local - @start_time) / 1_440, (local - @start_time) % 1_440)
-  length = @end_time - @start_time + if @end_time > @start_time { 0 } else { 1_440 }
-  runs = @first_day <= day <= (@last_day else day)
+fn Schedule.length(self) -> Int {
+  @end_time - @start_time + if @end_time > @start_time { 0 } else { 1_440 }
+}
+
+fn Schedule.starts_on(self, day: Int) -> Bool {
+  @first_day <= day <= (@last_day else day)
     and @weekdays.has((day + 3) % 7)
     and not @skipped_days.has(day)
+}
 
-  if runs and elapsed < length { day } else { none }
+fn Schedule.has(self, local: Int) -> Bool {
+  @starts_on((local - @start_time) / 1_440) and (local - @start_time) % 1_440 < @length()
 }
 
 // A sibling's visit or a helper's shift.
@@ -86,22 +89,36 @@ pub fn Records.minute_at(self, day: Int, time_of_day: Int = 0) -> Int {
   minute
 }
 
-pub fn Records.slots(self) -> List<Slot> {
-  (start, end) = (@minute_at(@first_day()), @minute_at(@first_day() + days_in_all))
-  List.filled_by(end - start, at => @slot(start + at))
+// Returns the start and the end of each day's periods of need.
+fn Records.periods_of_need(self) -> List<(Int, Int)> {
+  var periods = List<(Int, Int)>()
+  for schedule in @schedules {
+    for day in @first_day()..@first_day() + days_in_all {
+      if schedule.kind != "need" or not schedule.starts_on(day) { continue }
+
+      start = @minute_at(day, schedule.start_time)
+      end = @minute_at(day, schedule.start_time + schedule.length())
+      if start < end { periods.push((start, end)) }
+    }
+  }
+
+  periods
 }
 
-fn Records.slot(self, minute: Int) -> Slot {
-  (local, previous) = (@local(minute), @local(minute - 1))
-  running = @schedules.filter(schedule => schedule.period_at(local) is not none)
+pub fn Records.slots(self) -> List<Slot> {
+  (start, end) = (@minute_at(@first_day()), @minute_at(@first_day() + days_in_all))
+  need_ends = model.cutting_ends(@periods_of_need())
+  List.filled_by(end - start, at => @slot(start + at, need_ends))
+}
+
+fn Records.slot(self, minute: Int, need_ends: [Int]) -> Slot {
+  running = @schedules.filter(schedule => schedule.has(@local(minute)))
   started = @changes.filter(change => change.start <= minute)
   Slot {
     start: minute,
     end: minute + 1,
     is_needed: running.any(each => each.kind == "need"),
-    is_same_need: running.any(
-      each => each.kind == "need" and each.period_at(previous) == each.period_at(local)
-    ),
+    is_after_need_ends: need_ends.has(minute),
     is_at_day_center: running.any(each => each.kind == "day_center"),
     has_helper: @shifts.any(shift => shift.is_confirmed and shift.start <= minute < shift.end),
     is_visiting: [0, 1, 2].map(

@@ -68,11 +68,13 @@ fn World.has(self, kind: Kind, slot: Int) -> Bool {
 }
 
 fn World.slots(self) -> List<Slot> {
+  need = @entries.filter(entry => entry.kind == :need)
+  need_ends = model.cutting_ends(need.map(entry => (entry.start, entry.end)))
   List.filled_by(slots_in_all, at => Slot {
     start: at * @slot_minutes,
     end: (at + 1) * @slot_minutes,
     is_needed: @has(:need, at),
-    is_same_need: @entries.any(entry => entry.kind == :need and entry.start < at < entry.end),
+    is_after_need_ends: need_ends.has(at),
     is_at_day_center: @has(:day_center, at),
     has_helper: @has(:shift, at),
     is_visiting: List.filled_by(@siblings, who => @has(:visit(who), at)),
@@ -91,7 +93,7 @@ fn World.span(self, start: Int, end: Int) -> Span {
 
 fn World.hours_of(self, kind: Kind) -> Hours {
   spans = @entries.filter(entry => entry.kind == kind).map(entry => @span(entry.start, entry.end))
-  Hours.of(spans, if kind == :need { :kept_apart } else { :joined })
+  if kind == :need { Hours.cut_at_ends(spans) } else { Hours.of(spans) }
 }
 
 fn World.as_calendar(self) -> Calendar {

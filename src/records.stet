@@ -52,9 +52,9 @@ pub fn Records.calendar(self, period: Span) -> Calendar {
   }
 
   Calendar {
-    // Periods of need that follow each other are separate gaps, so they can go to different
-    // siblings.
-    need: Hours.of(@scheduled(:need, period), :kept_apart),
+    // Periods of need that follow or overlap each other are separate gaps, so they can go to
+    // different siblings.
+    need: Hours.cut_at_ends(@scheduled(:need, period)),
     day_center: Hours.of(@scheduled(:day_center, period)),
     shifts: Hours.of(@confirmed_shifts.map(shift => shift.span())),
     visits: @siblings.map(sibling => {

@@ -280,3 +280,49 @@ test "a visit is owed by the shares that held during it, even if its sibling had
     expect each_siblings(both_days, "balance_minutes") == [30, -150, 120]
   })
 }
+
+// ## Periods of need that overlap
+
+test "a day and a night that overlap are separate gaps, and midnight cuts neither" {
+  with_server(() => {
+    Trio { ann, ben, cat } = new_family("Okafor", "UTC")
+    _ = ann.schedule_from("03-02", "need", "07:00", "21:00")
+    _ = ann.schedule_from("03-02", "need", "20:00", "08:00")
+    for sibling in [ann, ben, cat] { _ = sibling.schedule("availability", "00:00", "00:00") }
+
+    gaps = ann.client.get("/gaps?from=2027-03-02&to=2027-03-03")
+    expect listed(gaps) == [
+      "03-02T07:00 to 21:00 for Ann Okafor",
+      "03-02T21:00 to 08:00 for Ben Okafor",
+      "03-03T08:00 to 21:00 for Cat Okafor",
+      "03-03T21:00 to 00:00 for Ben Okafor",
+    ]
+
+    expect offered(gaps) == [
+      "Ann 0, Ben 0, Cat 0",
+      "Ben -280, Cat -280, Ann 560",
+      "Cat -500, Ben 160, Ann 340",
+      "Ben -100, Cat 20, Ann 80",
+    ]
+  })
+}
+
+test "a period inside a longer one cuts no gap, and overlapping need counts once" {
+  with_server(() => {
+    ann = new_family("Okafor", "UTC").ann
+    for (start, end) in [
+      ("08:00", "10:00"),
+      ("08:00", "20:00"),
+      ("08:00", "20:00"),
+      ("12:00", "13:00"),
+      ("18:00", "22:00"),
+    ] {
+      body = schedule_body("need", start, end, `"last_day": "2027-03-01"`)
+      _ = ann.client.post("/schedules", body.replace("03-01", "03-02"))
+    }
+
+    expect listed(ann.client.get("/gaps"))
+      == ["03-02T08:00 to 20:00 for nobody", "03-02T20:00 to 22:00 for nobody"]
+    expect ann.client.get("/balances?through=2027-03-02").int_at("needed_minutes") == 840
+  })
+}
