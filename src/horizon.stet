@@ -51,12 +51,24 @@ pub fn Horizon.whole_day(self, field: Literal, day: Date) -> Span {
   Span { start: local_time.start_of(@local, day), end: local_time.end_of(@local, day) }
 }
 
+const longest_stay = 24h * 14
+
 // When a visit or a shift is.
 pub data Times is Json { starts_at: Stamp, ends_at: Stamp }
 
+// Fails with 400 unless a new visit or shift may have these times. Stored ones may be longer.
 pub fn Horizon.check_times(self, times: Times) {
+  claim if succeeds {
+    0s < times.ends_at.moment - times.starts_at.moment <= 20_160m
+  }
+
   check_that(times.starts_at.moment < times.ends_at.moment, "ends_at", "must be after starts_at")
   @check_day("starts_at", @local.to_local(times.starts_at.moment).date)
+  check_that(
+    times.ends_at.moment - times.starts_at.moment <= longest_stay,
+    "ends_at",
+    "must be at most 14 days (20,160 minutes) after starts_at",
+  )
 
   // One that ends at midnight has no minute in the next day.
   @check_day("ends_at", @local.to_local(times.ends_at.moment - 1m).date)

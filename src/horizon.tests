@@ -32,3 +32,18 @@ test "a visit or a shift may be in just the minutes that can be listed, however 
     }
   }
 }
+
+test "a visit or a shift may last 20,160 minutes and no more, however the clocks change" {
+  records = Records(each(Clocks.all))
+  limits = Horizon {
+    local: tzdata.load(records.clocks.time_zone) else panic("no zone"),
+    now: local_time.moment_of(records.clocks_change),
+    first_day: date(records.first_day()),
+    last_day: date(records.first_day() + 30),
+  }
+
+  start = records.minute_at(records.first_day())
+  for step in steps_from_edge {
+    expect limits.accepts(start, start + 20_160 + step) == (step <= 0)
+  }
+}

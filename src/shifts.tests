@@ -1,7 +1,9 @@
 import json
 import keys
 import tasks
+import server/db
 import server/scenarios
+import server/test_db
 import server/two_worlds
 import ./scenes { Person, Trio, new_family, test_keys, with_server }
 
@@ -38,6 +40,38 @@ test "a shift is for one of the family's present helpers" {
     for person in [ben, gone, stranger] {
       expect ann.book(person, "03-02T10:00", "03-02T12:00").text_at("field") == "helper_id"
     }
+  })
+}
+
+test "a shift lasts 14 days at most" {
+  with_server(() => {
+    ann = new_family("Okafor", "UTC").ann
+    rosa = ann.new_helper("Rosa")
+    refused = ann.book(rosa, "03-02T10:00", "03-16T10:01")
+    expect refused.status() == 400 and refused.text_at("field") == "ends_at"
+    expect refused.contains("14 days (20,160 minutes)")
+    expect ann.client.get("/shifts").int_at("items.size") == 0
+    expect ann.book(rosa, "03-02T10:00", "03-16T10:00").status() == 201
+  })
+}
+
+test "a longer shift that's already stored can be listed, confirmed, cut short and deleted" {
+  with_server(() => {
+    ann = new_family("Okafor", "UTC").ann
+    rosa = ann.new_helper("Rosa")
+    _ = ann.schedule_from("02-01", "need", "10:00", "11:00")
+    shift = ann.book(rosa, "02-01T00:00", "02-02T00:00")
+    with db.Pool = db.new_pool(), db.Db = test_db.of_scene() {
+      expect db.execute("update shift set ends_at = '2027-04-01T00:00:00Z'") == 1
+    }
+
+    expect rosa.client.get("/my/shifts?from=2027-03-31").int_at("items.size") == 1
+    expect rosa.confirm(shift).status() == 200
+    expect ann.client.get("/balances?through=2027-04-01").int_at("helper_minutes") == 59 * 60
+
+    expect ann.client.delete("/helpers/{rosa.id}").status() == 204
+    expect ann.client.get("/shifts").text_at("items.0.ends_at") == "2027-03-01T09:00:00Z"
+    expect ann.client.delete("/shifts/{shift.int_at("id")}").status() == 204
   })
 }
 

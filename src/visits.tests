@@ -1,5 +1,7 @@
 import keys
+import server/db
 import server/scenarios
+import server/test_db
 import ./scenes { Trio, new_family, test_keys, with_server }
 
 with scenarios
@@ -53,5 +55,35 @@ test "a retry doesn't record a visit twice, even if a reply is lost" {
     _ = simulate(only: [:lost_reply], () => ann.visit("03-02T10:00", "03-02T12:00"))
     expect ann.visit("03-02T10:00", "03-02T12:00").status() == 201
     expect ann.client.get("/visits").int_at("items.size") == 1
+  })
+}
+
+test "a visit lasts 14 days at most, and one that ends in the wrong year is told so" {
+  with_server(() => {
+    ann = new_family("Okafor", "UTC").ann
+    for ends_at in ["2027-03-16T10:01:00Z", "2028-03-02T12:00:00Z", "2072-03-02T12:00:00Z"] {
+      body = json.object().text("starts_at", "2027-03-02T10:00:00Z").text("ends_at", ends_at)
+      refused = ann.client.post("/visits", body.finish())
+      expect refused.status() == 400 and refused.text_at("field") == "ends_at"
+      expect refused.contains("14 days (20,160 minutes)")
+    }
+
+    expect ann.client.get("/visits").int_at("items.size") == 0
+    expect ann.visit("03-02T10:00", "03-16T10:00").status() == 201
+  })
+}
+
+test "a longer visit that's already stored still counts, and can be listed and deleted" {
+  with_server(() => {
+    ann = new_family("Okafor", "UTC").ann
+    _ = ann.schedule("need", "10:00", "11:00")
+    id = ann.visit("03-01T00:00", "03-02T00:00").int_at("id")
+    with db.Pool = db.new_pool(), db.Db = test_db.of_scene() {
+      expect db.execute("update visit set ends_at = '2027-04-01T00:00:00Z'") == 1
+    }
+
+    expect ann.client.get("/balances?through=2027-04-01").int_at("sibling_minutes") == 31 * 60
+    expect ann.client.get("/visits?from=2027-03-31").int_at("items.0.id") == id
+    expect ann.client.delete("/visits/{id}").status() == 204
   })
 }
