@@ -17,9 +17,11 @@ pub type Hours { spans: List<Span> }
 pub spec fn Hours.has(self, minute: Int) -> Bool { includes(@spans, minute) }
 
 // Whether a span starts or ends just as `minute` starts.
-pub spec fn Hours.has_edge(self, minute: Int) -> Bool {
-  any span in @spans { span.start == minute or span.end == minute }
+spec fn is_edge(spans: [Span], minute: Int) -> Bool {
+  any span in spans { span.start == minute or span.end == minute }
 }
+
+pub spec fn Hours.has_edge(self, minute: Int) -> Bool { is_edge(@spans, minute) }
 
 // Whether one span has both this minute and the one before it.
 spec fn runs_into(spans: [Span], minute: Int) -> Bool {
@@ -57,39 +59,63 @@ pub fn Hours.of(spans: [Span]) -> Hours {
   Hours { spans: merged }
 }
 
-spec fn Span.is_inside_longer(self, other: Span) -> Bool {
-  other.start <= @start and @end <= other.end and other.end - other.start > @end - @start
-}
-
-// Whether a period that isn't wholly inside a longer one ends just as `minute` starts.
-spec fn has_end(periods: [Span], minute: Int) -> Bool {
-  any period in periods {
-    period.end == minute and every other in periods { not period.is_inside_longer(other) }
+spec fn Span.is_inside_longer(self, periods: [Span]) -> Bool {
+  any other in periods {
+    other.start <= @start and @end <= other.end and other.end - other.start > @end - @start
   }
 }
 
-// Like `Hours.of`, but keeps an edge where a period ends, even if another carries on. One that lies
-// wholly inside a longer one makes no edge, and nor does the start of one during another.
+// A period makes an edge at its end, unless it's wholly inside a longer one. It makes one at its
+// start only if no period has the minute before.
+spec fn Span.makes_edge(self, periods: [Span], minute: Int) -> Bool {
+  (minute == @end and not @is_inside_longer(periods))
+    or (minute == @start and not includes(periods, minute - 1))
+}
+
+// Like `Hours.of`, but keeps an edge where a period ends, even if another carries on.
 pub fn Hours.cut_at_ends(periods: [Span]) -> Hours {
   claim every minute: Int { result.has(minute) == includes(periods, minute) }
   claim every minute: Int {
-    result.has_edge(minute)
-      == (has_end(periods, minute)
-        or (includes(periods, minute) and not includes(periods, minute - 1)))
+    result.has_edge(minute) == any period in periods { period.makes_edge(periods, minute) }
   }
 
-  // In this order, a period comes after any longer one that it's inside.
-  var sorted = copy periods
-  sorted.sort_by_int(period => -period.end)
-  sorted.sort_by_int(period => period.start)
-
+  sorted = outer_first(periods)
   var parts = List<Span>()
-  for period in sorted {
+  for at, period in sorted {
+    invariant every minute: Int { includes(parts, minute) == includes(sorted[..at], minute) }
+    invariant every minute: Int {
+      is_edge(parts, minute) == any done in sorted[..at] { done.makes_edge(periods, minute) }
+    }
+
+    // The last part ends with the period that reaches furthest, which is inside no longer one.
+    invariant if parts.last() is some(last) {
+      (every done in sorted[..at] { done.end <= last.end })
+        and any done in sorted[..at] { done.end == last.end and not done.is_inside_longer(periods) }
+    } else {
+      at == 0
+    }
+
     start = if parts.last() is some(last) { max(period.start, last.end) } else { period.start }
     if start < period.end { parts.push(Span { start, end: period.end }) }
   }
 
   Hours { spans: parts }
+}
+
+// Sorts periods by their start, so that each comes after any longer one that it's inside.
+fn outer_first(periods: [Span]) -> List<Span> {
+  claim every period: Span { result.has(period) == periods.has(period) }
+  claim every i in 0..result.size {
+    every j in i + 1..result.size {
+      result[i].start < result[j].start
+        or (result[i].start == result[j].start and result[i].end >= result[j].end)
+    }
+  }
+
+  var sorted = copy periods
+  sorted.sort_by_int(period => -period.end)
+  sorted.sort_by_int(period => period.start)
+  sorted
 }
 
 // Returns whether these hours have the first minute of `span`, and shortens it to the part for
