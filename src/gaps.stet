@@ -234,6 +234,67 @@ pub proof fn later_changes_alter_no_offer(
   }
 }
 
+// Whether `taken` is `calendar` with each proposal before `end` recorded as a visit.
+spec fn records_proposals(taken: Calendar, calendar: Calendar, gaps: [Gap], end: Int) -> Bool {
+  taken.need == calendar.need
+    and taken.day_center == calendar.day_center
+    and taken.visits.size == calendar.visits.size
+    and every sibling, visits in calendar.visits {
+      every minute: Int {
+        if minute < end {
+          taken.visits[sibling].has(minute)
+            == (visits.has(minute) or is_proposed(gaps, sibling, minute))
+        }
+      }
+    }
+}
+
+spec fn is_proposed(gaps: [Gap], sibling: Int, minute: Int) -> Bool {
+  any gap in gaps { gap.has(minute) and gap.offers.first()?.sibling == sibling }
+}
+
+// An offer shows the balance that the ledger would give its sibling at the start of the gap, if
+// every earlier proposal were recorded as a visit. The window here lists all of those, and no other
+// window has different offers.
+pub proof fn offer_foretells_balance(
+  calendar: Calendar,
+  available: [Hours],
+  agreement: Agreement,
+  search: Search,
+  taken: Calendar,
+  period: Span,
+) {
+  require search.window.start == search.history_start, period.start == search.history_start
+  require available.size == calendar.visits.size
+
+  claim if find(calendar, available, agreement, search) returns gaps {
+    if ledger.add_up(taken, agreement, period) returns totals {
+      every gap in gaps {
+        if gap.span.start == period.end and records_proposals(taken, calendar, gaps, period.end) {
+          every offer in gap.offers { offer.is_from(totals) }
+        }
+      }
+    }
+  }
+
+  facts = Facts { calendar, available, agreement, start: search.history_start, now: search.now }
+  if find(calendar, available, agreement, search) returns gaps {
+    if period.end <= search.window.end and records_proposals(taken, calendar, gaps, period.end) {
+      prove every minute in period.start..period.end { facts.is_taken_in(taken, minute) } by {
+        listed_proposal_is_planned(facts, search.window, gaps, minute)
+      }
+
+      turns.plan_is_history(facts, taken, period.end)
+    }
+
+    prove every gap in gaps {
+      if gap.span.start == period.end { period.end <= search.window.end }
+    } by {
+      prove is_listed(gaps, gap.span.start)
+    }
+  }
+}
+
 fn rank(is_available: [Bool], ledger: Ledger, shares: Weights) -> List<Offer> {
   require shares.size == is_available.size
 

@@ -83,6 +83,9 @@ fn balances(family: Records, period: Span) -> Balances {
     }
   }
 
+  // Whatever one sibling is ahead, the others are behind.
+  claim result.siblings.sum(shown => shown.balance_minutes) == 0
+
   totals = ledger.add_up(family.calendar(period), family.agreement, period)
   Balances {
     until: family.limits.stamp(period.end),

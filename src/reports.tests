@@ -281,6 +281,42 @@ test "a visit is owed by the shares that held during it, even if its sibling had
   })
 }
 
+test "an offer shows the balance that its sibling has once the earlier proposals are visits" {
+  with_server(() => {
+    family = new_family("Okafor", "UTC", [3, 2, 2])
+    siblings = [family.ann, family.ben, family.cat]
+    _ = family.ann.schedule_from("03-02", "need", "10:00", "11:41")
+    _ = family.ben.visit("03-03T11:24", "03-03T13:00")
+    _ = family.set_shares("03-06", [1, 0, 5])
+    for sibling in siblings {
+      _ = sibling.schedule("availability", "08:00", "20:00", `"skipped_days": ["2027-03-04"]`)
+    }
+
+    // Each day's need starts with its one gap, so the offers show the balances of the night before.
+    gaps = family.ann.client.get("/gaps?from=2027-03-02&to=2027-03-09")
+    for at in 0..8 {
+      if at == 2 {
+        expect offered(gaps)[at] == ""
+        continue
+      }
+
+      before = family.ann.client.get("/balances?through=2027-03-0{at + 1}")
+      balances = each_siblings(before, "balance_minutes")
+      expect balances.sum() == 0
+      for turn in 0..3 {
+        offer = "items.{at}.offers.{turn}"
+        who = siblings.find_where(sibling => sibling.id == gaps.int_at("{offer}.sibling_id"))
+          else panic("not one of the siblings")
+        expect gaps.int_at("{offer}.balance_minutes") == balances[who]
+        if turn == 0 {
+          (start, end) = (gaps.text_at("items.{at}.starts_at"), gaps.text_at("items.{at}.ends_at"))
+          expect siblings[who].visit(start[5..16], end[5..16]).status() == 201
+        }
+      }
+    }
+  })
+}
+
 // ## Periods of need that overlap
 
 test "a day and a night that overlap are separate gaps, and midnight cuts neither" {

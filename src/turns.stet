@@ -5,7 +5,7 @@ part lemmas/turns
 import ./agreement { Agreement }
 import ./calendar { Calendar, Cover }
 import ./hours { Hours, Span }
-import ./ledger { count_grows }
+import ./ledger { count_grows, credit_history, owed_history }
 import ./tally { Weight, Weights, repeated, total_of }
 
 // All that a gap depends on, which doesn't include the days that are asked for. The family's

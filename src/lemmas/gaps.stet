@@ -18,6 +18,28 @@ proof fn one_turn_per_gap(facts: Facts, window: Span, gap: Gap, minute: Int) {
   if minute > gap.span.start { one_turn_per_gap(facts, window, gap, minute - 1) }
 }
 
+proof fn listed_proposal_is_planned(facts: Facts, window: Span, gaps: [Gap], minute: Int) {
+  require every gap in gaps {
+    facts.start <= gap.span.start
+      and gap.is_rightly_cut(facts, window)
+      and follow(gap.offers, facts.turn_for(gap.span.start))
+  }
+
+  claim every sibling: Int {
+    is_proposed(gaps, sibling, minute)
+      == (is_listed(gaps, minute) and facts.turn_for(minute).proposal() == sibling)
+  }
+
+  prove every gap in gaps {
+    if gap.has(minute) {
+      facts.turn_for(minute).proposal() == gap.offers.first()?.sibling
+    }
+  } by {
+    one_turn_per_gap(facts, window, gap, minute)
+    first_offer_is_proposal(gap.offers, facts.turn_for(minute))
+  }
+}
+
 proof fn turn_decides_offers(first: [Offer], second: [Offer], turn: Turn) {
   require follow(first, turn), follow(second, turn)
 

@@ -88,6 +88,42 @@ pub proof fn plan_grows_outside_gaps(
   if from < to { plan_grows_outside_gaps(facts, from, to - 1, cover, shares) }
 }
 
+// ## Proposals that are recorded as visits
+
+// Whether `taken` has this minute as it would be if any proposal for it were a visit.
+pub spec fn Facts.is_taken_in(self, taken: Calendar, minute: Int) -> Bool {
+  taken.is_needed_at_home(minute) == @calendar.is_needed_at_home(minute)
+    and taken.visits.size == @calendar.visits.size
+    and every sibling, visits in @calendar.visits {
+      taken.visits[sibling].has(minute)
+        == (visits.has(minute)
+          or (@calendar.is_gap(minute) and @turn_for(minute).proposal() == sibling))
+    }
+}
+
+pub proof fn plan_is_history(facts: Facts, taken: Calendar, end: Int) {
+  decreases end - facts.start
+  require facts.available.size == facts.calendar.visits.size
+  require every minute in facts.start..end { facts.is_taken_in(taken, minute) }
+
+  claim facts.plan(end).credit == credit_history(taken, facts.start, end)
+  claim facts.plan(end).owed == owed_history(taken, facts.agreement, facts.start, end)
+
+  if end > facts.start {
+    minute = end - 1
+    plan_is_history(facts, taken, minute)
+    if facts.calendar.is_covered_by_siblings(minute) {
+      prove taken.is_covered_by_siblings(minute)
+      prove taken.visitors(minute) == facts.calendar.visitors(minute)
+    } else if facts.calendar.is_gap(minute) and facts.turn_for(minute).proposal() is some(sibling) {
+      prove taken.visits[sibling].has(minute)
+      prove taken.visitors(minute) == alone(sibling, facts.available.size)
+    } else {
+      prove not taken.is_covered_by_siblings(minute)
+    }
+  }
+}
+
 // ## Later changes of shares
 
 pub proof fn earlier_turns_stay(facts: Facts, changed: Agreement, first_change: Int, minute: Int) {
