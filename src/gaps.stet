@@ -132,8 +132,10 @@ pub fn find(
 
     // Each step starts at a cut, so it adds a whole gap or none.
     invariant at == window.end or facts.is_cut(at)
-    invariant is_in_order(gaps) and every gap in gaps { gap.span.end <= at }
     invariant gaps.size == facts.gap_count(window.start, at) and gaps.size <= max(most, 0)
+
+    // A new gap starts after all the others have ended.
+    invariant is_in_order(gaps) and every gap in gaps { gap.span.end <= at }
 
     // The ledger has every minute before `at`, with each proposal counted as taken.
     invariant ledger.credited.history == facts.plan(at).credit

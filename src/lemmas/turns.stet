@@ -154,8 +154,6 @@ proof fn turn_stays(facts: Facts, changed: Agreement, first_change: Int, minute:
     facts.turn(minute, plan),
     Facts { ..facts, agreement: changed }.turn(minute, plan),
   )
-
-  agreement.earlier_shares_stay(facts.agreement, changed, first_change, minute)
 }
 
 proof fn plan_stays(facts: Facts, changed: Agreement, first_change: Int, end: Int) {
