@@ -15,6 +15,9 @@ None.
 7. A sibling's credited minutes are less than a minute from exact for each different group that they visited in. Their owed minutes are less than a minute from exact for each different set of shares that gives a part to them and to somebody else. With no such group or set, they're exact.
 8. The siblings' balances add up to exactly 0.
 9. An offer shows the balance that its sibling would have at the start of the gap, if every earlier proposal were recorded as a visit.
+10. Accepting never takes a minute that's already covered or isn't proposed to the caller, even when calls race.
+11. Accepting whole gaps changes no other gap's times or offers.
+12. Nobody is offered a minute that she has declined, and declining never changes which minutes are gaps, or what `GET /balances` says.
 
 ## Other rules
 
@@ -32,11 +35,17 @@ None.
 - A new shift's id is a random number of 15 digits. Other ids come from counters that all families share. Shifts are listed by their start, and then by id.
 - Removing a helper ends her token, and drops the time that she hasn't worked yet. A shift that she hadn't confirmed by then never counts.
 - A gap ends wherever one day's period of need ends, even if another period carries on. The exception is a period that lies wholly inside a longer one, which cuts nothing. A period that starts during another makes no cut at its start, and neither does midnight. Overlapping need counts once.
-- A gap also ends where the shares change, or a sibling becomes or stops being available. It's cut at the present, and at the edges of the days asked for. One that's cut at those edges keeps the offers and balances of the whole gap.
+- A gap also ends where the shares change, or, from the present on, those who are available or its `declined_by` do. It's cut at the present, and at the edges of the days asked for. One that's cut at those edges keeps the offers and balances of the whole gap, but its `booked_minutes` counts only the part that's listed, and accepting that part leaves the rest to be offered afresh.
 - A gap that has passed, or that nobody is available for, is listed with no proposal.
 - Who is furthest behind is judged at each gap's start, supposing that planned visits happen and that earlier proposals are taken. Each of those counts as a visit would, in its sibling's credit and in what everyone owes. A gap with no proposal counts for nothing.
 - Of siblings who are equally far behind, the one with the larger share is asked first, and then the one listed first. A sibling whose share is 0 is asked in their turn like any other, unless they clear their availability.
-- Nothing is sent to anyone, and an offer isn't stored. A sibling declines one by changing their availability.
+- Nothing is sent to anyone, and an offer isn't stored.
+- A gap's `declined_by` has those whose schedules make them available for it but who have declined it, in the family's order. It's empty once the gap has passed.
+- A gap's `booked_minutes` counts each minute once that's in an unconfirmed shift of a helper who hasn't been removed, even if it has passed. It changes no cut or offer.
+- The stretches of an acceptance or a decline are joined where they touch or overlap. Each has to pass a new visit's checks, as sent and once joined, and gets the same 400. Minutes before the present one are then dropped, and a joined stretch with none left gets the 409 `passed`, ahead of any other 409.
+- An acceptance is judged by the proposals as they stood just before it. Its earliest minute that isn't proposed to the caller gets the 409 `not_a_gap` or `not_your_turn`, ahead of `over_quota`. The message has that minute by the family's clocks.
+- A decline makes its sibling unavailable whatever her schedules say, now or later. It leaves her visits alone, and she may still record one in its minutes. Declines from different calls are stored apart, so a minute stays declined until each that has it is withdrawn.
+- Giving a visit back removes its minutes from the present one on, and stores one decline for them, even of over 14 days. A visit with no minutes left is deleted, and one that has ended gets `passed`. Her other visits in those minutes stay. At the quota of declines it's refused, and the visit stays.
 - In a schedule, a time that the clocks skip means the moment when they jump, and one that they repeat means the first.
 - Days run from five years before the family joined to two years after today. A schedule may go on past that.
-- A family may have 12 siblings, 1,000 helpers, 100,000 visits, 100,000 shifts, 5,000 changes of shares, and 10,000 schedules, of which 500 may run for over 31 days. A schedule may skip 1,000 days, a share is at most 1,000, and days that have over 10,000 gaps have to be asked for in parts.
+- A family may have 12 siblings, 1,000 helpers, 100,000 visits, 100,000 shifts, 100,000 declines, including those that have passed, 5,000 changes of shares, and 10,000 schedules, of which 500 may run for over 31 days. A schedule may skip 1,000 days, a share is at most 1,000, and days that have over 10,000 gaps have to be asked for in parts. `GET /offers` counts everyone's gaps toward that, and accepting has no such limit.
