@@ -188,6 +188,28 @@ pub fn Sibling.own_visits(self) -> sql.Writable<Visits> {
   Visits.writable(@family).restrict_to("sibling_id = {@id}")
 }
 
+// ## Declines
+
+pub type Declines {}
+
+Declines is tables.OfTenant {
+  Tenant = FamilyKind
+  name = "decline"
+  tenant_column = "family_id"
+  mentions = ["sibling_id"]
+}
+
+pub Declines is row_ids.Table {
+  Key = Int
+  fn column() -> row_ids.Column { Declines.whole().ids_in("id") }
+}
+
+pub fn Sibling.declines(self) -> sql.Rows<Declines> { Declines.readable(@family) }
+
+pub fn Sibling.own_declines(self) -> sql.Writable<Declines> {
+  Declines.writable(@family).restrict_to("sibling_id = {@id}")
+}
+
 // ## Shifts
 
 pub type Shifts {}

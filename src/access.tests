@@ -21,6 +21,7 @@ fn with_distinct_ids(scene: fn()) {
       "alter sequence member_id_seq restart with 20000",
       "alter sequence schedule_id_seq restart with 30000",
       "alter sequence visit_id_seq restart with 40000",
+      "alter sequence decline_id_seq restart with 50000",
     ],
     scene,
   )
@@ -41,6 +42,7 @@ fn set_up_family(name: Str) -> Customer {
   _ = ann.schedule("need", "08:00", "20:00")
   _ = ann.visit("03-01T08:00", "03-01T10:00")
   _ = ann.visit("03-02T08:00", "03-02T10:00")
+  _ = ann.decline([("03-05T08:00", "03-05T10:00"), ("03-06T08:00", "03-06T10:00")])
   _ = rosa.confirm(ann.book(rosa, "03-02T10:00", "03-02T12:00"))
   _ = ann.book(rosa, "03-03T10:00", "03-03T12:00")
   _ = spare.confirm(ann.book(spare, "03-04T10:00", "03-04T12:00"))
@@ -54,6 +56,7 @@ fn set_up_family(name: Str) -> Customer {
     never_changes: [
       ([rosa.client], "select * from shift where helper_id <> {rosa.id}"),
       ([ben.client], "select * from visit where sibling_id = {ann.id}"),
+      ([ben.client], "select * from decline where sibling_id = {ann.id}"),
       ([ben.client], "select * from schedule where sibling_id = {ann.id}"),
     ],
     leavers: [(spare.client, ann.client.new_request("DELETE", "/helpers/{spare.id}", ""))],

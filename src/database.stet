@@ -114,5 +114,19 @@ pub Migrations is db.Schema {
       "member",
       "new.opening_share is not distinct from old.opening_share",
     ),
+
+    db.step(
+      "create_decline",
+      """
+        create table decline (
+          id bigserial primary key,
+          family_id bigint not null references family,
+          sibling_id bigint not null,
+          starts_at timestamptz not null,
+          ends_at timestamptz not null check (ends_at > starts_at),
+          foreign key (family_id, sibling_id) references member (family_id, id));
+        create index decline_by_start on decline (family_id, starts_at, id)
+        """,
+    ),
   ]
 }

@@ -9,7 +9,7 @@ pub spec fn includes(spans: [Span], minute: Int) -> Bool {
   any span in spans { span.start <= minute < span.end }
 }
 
-pub type Hours { spans: List<Span> }
+pub type Hours { pub readonly spans: List<Span> }
   claim every i in 0..@spans.size {
     every j in i + 1..@spans.size { @spans[i].end <= @spans[j].start }
   }

@@ -1,11 +1,16 @@
 // Converts between the minutes that the rules count in, and what a family's clocks show.
 import time { Date, TimeOfDay, Timestamp }
 import zone { LocalTime, Zone }
+import ./hours { Span }
 
 // Returns the minute that `moment` falls in.
 pub fn minute_of(moment: Moment) -> Int { moment.seconds().floor_div(60) }
 
 pub fn moment_of(minute: Int) -> Moment { Moment.from_seconds(minute * 60) }
+
+pub fn span_of(start: Moment, end: Moment) -> Span {
+  Span { start: minute_of(start), end: minute_of(end) }
+}
 
 pub fn day_of(local: Zone, minute: Int) -> Date { local.to_local(moment_of(minute)).date }
 

@@ -10,6 +10,7 @@ import server/db { Db }
 import server/http
 import ./access
 import ./database
+import ./declines
 import ./families
 import ./helpers
 import ./reports
@@ -22,6 +23,7 @@ fn add_routes(edit router: http.Router<Text>) {
   families.add_routes(edit router)
   schedules.add_routes(edit router)
   visits.add_routes(edit router)
+  declines.add_routes(edit router)
   helpers.add_routes(edit router)
   shifts.add_routes(edit router)
   shares.add_routes(edit router)

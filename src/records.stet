@@ -6,7 +6,7 @@ import ./agreement { Agreement }
 import ./calendar { Calendar }
 import ./horizon { Horizon }
 import ./hours { Hours, Span }
-import ./local_time { minute_of }
+import ./local_time { span_of }
 import ./schedules { Kind, Schedule }
 import ./shares
 
@@ -72,9 +72,7 @@ spec fn Stay.has(self, minute: Int) -> Bool {
   @starts_at.seconds() < (minute + 1) * 60 <= @ends_at.seconds()
 }
 
-fn Stay.span(self) -> Span {
-  Span { start: minute_of(@starts_at), end: minute_of(@ends_at) }
-}
+fn Stay.span(self) -> Span { span_of(@starts_at, @ends_at) }
 
 fn Records.scheduled(self, kind: Kind, period: Span, sibling_id: Int? = none) -> List<Span> {
   var spans = List<Span>()

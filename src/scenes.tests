@@ -82,6 +82,22 @@ pub fn Person.visit(self, start: Str, end: Str) -> Reply {
   @client.post("/visits", times(start, end).finish())
 }
 
+pub fn answer_body(ends: [(Str, Str)]) -> Text {
+  "\{\"times\": [{ends.map(((start, end)) => times(start, end).finish()).join(",")}]}"
+}
+
+pub fn Person.decline(self, ends: [(Str, Str)]) -> Reply {
+  @client.post("/declines", answer_body(ends))
+}
+
+// Returns each of a reply's items as "03-02T10:00 to 03-02T12:00".
+pub fn stretches(reply: Reply) -> List<Text> {
+  List.filled_by(reply.int_at("items.size"), at => {
+    (start, end) = (reply.text_at("items.{at}.starts_at"), reply.text_at("items.{at}.ends_at"))
+    "{start[5..16]} to {end[5..16]}"
+  })
+}
+
 pub fn Person.new_helper(self, name: Str) -> Person {
   id = @client.post("/helpers", json.object().text("name", name).finish()).int_at("id")
   Person { id, client: with_token(name, @client.post("/helpers/{id}/token", "").text_at("token")) }

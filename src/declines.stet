@@ -1,0 +1,67 @@
+// The routes by which a sibling says that she can't come, whatever her schedules say.
+import json { Json }
+import sql { Row }
+import zone { Zone }
+import server/db { Page, Tx }
+import server/http { Created }
+import server/owned
+import server/row
+import server/row_ids { Id }
+import server/verbs { Verbs }
+import ./access { Declines, Sibling }
+import ./answers { Answer }
+import ./horizon { Days }
+import ./hours { Span }
+import ./local_time { Stamp, moment_of, stamp }
+import ./refusals { check_quota }
+
+pub fn add_routes(edit router: http.Router<Text>) {
+  router.query("GET /declines", list_declines)
+  router.change("POST /declines", add_declines)
+  router.change("DELETE /declines/:id", withdraw_decline)
+}
+
+data Decline is Row { id: Id<Declines>, sibling_id: Int, starts_at: Moment, ends_at: Moment }
+data DeclineView is Json { id: Id<Declines>, sibling_id: Int, starts_at: Stamp, ends_at: Stamp }
+
+fn Decline.view(self, local: Zone) -> DeclineView {
+  (starts_at, ends_at) = (stamp(local, @starts_at), stamp(local, @ends_at))
+  DeclineView { id: @id, sibling_id: @sibling_id, starts_at, ends_at }
+}
+
+fn list_declines(
+  me: Sibling,
+  edit tx: Tx,
+  days: Days,
+  paging: owned.Wanted<200>,
+) -> Page<DeclineView> {
+  limits = horizon.load(edit tx, me.own_family())
+  window = limits.window(days)
+  rows = me.declines()
+    .where("ends_at > {moment_of(window.start)} and starts_at < {moment_of(window.end)}")
+  page = tx.page<Decline>(rows, "starts_at, id", paging.page())
+  Page { items: page.items.map(decline => decline.view(limits.local)), next: page.next }
+}
+
+data Declined is Json { items: List<DeclineView> }
+
+fn add_declines(me: Sibling, edit tx: Tx, answer: Answer) -> Created<Declined> {
+  limits = horizon.load(edit tx, me.own_family())
+  Created(Declined { items: store(me, edit tx, answer.stretches(limits), limits.local) })
+}
+
+// Stores a decline for each of `spans`, within the quota, and returns them in the same order.
+fn store(me: Sibling, edit tx: Tx, spans: [Span], local: Zone) -> List<DeclineView> {
+  added = spans.map(span => row.required(tx.execute_one<Decline>("""
+    insert into {me.own_declines()} (sibling_id, starts_at, ends_at)
+    values ({me.id}, {moment_of(span.start)}, {moment_of(span.end)}) returning *
+    """)))
+
+  count = row.required(tx.one<Int>("select count(*) from {me.declines()}"))
+  check_quota(count, 100_000, "declines")
+  added.map(decline => decline.view(local))
+}
+
+fn withdraw_decline(me: Sibling, edit tx: Tx, id: Id<Declines>) {
+  tx.must_change("delete from {me.own_declines()} where id = {id}")
+}
