@@ -2,8 +2,9 @@
 part lemmas/gaps
 
 import ./agreement { Agreement }
+import ./availability { Availability, Status }
 import ./calendar { Calendar, Cover }
-import ./hours { Hours, Span }
+import ./hours { Span }
 import ./ledger { Ledger }
 import ./tally { Weight, Weights }
 import ./turns { Facts, Turn, alone, wins_tie }
@@ -11,7 +12,8 @@ import ./turns { Facts, Turn, alone, wins_tie }
 pub data Offer { sibling: Int, balance: Int }
 
 // The first offer is the proposal. There are none if nobody is available, or the gap has passed.
-pub data Gap { span: Span, offers: List<Offer> }
+// `declined_by` has those who would be offered it but for a decline, in the family's order.
+pub data Gap { span: Span, offers: List<Offer>, declined_by: List<Int> }
 
 // The ledger is kept from `history_start`, and the gaps that are inside `window` are listed.
 pub data Search { history_start: Int, now: Int, window: Span, most: Int }
@@ -36,7 +38,7 @@ spec fn is_furthest_behind_first(offers: [Offer]) -> Bool {
 }
 
 // A gap that's to come is offered to just those who are available, and they are for all of it.
-spec fn Gap.is_fairly_offered(self, available: [Hours], now: Int) -> Bool {
+spec fn Gap.is_fairly_offered(self, available: [Availability], now: Int) -> Bool {
   is_furthest_behind_first(@offers) and every minute in @span.start..@span.end {
     every sibling, hours in available {
       is_offered(@offers, sibling) == (minute >= now and hours.has(minute))
@@ -79,7 +81,7 @@ spec fn Gap.is_rightly_cut(self, facts: Facts, window: Span) -> Bool {
 // there are more than `search.most` gaps.
 pub fn find(
   calendar: Calendar,
-  available: [Hours],
+  available: [Availability],
   agreement: Agreement,
   search: Search,
 ) -> List<Gap> {
@@ -145,11 +147,14 @@ pub fn find(
     shares = agreement.trim(edit span)
     var cover = calendar.trim(edit span)
     if cover is :nobody {
-      offers = if at < now {
-        List<Offer>()
+      // Nobody is asked about a gap that has passed.
+      statuses = if at < now {
+        List<Status>()
       } else {
-        rank(hours.trim_by_each(available, edit span), ledger, shares)
+        availability.trim_by_each(available, edit span)
       }
+
+      offers = rank(statuses, ledger, shares)
 
       proof turns.gap_counts_once(facts, window, span)
       spec turn = facts.turn(at, facts.plan(at))
@@ -159,7 +164,8 @@ pub fn find(
       if span.end > window.start {
         if gaps.size >= most { fail TooMany {} }
         proof turns.cut_stays_latest(facts, at, max(at, window.start))
-        gaps.push(Gap { span: Span { start: max(at, window.start), end: span.end }, offers })
+        listed = Span { start: max(at, window.start), end: span.end }
+        gaps.push(Gap { span: listed, offers, declined_by: who_declined(statuses) })
       }
     } else {
       proof turns.no_gap_counts_nothing(facts, window, span)
@@ -177,7 +183,7 @@ pub fn find(
 // start after it. Nor do they depend on the window, which may reach past those changes.
 pub proof fn later_changes_alter_no_offer(
   calendar: Calendar,
-  available: [Hours],
+  available: [Availability],
   before: Agreement,
   after: Agreement,
   first: Search,
@@ -260,7 +266,7 @@ spec fn is_proposed(gaps: [Gap], sibling: Int, minute: Int) -> Bool {
 // window has different offers.
 pub proof fn offer_foretells_balance(
   calendar: Calendar,
-  available: [Hours],
+  available: [Availability],
   agreement: Agreement,
   search: Search,
   taken: Calendar,
@@ -297,16 +303,16 @@ pub proof fn offer_foretells_balance(
   }
 }
 
-fn rank(is_available: [Bool], ledger: Ledger, shares: Weights) -> List<Offer> {
-  require shares.size == is_available.size
+fn rank(statuses: [Status], ledger: Ledger, shares: Weights) -> List<Offer> {
+  require statuses.is_empty() or statuses.size == shares.size
 
-  claim every sibling in 0..is_available.size {
-    is_offered(result, sibling) == is_available[sibling]
+  claim every sibling in 0..statuses.size {
+    is_offered(result, sibling) == (statuses[sibling] == :free)
   }
 
   claim every offer in result { offer.is_from(ledger) }
   claim is_furthest_behind_first(result)
-  claim every offer in result { 0 <= offer.sibling < is_available.size }
+  claim every offer in result { 0 <= offer.sibling < statuses.size }
   claim every i in 0..result.size {
     every j in i + 1..result.size {
       if result[i].balance == result[j].balance {
@@ -316,13 +322,13 @@ fn rank(is_available: [Bool], ledger: Ledger, shares: Weights) -> List<Offer> {
   }
 
   var offers = List<Offer>()
-  for sibling, is_free in is_available {
+  for sibling, status in statuses {
     invariant every offer in offers { 0 <= offer.sibling < sibling }
     invariant every i in 0..offers.size {
       every j in i + 1..offers.size { offers[i].sibling < offers[j].sibling }
     }
 
-    if is_free {
+    if status == :free {
       offers.push(Offer { sibling, balance: ledger.balance(sibling) })
     }
   }
@@ -330,6 +336,15 @@ fn rank(is_available: [Bool], ledger: Ledger, shares: Weights) -> List<Offer> {
   offers.sort_by_int(offer => -shares[offer.sibling])
   offers.sort_by_int(offer => offer.balance)
   offers
+}
+
+fn who_declined(statuses: [Status]) -> List<Int> {
+  var siblings = List<Int>()
+  for sibling, status in statuses {
+    if status == :declined { siblings.push(sibling) }
+  }
+
+  siblings
 }
 
 fn only(sibling: Int, siblings: Size) -> Cover {

@@ -1,4 +1,5 @@
 import ./agreement { Change }
+import ./hours { Hours }
 
 fn spans(ends: [(Int, Int)]) -> List<Span> { ends.map(((start, end)) => Span { start, end }) }
 fn during(ends: [(Int, Int)]) -> Hours { Hours.of(spans(ends)) }
@@ -14,7 +15,8 @@ fn needing(need: [(Int, Int)], first_siblings_visits: [(Int, Int)] = []) -> Cale
   }
 }
 
-fn always_available() -> List<Hours> { List.filled(3, during([(0, 1_000)])) }
+fn free_during(ends: [(Int, Int)]) -> Availability { Availability.of(spans(ends), []) }
+fn always_available() -> List<Availability> { List.filled(3, free_during([(0, 1_000)])) }
 
 fn between(start: Int, end: Int, now: Int = 0) -> Search {
   Search { history_start: 0, now, window: Span { start, end }, most: 10 }
@@ -31,7 +33,7 @@ test "siblings take turns in proportion to their shares, as those change" {
 
 test "a gap is cut where someone's availability changes, and goes to the one furthest behind" {
   calendar = needing([(0, 90), (100, 200)], [(0, 90)])
-  available = [during([(0, 180)]), during([(130, 160)]), during([])]
+  available = [free_during([(0, 180)]), free_during([(130, 160)]), free_during([])]
   gaps = find(calendar, available, equal_shares, between(0, 1_000))
   expect gaps.map(gap => gap.span) == spans([(100, 130), (130, 160), (160, 180), (180, 200)])
   expect proposals(gaps) == [0, 1, 0, none]

@@ -10,7 +10,8 @@ pub data Slot {
   is_at_day_center: Bool,
   has_helper: Bool,
   is_visiting: List<Bool>,
-  is_available: List<Bool>,
+  is_available: List<Bool>,  // This goes by their schedules alone.
+  has_declined: List<Bool>,
   shares: List<Int>,
   has_new_shares: Bool,
 }
@@ -19,11 +20,26 @@ fn Slot.is_gap(self) -> Bool {
   @is_needed and not @is_at_day_center and not @is_visiting.has(true) and not @has_helper
 }
 
+// Returns those who would be offered the slot if nobody had declined it.
+fn Slot.candidates(self, now: Int) -> List<Int> {
+  List.filled_by(@shares.size, who => Int(who)).filter(who => @start >= now and @is_available[who])
+}
+
+fn Slot.offered_to(self, now: Int) -> List<Int> {
+  @candidates(now).filter(who => not @has_declined[who])
+}
+
+fn Slot.declined_by(self, now: Int) -> List<Int> {
+  @candidates(now).filter(who => @has_declined[who])
+}
+
 fn Slot.continues_gap(self, previous: Slot, now: Int) -> Bool {
   previous.is_gap()
     and not @is_after_need_ends
     and not @has_new_shares
-    and (@start < now or (@start > now and @is_available == previous.is_available))
+    and @start != now
+    and @offered_to(now) == previous.offered_to(now)
+    and @declined_by(now) == previous.declined_by(now)
 }
 
 // Takes each period's start and end. Returns the ends of those that aren't inside a longer one.
@@ -68,7 +84,7 @@ pub fn Pools.shared_sets(self, who: Int) -> Int {
 }
 
 // Each offer is a sibling and their balance.
-pub data Gap { start: Int, end: Int, offers: List<(Int, Int)> }
+pub data Gap { start: Int, end: Int, offers: List<(Int, Int)>, declined_by: List<Int> }
 
 pub data Outcome {
   needed: Int = 0,
@@ -116,11 +132,15 @@ pub fn gaps_between(slots: [Slot], now: Int, start: Int, end: Int) -> List<Gap> 
     var planned = copy slot
     if slot.is_gap() {
       if at == 0 or not slot.continues_gap(slots[at - 1], now) {
-        offers = List
-          .filled_by(slot.shares.size, who => (Int(who), so_far.balance(who)))
-          .filter(((who, _)) => slot.start >= now and slot.is_available[who])
+        offers = slot.offered_to(now)
+          .map(who => (who, so_far.balance(who)))
           .sorted_by(((who, balance)) => (balance, -slot.shares[who], who))
-        gaps.push(Gap { start: slot.start, end: slot.end, offers })
+        gaps.push(Gap {
+          start: slot.start,
+          end: slot.end,
+          offers,
+          declined_by: slot.declined_by(now),
+        })
       }
 
       edit gap = gaps[gaps.size - 1]
@@ -132,6 +152,6 @@ pub fn gaps_between(slots: [Slot], now: Int, start: Int, end: Int) -> List<Gap> 
   }
 
   gaps
-    .map(gap => Gap { start: max(gap.start, start), end: min(gap.end, end), offers: gap.offers })
+    .map(gap => Gap { ..gap, start: max(gap.start, start), end: min(gap.end, end) })
     .filter(gap => gap.start < gap.end)
 }

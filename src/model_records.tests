@@ -55,7 +55,7 @@ fn Schedule.has(self, local: Int) -> Bool {
   @starts_on((local - @start_time) / 1_440) and (local - @start_time) % 1_440 < @length()
 }
 
-// A sibling's visit or a helper's shift.
+// A sibling's visit or decline, or a helper's shift.
 pub data Stay { id: Int, who: Int, start: Int, end: Int, is_confirmed: Bool = false }
 
 pub data Change { start: Int, shares: List<Int> }
@@ -68,6 +68,7 @@ pub data Records {
   clocks_change: Int,
   schedules: List<Schedule> = [],
   visits: List<Stay> = [],
+  declines: List<Stay> = [],
   shifts: List<Stay> = [],
   changes: List<Change> = [],
 }
@@ -126,6 +127,9 @@ fn Records.slot(self, minute: Int, need_ends: [Int]) -> Slot {
     ),
     is_available: [0, 1, 2].map(
       who => running.any(each => each.kind == "availability" and each.who == who)
+    ),
+    has_declined: [0, 1, 2].map(
+      who => @declines.any(decline => decline.who == who and decline.start <= minute < decline.end)
     ),
     shares: started.max_by(change => change.start)?.shares else [1, 1, 1],
     has_new_shares: @changes.any(change => change.start == minute),

@@ -1,6 +1,7 @@
 // Compares the ledger and the gaps with the model, on random calendars.
 import random { Rng }
 import ./agreement { Agreement, Change }
+import ./availability { Availability }
 import ./calendar { Calendar }
 import ./gaps { Search }
 import ./hours { Hours, Span }
@@ -14,7 +15,7 @@ const slots_in_all = 16
 // are common. With `odd_minutes`, nearly everything is rounded.
 type Grain = whole_hours | odd_minutes
 
-type Kind = need | day_center | shift | visit(Int) | available(Int)
+type Kind = need | day_center | shift | visit(Int) | available(Int) | decline(Int)
 
 // These two count in slots.
 data Entry { kind: Kind, start: Int, end: Int }
@@ -56,6 +57,11 @@ fn random_world(edit rng: Rng, grain: Grain) -> World {
     world.changes.push(NewShares { start: rng.below(12), shares })
   }
 
+  for _ in 0..rng.below(8) {
+    (who, start) = (rng.below(world.siblings), rng.below(12))
+    world.entries.push(Entry { kind: :decline(who), start, end: start + 1 + rng.below(5) })
+  }
+
   world.changes.sort_by(change => change.start)
   world.changes.dedup_by(change => change.start)
   world
@@ -79,6 +85,7 @@ fn World.slots(self) -> List<Slot> {
     has_helper: @has(:shift, at),
     is_visiting: List.filled_by(@siblings, who => @has(:visit(who), at)),
     is_available: List.filled_by(@siblings, who => @has(:available(who), at)),
+    has_declined: List.filled_by(@siblings, who => @has(:decline(who), at)),
     shares: @changes.last_where(change => change.start <= at)?.shares
       else List.filled(@siblings, 1),
     has_new_shares: @changes.any(change => change.start == at),
@@ -91,9 +98,18 @@ fn World.span(self, start: Int, end: Int) -> Span {
   Span { start: start * @slot_minutes, end: end * @slot_minutes }
 }
 
+fn World.spans_of(self, kind: Kind) -> List<Span> {
+  @entries.filter(entry => entry.kind == kind).map(entry => @span(entry.start, entry.end))
+}
+
 fn World.hours_of(self, kind: Kind) -> Hours {
-  spans = @entries.filter(entry => entry.kind == kind).map(entry => @span(entry.start, entry.end))
-  if kind == :need { Hours.cut_at_ends(spans) } else { Hours.of(spans) }
+  if kind == :need { Hours.cut_at_ends(@spans_of(kind)) } else { Hours.of(@spans_of(kind)) }
+}
+
+fn World.as_availability(self) -> List<Availability> {
+  List.filled_by(@siblings, who => {
+    Availability.of(@spans_of(:available(who)), @spans_of(:decline(who)))
+  })
 }
 
 fn World.as_calendar(self) -> Calendar {
@@ -145,7 +161,7 @@ test "the gaps and their offers agree with the model, in any window" {
   grain = each(Grain.all)
   var rng = random.new(u64(each(0..2_000)))
   world = random_world(edit rng, grain)
-  available = List.filled_by(world.siblings, who => world.hours_of(:available(who)))
+  available = world.as_availability()
   now = rng.below(8) * world.slot_minutes
   start = rng.below(12)
   part = world.span(start, start + 1 + rng.below(5))
@@ -155,7 +171,7 @@ test "the gaps and their offers agree with the model, in any window" {
     search = Search { history_start: 0, now, window, most: expected.size }
     found = gaps.find(world.as_calendar(), available, world.as_agreement(), search).map(gap => {
       offers = gap.offers.map(offer => (offer.sibling, offer.balance))
-      model.Gap { start: gap.span.start, end: gap.span.end, offers }
+      model.Gap { start: gap.span.start, end: gap.span.end, offers, declined_by: gap.declined_by }
     })
 
     expect found == expected

@@ -17,7 +17,7 @@ test "the reports agree with the model, whatever is recorded and however the clo
   with_server(() => {
     var family = Family(clocks, seed)
     for _ in 0..4 {
-      for _ in 0..15 { family.act() }
+      for _ in 0..17 { family.act() }
 
       slots = family.records.slots()
       family.check_balances(slots)
@@ -50,7 +50,7 @@ fn Family.new(clocks: Clocks, seed: Int) -> Family {
 // ## What the family does
 
 fn Family.act(edit self) {
-  match @rng.below(26) {
+  match @rng.below(29) {
     0..=7 => @add_schedule()
     8 => @replace_schedule()
     9 => @delete_schedule()
@@ -61,6 +61,8 @@ fn Family.act(edit self) {
     20 => @replace_helper()
     21 | 22 => @set_shares()
     23 => @withdraw_shares()
+    24 | 25 => @decline()
+    26 => @withdraw_decline()
     else => @let_time_pass()
   }
 }
@@ -150,6 +152,52 @@ fn Family.add_visit(edit self) {
 fn Family.delete_visit(edit self) {
   visit = take_any(edit @rng, edit @records.visits) else return
   expect @siblings[visit.who].client.delete("/visits/{visit.id}").status() == 204
+}
+
+fn answer_body(stays: [Stay]) -> Text {
+  "\{\"times\": [{stays.map(stay => times(stay).finish()).join(",")}]}"
+}
+
+// Returns what's left of each run of minutes that are in `sent`, or none if one has passed.
+fn Family.runs_left(self, sent: [Stay]) -> List<Stay>? {
+  minutes = sent.flat_map(stay => List.filled_by(stay.end - stay.start, at => stay.start + at))
+  var runs = List<Stay>()
+  for minute in minutes.sorted() {
+    if runs.all(run => run.end < minute) { runs.push(Stay { ..sent[0], start: minute }) }
+    runs[runs.size - 1].end = minute + 1
+  }
+
+  if runs.any(run => run.end <= @now) { return none }
+  runs.map(run => Stay { ..run, start: max(run.start, @now) })
+}
+
+// Checks that a reply has just the `expected` records, and returns them with their ids.
+fn Family.added(self, reply: Reply, expected: [Stay]) -> List<Stay> {
+  expect reply.status() == 201 and reply.int_at("items.size") == expected.size
+  List.filled_by(expected.size, at => {
+    expect parse_minute(reply.text_at("items.{at}.starts_at")) == expected[at].start
+    expect parse_minute(reply.text_at("items.{at}.ends_at")) == expected[at].end
+    expect @position_of(reply.int_at("items.{at}.sibling_id")) == expected[at].who
+    Stay { ..expected[at], id: reply.int_at("items.{at}.id") }
+  })
+}
+
+fn Family.decline(edit self) {
+  who = @rng.below(3)
+  var sent = List<Stay>()
+  for _ in 0..=@rng.below(4) { sent.push(@any_stay(who)) }
+
+  reply = @siblings[who].client.post("/declines", answer_body(sent))
+  if @runs_left(sent) is some(runs) {
+    @records.declines.append(@added(reply, runs))
+  } else {
+    expect reply.text_at("code") == "passed"
+  }
+}
+
+fn Family.withdraw_decline(edit self) {
+  decline = take_any(edit @rng, edit @records.declines) else return
+  expect @siblings[decline.who].client.delete("/declines/{decline.id}").status() == 204
 }
 
 fn Family.book_shift(edit self) {
@@ -272,6 +320,7 @@ data ListedGap {
   minutes: Int,
   proposed_sibling_id: Int?,
   offers: List<ListedOffer>,
+  declined_by: List<Int>,
 }
 
 data Listed is json.Json { items: List<ListedGap> }
@@ -282,7 +331,7 @@ fn Family.listed_gaps(self, reply: Reply) -> List<model.Gap> {
     (start, end) = (parse_minute(gap.starts_at), parse_minute(gap.ends_at))
     expect gap.minutes == end - start and gap.proposed_sibling_id == gap.offers.first()?.sibling_id
     offers = gap.offers.map(offer => (@position_of(offer.sibling_id), offer.balance_minutes))
-    model.Gap { start, end, offers }
+    model.Gap { start, end, offers, declined_by: gap.declined_by.map(id => @position_of(id)) }
   })
 }
 

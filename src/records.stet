@@ -3,10 +3,11 @@ import sql { Row }
 import server/db { Tx }
 import ./access { Sibling }
 import ./agreement { Agreement }
+import ./availability { Availability }
 import ./calendar { Calendar }
 import ./horizon { Horizon }
 import ./hours { Hours, Span }
-import ./local_time { span_of }
+import ./local_time { minute_of, moment_of, span_of }
 import ./schedules { Kind, Schedule }
 import ./shares
 
@@ -63,11 +64,6 @@ pub fn Records.calendar(self, period: Span) -> Calendar {
   }
 }
 
-// Returns each sibling's availability in `period`.
-pub fn Records.availability(self, period: Span) -> List<Hours> {
-  @siblings.map(sibling => Hours.of(@scheduled(:availability, period, sibling.id)))
-}
-
 spec fn Stay.has(self, minute: Int) -> Bool {
   @starts_at.seconds() < (minute + 1) * 60 <= @ends_at.seconds()
 }
@@ -83,4 +79,35 @@ fn Records.scheduled(self, kind: Kind, period: Span, sibling_id: Int? = none) ->
   }
 
   spans
+}
+
+// ## What only the gaps depend on
+
+// The records for the gaps in `window`. Declines are kept out of `family`, so no balance can depend
+// on them.
+pub type Outlook { pub readonly family: Records, pub readonly window: Span, declines: List<Stay> }
+
+pub fn load_outlook(me: Sibling, edit tx: Tx, take family: Records, window: Span) -> Outlook {
+  // A decline before the window moves a proposal, and so alters whose turn it is in the window.
+  declines = tx.all<Stay>("""
+    select sibling_id as member_id, starts_at, ends_at from {me.declines()}
+    where ends_at > {family.limits.now} and starts_at < {moment_of(window.end)}
+    """)
+
+  Outlook { family, window, declines }
+}
+
+// The minutes that the window's gaps and offers depend on.
+pub fn Outlook.period(self) -> Span {
+  Span { start: @family.limits.first_minute(), end: @window.end }
+}
+
+// Returns each sibling's availability, which is complete from the present to the window's end.
+pub fn Outlook.availability(self) -> List<Availability> {
+  @family.siblings.map(
+    sibling => Availability.of(
+      @family.scheduled(:availability, @period(), sibling.id),
+      @declines.filter(decline => decline.member_id == sibling.id).map(decline => decline.span()),
+    )
+  )
 }

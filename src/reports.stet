@@ -8,11 +8,11 @@ import server/http
 import server/verbs { Verbs }
 import ./access { Sibling }
 import ./gaps { Gap, Search }
-import ./horizon { Days }
+import ./horizon { Days, Horizon }
 import ./hours { Span }
 import ./ledger { Ledger }
 import ./local_time { Stamp, minute_of }
-import ./records { Named, Records }
+import ./records { Named, Outlook, Records }
 
 // These aren't `query` routes, so that they give back their connection before they compute.
 pub fn add_routes(edit router: http.Router<Text>) {
@@ -121,34 +121,40 @@ data GapView {
   minutes: Int,
   proposed_sibling_id: Int?,
   offers: List<OfferView>,
+  declined_by: List<Int>,
 }
 
 GapView is Json { writes_null = true }
 
 data GapList is Json { items: List<GapView> }
 
-// Lists two weeks from today, unless it's asked for other days.
 fn list_gaps(me: Sibling, request: http.Request, days: Days) -> GapList {
-  family = db.snapshot(tx => records.load(me, edit tx))
-  limits = family.limits
-  now = minute_of(limits.now)
-  from = days.from else local_time.day_of(limits.local, now)
-  limits.check_day("from", from)
-  to = days.to else min(local_time.days_after(from, 13), limits.last_day)
+  outlook = db.snapshot(tx => {
+    family = records.load(me, edit tx)
+    window = window_for(days, family.limits)
+    records.load_outlook(me, edit tx, family, window)
+  })
 
-  window = limits.window(Days { from, to })
-  search = Search { history_start: limits.first_minute(), now, window, most: most_gaps }
-  request.compute(() => find_gaps(family, search))
+  request.compute(() => find_gaps(outlook))
 }
 
-fn find_gaps(family: Records, search: Search) -> GapList {
-  period = Span { start: search.history_start, end: search.window.end }
-  found = gaps.find(
-    family.calendar(period),
-    family.availability(period),
-    family.agreement,
-    search,
-  ) catch _ {
+// Gaps are listed for two weeks from today, unless other days are asked for.
+fn window_for(days: Days, limits: Horizon) -> Span {
+  from = days.from else local_time.day_of(limits.local, minute_of(limits.now))
+  limits.check_day("from", from)
+  to = days.to else min(local_time.days_after(from, 13), limits.last_day)
+  limits.window(Days { from, to })
+}
+
+fn find_gaps(outlook: Outlook) -> GapList {
+  family = outlook.family
+  (period, now) = (outlook.period(), minute_of(family.limits.now))
+  found = gaps.find(family.calendar(period), outlook.availability(), family.agreement, Search {
+    history_start: period.start,
+    now,
+    window: outlook.window,
+    most: most_gaps,
+  }) catch _ {
     fail error.new(
       422,
       "those days have over {most_gaps} gaps, so ask for fewer",
@@ -181,5 +187,6 @@ fn view(family: Records, gap: Gap) -> GapView {
     minutes: gap.span.minutes(),
     proposed_sibling_id: offers.first()?.sibling_id,
     offers,
+    declined_by: gap.declined_by.map(sibling => family.siblings[sibling].id),
   }
 }

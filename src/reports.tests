@@ -2,7 +2,7 @@ import json
 import keys
 import server/scenarios { Reply, wait }
 import ./scenes {
-  Trio, new_family, operator, schedule_body, test_keys, times, with_server, with_token,
+  Trio, new_family, offered, operator, schedule_body, test_keys, times, with_server, with_token,
 }
 
 with scenarios
@@ -203,18 +203,6 @@ test "the opening shares go to the siblings that they were given to" {
 }
 
 // ## What's owed
-
-// Returns each gap's offers as "Cat -1344, Ann 672, Ben 672".
-fn offered(reply: Reply) -> List<Text> {
-  List.filled_by(reply.int_at("items.size"), gap => {
-    List
-      .filled_by(reply.int_at("items.{gap}.offers.size"), at => {
-        offer = "items.{gap}.offers.{at}"
-        "{reply.text_at("{offer}.name")[..3]} {reply.int_at("{offer}.balance_minutes")}"
-      })
-      .join(", ")
-  })
-}
 
 test "siblings owe shares of the time that they gave, so the one who never came is asked first" {
   with_server(() => {

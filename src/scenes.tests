@@ -58,6 +58,25 @@ pub fn new_family(
   Trio { ann, ben, cat }
 }
 
+// Adds a family in UTC. From tomorrow, Dad needs company from 08:00 to 20:00, and all three can
+// come.
+pub fn family_taking_turns() -> Trio {
+  family = new_family("Okafor", "UTC")
+  _ = family.ann.schedule_from("03-02", "need", "08:00", "20:00")
+  for sibling in [family.ann, family.ben, family.cat] {
+    _ = sibling.schedule_from("03-02", "availability", "08:00", "20:00")
+  }
+
+  family
+}
+
+pub const day_1: (Str, Str) = ("03-02T08:00", "03-02T20:00")
+
+// Lists the gaps of one day in 2027, such as "03-02".
+pub fn Person.gaps_on(self, day: Str) -> Reply {
+  @client.get("/gaps?from=2027-{day}&to=2027-{day}")
+}
+
 // Adds a schedule that starts on 2027-03-01, and has no last day unless `more` gives it one.
 pub fn Person.schedule(self, kind: Str, start_time: Str, end_time: Str, more: Str = "") -> Reply {
   @client.post("/schedules", schedule_body(kind, start_time, end_time, more))
@@ -120,4 +139,16 @@ pub fn Trio.set_shares(self, day: Str, shares: [Int]) -> Reply {
   }
 
   @ann.client.put("/shares/2027-{day}", "\{\"shares\": [{items.join(",")}]}")
+}
+
+// Returns each gap's offers as "Cat -1344, Ann 672, Ben 672".
+pub fn offered(reply: Reply) -> List<Text> {
+  List.filled_by(reply.int_at("items.size"), gap => {
+    List
+      .filled_by(reply.int_at("items.{gap}.offers.size"), at => {
+        offer = "items.{gap}.offers.{at}"
+        "{reply.text_at("{offer}.name")[..3]} {reply.int_at("{offer}.balance_minutes")}"
+      })
+      .join(", ")
+  })
 }

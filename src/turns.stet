@@ -3,8 +3,9 @@
 part lemmas/turns
 
 import ./agreement { Agreement }
+import ./availability { Availability }
 import ./calendar { Calendar, Cover }
-import ./hours { Hours, Span }
+import ./hours { Span }
 import ./ledger { count_grows, credit_history, owed_history }
 import ./tally { Weight, Weights, repeated, total_of }
 
@@ -12,7 +13,7 @@ import ./tally { Weight, Weights, repeated, total_of }
 // history begins at `start`.
 pub data Facts {
   calendar: Calendar,
-  available: List<Hours>,
+  available: List<Availability>,
   agreement: Agreement,
   start: Int,
   now: Int,
@@ -26,7 +27,7 @@ pub spec fn Facts.is_cut(self, minute: Int) -> Bool {
     or minute == @now
     or @calendar.has_edge(minute)
     or @agreement.changes_at(minute)
-    or (minute > @now and any hours in @available { hours.has_edge(minute) })
+    or (minute > @now and any hours in @available { hours.changes_at(minute) })
 }
 
 spec fn Facts.starts_gap(self, window_start: Int, minute: Int) -> Bool {
