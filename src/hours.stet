@@ -132,6 +132,18 @@ pub fn Hours.trim(self, edit span: Span) -> Bool {
   is_inside
 }
 
+// Counts the minutes of `span` that these hours have.
+pub fn Hours.minutes_in(self, span: Span) -> Int {
+  var minutes = 0, at = span.start
+  while at < span.end {
+    var part = Span { start: at, end: span.end }
+    if @trim(edit part) { minutes += part.minutes() }
+    at = part.end
+  }
+
+  minutes
+}
+
 // Like `Hours.trim`, for several sets of hours at once.
 pub fn trim_by_each(sets: [Hours], edit span: Span) -> List<Bool> {
   claim span.start == old span.start and span.end <= old span.end and result.size == sets.size

@@ -9,6 +9,7 @@ pub data Slot {
   is_after_need_ends: Bool,  // It starts at one of the `cutting_ends` of the periods of need.
   is_at_day_center: Bool,
   has_helper: Bool,
+  is_booked: Bool,  // A helper who hasn't been removed has an unconfirmed shift.
   is_visiting: List<Bool>,
   is_available: List<Bool>,  // This goes by their schedules alone.
   has_declined: List<Bool>,
@@ -84,7 +85,13 @@ pub fn Pools.shared_sets(self, who: Int) -> Int {
 }
 
 // Each offer is a sibling and their balance.
-pub data Gap { start: Int, end: Int, offers: List<(Int, Int)>, declined_by: List<Int> }
+pub data Gap {
+  start: Int,
+  end: Int,
+  offers: List<(Int, Int)>,
+  declined_by: List<Int>,
+  booked: Int = 0,
+}
 
 pub data Outcome {
   needed: Int = 0,
@@ -145,6 +152,7 @@ pub fn gaps_between(slots: [Slot], now: Int, start: Int, end: Int) -> List<Gap> 
 
       edit gap = gaps[gaps.size - 1]
       gap.end = slot.end
+      if slot.is_booked and start <= slot.start < end { gap.booked += slot.end - slot.start }
       if gap.offers.first() is some((who, _)) { planned.is_visiting[who] = true }
     }
 

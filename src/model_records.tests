@@ -70,6 +70,7 @@ pub data Records {
   visits: List<Stay> = [],
   declines: List<Stay> = [],
   shifts: List<Stay> = [],
+  removed_helpers: List<Int> = [],
   changes: List<Change> = [],
 }
 
@@ -122,6 +123,11 @@ fn Records.slot(self, minute: Int, need_ends: [Int]) -> Slot {
     is_after_need_ends: need_ends.has(minute),
     is_at_day_center: running.any(each => each.kind == "day_center"),
     has_helper: @shifts.any(shift => shift.is_confirmed and shift.start <= minute < shift.end),
+    is_booked: @shifts.any(shift => {
+      not shift.is_confirmed
+        and not @removed_helpers.has(shift.who)
+        and shift.start <= minute < shift.end
+    }),
     is_visiting: [0, 1, 2].map(
       who => @visits.any(visit => visit.who == who and visit.start <= minute < visit.end)
     ),

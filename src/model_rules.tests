@@ -83,6 +83,7 @@ fn World.slots(self) -> List<Slot> {
     is_after_need_ends: need_ends.has(at),
     is_at_day_center: @has(:day_center, at),
     has_helper: @has(:shift, at),
+    is_booked: false,
     is_visiting: List.filled_by(@siblings, who => @has(:visit(who), at)),
     is_available: List.filled_by(@siblings, who => @has(:available(who), at)),
     has_declined: List.filled_by(@siblings, who => @has(:decline(who), at)),

@@ -223,6 +223,7 @@ fn Family.replace_helper(edit self) {
   }
 
   @records.shifts.retain(shift => shift.start < shift.end)
+  @records.removed_helpers.push(gone.id)
   @helpers.push(@siblings[2].new_helper("After {gone.id}"))
 }
 
@@ -318,6 +319,7 @@ data ListedGap {
   starts_at: Text,
   ends_at: Text,
   minutes: Int,
+  booked_minutes: Int,
   proposed_sibling_id: Int?,
   offers: List<ListedOffer>,
   declined_by: List<Int>,
@@ -331,7 +333,8 @@ fn Family.listed_gaps(self, reply: Reply) -> List<model.Gap> {
     (start, end) = (parse_minute(gap.starts_at), parse_minute(gap.ends_at))
     expect gap.minutes == end - start and gap.proposed_sibling_id == gap.offers.first()?.sibling_id
     offers = gap.offers.map(offer => (@position_of(offer.sibling_id), offer.balance_minutes))
-    model.Gap { start, end, offers, declined_by: gap.declined_by.map(id => @position_of(id)) }
+    declined_by = gap.declined_by.map(id => @position_of(id))
+    model.Gap { start, end, offers, declined_by, booked: gap.booked_minutes }
   })
 }
 

@@ -85,7 +85,12 @@ fn Records.scheduled(self, kind: Kind, period: Span, sibling_id: Int? = none) ->
 
 // The records for the gaps in `window`. Declines are kept out of `family`, so no balance can depend
 // on them.
-pub type Outlook { pub readonly family: Records, pub readonly window: Span, declines: List<Stay> }
+pub type Outlook {
+  pub readonly family: Records,
+  pub readonly window: Span,
+  declines: List<Stay>,
+  unconfirmed_shifts: List<Stay>,
+}
 
 pub fn load_outlook(me: Sibling, edit tx: Tx, take family: Records, window: Span) -> Outlook {
   // A decline before the window moves a proposal, and so alters whose turn it is in the window.
@@ -94,7 +99,13 @@ pub fn load_outlook(me: Sibling, edit tx: Tx, take family: Records, window: Span
     where ends_at > {family.limits.now} and starts_at < {moment_of(window.end)}
     """)
 
-  Outlook { family, window, declines }
+  unconfirmed_shifts = tx.all<Stay>("""
+    select helper_id as member_id, starts_at, ends_at from {me.shifts()}
+    where not is_confirmed and helper_id in (select id from {me.helpers()} where not is_removed)
+      and ends_at > {moment_of(window.start)} and starts_at < {moment_of(window.end)}
+    """)
+
+  Outlook { family, window, declines, unconfirmed_shifts }
 }
 
 // The minutes that the window's gaps and offers depend on.
@@ -111,3 +122,6 @@ pub fn Outlook.availability(self) -> List<Availability> {
     )
   )
 }
+
+// Returns the hours that a helper could still confirm, which are complete for the window.
+pub fn Outlook.booked(self) -> Hours { Hours.of(@unconfirmed_shifts.map(shift => shift.span())) }

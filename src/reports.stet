@@ -9,7 +9,7 @@ import server/verbs { Verbs }
 import ./access { Sibling }
 import ./gaps { Gap, Search }
 import ./horizon { Days, Horizon }
-import ./hours { Span }
+import ./hours { Hours, Span }
 import ./ledger { Ledger }
 import ./local_time { Stamp, minute_of }
 import ./records { Named, Outlook, Records }
@@ -119,6 +119,7 @@ data GapView {
   starts_at: Stamp,
   ends_at: Stamp,
   minutes: Int,
+  booked_minutes: Int,
   proposed_sibling_id: Int?,
   offers: List<OfferView>,
   declined_by: List<Int>,
@@ -162,10 +163,11 @@ fn find_gaps(outlook: Outlook) -> GapList {
     )
   }
 
-  GapList { items: found.map(gap => view(family, gap)) }
+  booked = outlook.booked()
+  GapList { items: found.map(gap => view(family, gap, booked)) }
 }
 
-fn view(family: Records, gap: Gap) -> GapView {
+fn view(family: Records, gap: Gap, booked: Hours) -> GapView {
   claim result.starts_at.moment.seconds() == gap.span.start * 60
     and result.ends_at.moment.seconds() == gap.span.end * 60
     and result.minutes == gap.span.end - gap.span.start
@@ -185,6 +187,7 @@ fn view(family: Records, gap: Gap) -> GapView {
     starts_at: family.limits.stamp(gap.span.start),
     ends_at: family.limits.stamp(gap.span.end),
     minutes: gap.span.minutes(),
+    booked_minutes: booked.minutes_in(gap.span),
     proposed_sibling_id: offers.first()?.sibling_id,
     offers,
     declined_by: gap.declined_by.map(sibling => family.siblings[sibling].id),

@@ -2,7 +2,8 @@ import json
 import keys
 import server/scenarios { Reply, wait }
 import ./scenes {
-  Trio, new_family, offered, operator, schedule_body, test_keys, times, with_server, with_token,
+  Trio, family_taking_turns, new_family, offered, operator, schedule_body, test_keys, times,
+  with_server, with_token,
 }
 
 with scenarios
@@ -348,5 +349,41 @@ test "a period inside a longer one cuts no gap, and overlapping need counts once
     expect listed(ann.client.get("/gaps"))
       == ["03-02T08:00 to 20:00 for nobody", "03-02T20:00 to 22:00 for nobody"]
     expect ann.client.get("/balances?through=2027-03-02").int_at("needed_minutes") == 840
+  })
+}
+
+// ## Shifts that aren't confirmed
+
+test "a gap counts each booked minute once, until its shift is confirmed or its helper removed" {
+  with_server(() => {
+    ann = family_taking_turns().ann
+    rosa = ann.new_helper("Rosa")
+    first = ann.book(rosa, "03-02T07:00", "03-02T10:00")
+    _ = ann.book(rosa, "03-02T09:00", "03-02T12:00")
+    expect listed(ann.gaps_on("03-02")) == ["03-02T08:00 to 20:00 for Ann Okafor"]
+    expect ann.gaps_on("03-02").int_at("items.0.booked_minutes") == 240
+    expect ann.gaps_on("03-03").int_at("items.0.booked_minutes") == 0
+
+    _ = rosa.confirm(first)
+    expect listed(ann.gaps_on("03-02")) == ["03-02T10:00 to 20:00 for Ann Okafor"]
+    expect ann.gaps_on("03-02").int_at("items.0.booked_minutes") == 120
+
+    _ = ann.client.delete("/helpers/{rosa.id}")
+    expect ann.gaps_on("03-02").int_at("items.0.booked_minutes") == 0
+  })
+}
+
+test "a shift that has passed stays booked only while its helper could still confirm it" {
+  with_server(() => {
+    ann = new_family().ann
+    rosa = ann.new_helper("Rosa")
+    _ = ann.schedule_from("02-28", "need", "20:00", "08:00")
+    _ = ann.book(rosa, "02-28T23:00", "03-01T02:00")
+    expect ["02-28", "03-01"].map(day => ann.gaps_on(day).int_at("items.0.booked_minutes"))
+      == [60, 120]
+
+    _ = ann.client.delete("/helpers/{rosa.id}")
+    expect ann.client.get("/shifts").int_at("items.size") == 1
+    expect ann.gaps_on("03-01").int_at("items.0.booked_minutes") == 0
   })
 }
