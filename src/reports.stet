@@ -19,6 +19,7 @@ pub fn add_routes(edit router: http.Router<Text>) {
   router.with(http.Options { slow: :finish }, group => {
     group.read("GET /balances", show_balances)
     group.read("GET /gaps", list_gaps)
+    group.read("GET /offers", list_offers)
   })
 }
 
@@ -137,6 +138,12 @@ fn list_gaps(me: Sibling, request: http.Request, days: Days) -> GapList {
   })
 
   request.compute(() => find_gaps(outlook))
+}
+
+fn list_offers(me: Sibling, request: http.Request, days: Days) -> GapList {
+  var listed = list_gaps(me, request, days)
+  listed.items.retain(gap => gap.proposed_sibling_id == me.id)
+  listed
 }
 
 // Gaps are listed for two weeks from today, unless other days are asked for.

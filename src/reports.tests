@@ -387,3 +387,21 @@ test "a shift that has passed stays booked only while its helper could still con
     expect ann.gaps_on("03-01").int_at("items.0.booked_minutes") == 0
   })
 }
+
+// ## A sibling's own offers
+
+test "a sibling's offers are the gaps that are proposed to her, and are refused as gaps are" {
+  with_server(() => {
+    Trio { ann, ben, .. } = family_taking_turns()
+    (gaps, offers) =
+      (ann.client.get("/gaps?to=2027-03-05"), ann.client.get("/offers?to=2027-03-05"))
+    expect offers.json_at("items") == "[{gaps.json_at("items.0")},{gaps.json_at("items.3")}]"
+    expect listed(ben.client.get("/offers"))
+      == ["03", "06", "09", "12"].map(day => "03-{day}T08:00 to 20:00 for Ben Okafor")
+
+    for query in ["from=9999-12-31", "to=2029-03-02", "from=2027-03-05&to=2027-03-04", "to=soon"] {
+      (refused, as_gaps) = (ann.client.get("/offers?{query}"), ann.client.get("/gaps?{query}"))
+      expect refused.status() == 400 and refused.body == as_gaps.body
+    }
+  })
+}
