@@ -42,6 +42,8 @@ fn set_up_family(name: Str) -> Customer {
   _ = ann.schedule("need", "08:00", "20:00")
   _ = ann.visit("03-01T08:00", "03-01T10:00")
   _ = ann.visit("03-02T08:00", "03-02T10:00")
+  _ = ann.schedule("availability", "00:00", "00:00")
+  expect ann.accept([("03-07T08:00", "03-07T10:00")]).status() == 201
   _ = ann.decline([("03-05T08:00", "03-05T10:00"), ("03-06T08:00", "03-06T10:00")])
   _ = rosa.confirm(ann.book(rosa, "03-02T10:00", "03-02T12:00"))
   _ = ann.book(rosa, "03-03T10:00", "03-03T12:00")

@@ -144,6 +144,18 @@ pub fn Hours.minutes_in(self, span: Span) -> Int {
   minutes
 }
 
+// Returns the first minute of `span` that these hours don't have.
+pub fn Hours.first_missing(self, span: Span) -> Int? {
+  var at = span.start
+  while at < span.end {
+    var part = Span { start: at, end: span.end }
+    if not @trim(edit part) { return at }
+    at = part.end
+  }
+
+  none
+}
+
 // Like `Hours.trim`, for several sets of hours at once.
 pub fn trim_by_each(sets: [Hours], edit span: Span) -> List<Bool> {
   claim span.start == old span.start and span.end <= old span.end and result.size == sets.size

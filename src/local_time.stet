@@ -1,4 +1,5 @@
 // Converts between the minutes that the rules count in, and what a family's clocks show.
+import error { Sentence }
 import time { Date, TimeOfDay, Timestamp }
 import zone { LocalTime, Zone }
 import ./hours { Span }
@@ -37,6 +38,19 @@ pub data Stamp { moment: Moment, offset: time.Offset }
 pub Stamp is Shown {
   fn text(self) -> Text { Timestamp.of(@moment).format_with_offset(@offset) }
 }
+
+// The same as its text, for an error's message, which may have numbers but no text.
+pub fn Stamp.sentence(self) -> Sentence {
+  shown = @moment + 1m * @offset
+  date = time.date(shown)
+  day: Sentence = "{date.year}-{two_digits(date.month)}-{two_digits(date.day)}"
+  sign: Literal = if @offset > 0 { "+" } else { "-" }
+  offset: Sentence = if @offset == 0 { "Z" } else { "{sign}{clock_time(@offset.abs())}" }
+  "{day}T{clock_time(minute_of(shown) % 1_440)}:00{offset}"
+}
+
+fn clock_time(minutes: Int) -> Sentence { "{two_digits(minutes / 60)}:{two_digits(minutes % 60)}" }
+fn two_digits(number: Int) -> Sentence { "{number / 10}{number % 10}" }
 
 pub Stamp is FromText {
   misfit = "must be a whole minute with its offset, such as 2027-04-05T09:00:00+01:00"

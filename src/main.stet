@@ -13,6 +13,7 @@ import ./database
 import ./declines
 import ./families
 import ./helpers
+import ./offers
 import ./reports
 import ./schedules
 import ./shares
@@ -28,6 +29,7 @@ fn add_routes(edit router: http.Router<Text>) {
   shifts.add_routes(edit router)
   shares.add_routes(edit router)
   reports.add_routes(edit router)
+  offers.add_routes(edit router)
   router.health("/healthz", () => true)
 }
 

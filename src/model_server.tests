@@ -22,6 +22,7 @@ test "the reports agree with the model, whatever is recorded and however the clo
       slots = family.records.slots()
       family.check_balances(slots)
       family.check_gaps(slots)
+      family.accept_until_done(slots)
     }
   })
 }
@@ -193,6 +194,48 @@ fn Family.decline(edit self) {
   } else {
     expect reply.text_at("code") == "passed"
   }
+}
+
+// Tries to accept stretches at or near the gaps that are to come, until a call changes the records.
+fn Family.accept_until_done(edit self, slots: [Slot]) {
+  end = slots[slots.size - 1].end
+  gaps = model.gaps_between(slots, @now, @now, end)
+  for _ in 0..min(gaps.size, 6) {
+    chosen = gaps[@rng.below(gaps.size)]
+    who = chosen.offers.first()?.0 else @rng.below(3)
+    sent = gaps.filter(gap => gap == chosen or @rng.below(2 * gaps.size) == 0).map(gap => {
+      start = min(gap.start + @any_nudge(), end - 1)
+      Stay { id: 0, who, start, end: (gap.end - @any_nudge()).clamp(start + 1, end) }
+    })
+
+    if @accept(gaps, sent.reversed()) { return }
+  }
+}
+
+fn Family.any_nudge(edit self) -> Int { [-90, -1, 1, 30].get(@rng.below(10)) else 0 }
+
+fn Family.accept(edit self, gaps: [model.Gap], sent: [Stay]) -> Bool {
+  reply = @siblings[sent[0].who].client.post("/offers/accept", answer_body(sent))
+  runs = @runs_left(sent) else {
+    expect reply.text_at("code") == "passed"
+    return false
+  }
+
+  for run in runs {
+    for minute in run.start..run.end {
+      gap = gaps.first_where(each => each.start <= minute < each.end)
+      if gap is some(found) and found.offers.first()?.0 == run.who { continue }
+
+      expect reply.text_at("code") == if gap is none { "not_a_gap" } else { "not_your_turn" }
+      expect reply.text_at("error")
+        .words()
+        .any(word => { word.starts_with("20") and parse_minute(word) == minute })
+      return false
+    }
+  }
+
+  @records.visits.append(@added(reply, runs))
+  true
 }
 
 fn Family.withdraw_decline(edit self) {

@@ -5,6 +5,7 @@ import ./access { Sibling }
 import ./agreement { Agreement }
 import ./availability { Availability }
 import ./calendar { Calendar }
+import ./gaps { Gap, Search }
 import ./horizon { Horizon }
 import ./hours { Hours, Span }
 import ./local_time { minute_of, moment_of, span_of }
@@ -108,13 +109,20 @@ pub fn load_outlook(me: Sibling, edit tx: Tx, take family: Records, window: Span
   Outlook { family, window, declines, unconfirmed_shifts }
 }
 
+// Returns the gaps in the window, or fails if there are more than `most`.
+pub fn Outlook.find_gaps(self, most: Int) -> List<Gap> {
+  (period, now) = (@period(), minute_of(@family.limits.now))
+  search = Search { history_start: period.start, now, window: @window, most }
+  gaps.find(@family.calendar(period), @availability(), @family.agreement, search)
+}
+
 // The minutes that the window's gaps and offers depend on.
-pub fn Outlook.period(self) -> Span {
+fn Outlook.period(self) -> Span {
   Span { start: @family.limits.first_minute(), end: @window.end }
 }
 
 // Returns each sibling's availability, which is complete from the present to the window's end.
-pub fn Outlook.availability(self) -> List<Availability> {
+fn Outlook.availability(self) -> List<Availability> {
   @family.siblings.map(
     sibling => Availability.of(
       @family.scheduled(:availability, @period(), sibling.id),

@@ -7,7 +7,7 @@ import server/db
 import server/http
 import server/verbs { Verbs }
 import ./access { Sibling }
-import ./gaps { Gap, Search }
+import ./gaps { Gap }
 import ./horizon { Days, Horizon }
 import ./hours { Hours, Span }
 import ./ledger { Ledger }
@@ -155,14 +155,7 @@ fn window_for(days: Days, limits: Horizon) -> Span {
 }
 
 fn find_gaps(outlook: Outlook) -> GapList {
-  family = outlook.family
-  (period, now) = (outlook.period(), minute_of(family.limits.now))
-  found = gaps.find(family.calendar(period), outlook.availability(), family.agreement, Search {
-    history_start: period.start,
-    now,
-    window: outlook.window,
-    most: most_gaps,
-  }) catch _ {
+  found = outlook.find_gaps(most_gaps) catch _ {
     fail error.new(
       422,
       "those days have over {most_gaps} gaps, so ask for fewer",
@@ -171,7 +164,7 @@ fn find_gaps(outlook: Outlook) -> GapList {
   }
 
   booked = outlook.booked()
-  GapList { items: found.map(gap => view(family, gap, booked)) }
+  GapList { items: found.map(gap => view(outlook.family, gap, booked)) }
 }
 
 fn view(family: Records, gap: Gap, booked: Hours) -> GapView {

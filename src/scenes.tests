@@ -105,6 +105,10 @@ pub fn answer_body(ends: [(Str, Str)]) -> Text {
   "\{\"times\": [{ends.map(((start, end)) => times(start, end).finish()).join(",")}]}"
 }
 
+pub fn Person.accept(self, ends: [(Str, Str)]) -> Reply {
+  @client.post("/offers/accept", answer_body(ends))
+}
+
 pub fn Person.decline(self, ends: [(Str, Str)]) -> Reply {
   @client.post("/declines", answer_body(ends))
 }

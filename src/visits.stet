@@ -10,7 +10,8 @@ import server/row_ids { Id }
 import server/verbs { Verbs }
 import ./access { Sibling, Visits }
 import ./horizon { Days, Times }
-import ./local_time { Stamp, moment_of, stamp }
+import ./hours { Span }
+import ./local_time { Stamp, moment_of, span_of, stamp }
 import ./refusals { check_quota }
 
 pub fn add_routes(edit router: http.Router<Text>) {
@@ -20,7 +21,7 @@ pub fn add_routes(edit router: http.Router<Text>) {
 }
 
 data Visit is Row { id: Id<Visits>, sibling_id: Int, starts_at: Moment, ends_at: Moment }
-data VisitView is Json { id: Id<Visits>, sibling_id: Int, starts_at: Stamp, ends_at: Stamp }
+pub data VisitView is Json { id: Id<Visits>, sibling_id: Int, starts_at: Stamp, ends_at: Stamp }
 
 fn Visit.view(self, local: Zone) -> VisitView {
   (starts_at, ends_at) = (stamp(local, @starts_at), stamp(local, @ends_at))
@@ -39,13 +40,19 @@ fn list_visits(me: Sibling, edit tx: Tx, days: Days, paging: owned.Wanted<200>) 
 fn add_visit(me: Sibling, edit tx: Tx, times: Times) -> Created<VisitView> {
   limits = horizon.load(edit tx, me.own_family())
   limits.check_times(times)
-  added = row.required(tx.execute_one<Visit>("""
+  span = span_of(times.starts_at.moment, times.ends_at.moment)
+  Created(store(me, edit tx, [span], limits.local)[0])
+}
+
+// Stores a visit for each of `spans`, within the quota, and returns them in the same order.
+pub fn store(me: Sibling, edit tx: Tx, spans: [Span], local: Zone) -> List<VisitView> {
+  added = spans.map(span => row.required(tx.execute_one<Visit>("""
     insert into {me.own_visits()} (sibling_id, starts_at, ends_at)
-    values ({me.id}, {times.starts_at.moment}, {times.ends_at.moment}) returning *
-    """))
+    values ({me.id}, {moment_of(span.start)}, {moment_of(span.end)}) returning *
+    """)))
 
   check_quota(row.required(tx.one<Int>("select count(*) from {me.visits()}")), 100_000, "visits")
-  Created(added.view(limits.local))
+  added.map(visit => visit.view(local))
 }
 
 fn delete_visit(me: Sibling, edit tx: Tx, id: Id<Visits>) {

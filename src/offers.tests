@@ -1,0 +1,153 @@
+import keys
+import tasks
+import server/scenarios { Reply, move_clock }
+import ./scenes {
+  Trio, day_1, family_taking_turns, new_family, offered, stretches, test_keys, with_server,
+}
+
+with scenarios
+with Keys, keys.KeyChecks = test_keys()
+
+const day_2: (Str, Str) = ("03-03T08:00", "03-03T20:00")
+const day_4: (Str, Str) = ("03-05T08:00", "03-05T20:00")
+
+fn is_refused(reply: Reply, code: Str, time: Str) -> Bool {
+  reply.status() == 409
+    and reply.text_at("code") == code
+    and reply.text_at("error").contains("2027-{time}:00Z")
+}
+
+fn outcome(reply: Reply) -> Text {
+  if reply.status() == 201 { "done" } else { reply.text_at("code") }
+}
+
+test "accepting whole gaps records a visit for each, once, and leaves the other offers alone" {
+  has_key = each(false, true)
+  with_server(() => {
+    var ann = family_taking_turns().ann
+    if has_key { ann.client = ann.client.with_header("idempotency-key", "k") }
+    hers: List<Text> = ["03-02T08:00 to 03-02T20:00", "03-05T08:00 to 03-05T20:00"]
+    expect stretches(ann.client.get("/offers?from=2027-03-02&to=2027-03-05")) == hers
+    others = ann.client.get("/gaps?from=2027-03-03&to=2027-03-04")
+    expect offered(others) == ["Ben -240, Cat -240, Ann 480", "Cat -480, Ann 240, Ben 240"]
+
+    accepted = ann.accept([day_4, day_1])
+    expect accepted.status() == 201 and stretches(accepted) == hers
+    expect ann.client.get("/gaps?to=2027-03-05").body == others.body
+
+    again = ann.accept([day_4, day_1])
+    if has_key {
+      expect again.status() == 201 and again.body == accepted.body
+    } else {
+      expect is_refused(again, "not_a_gap", "03-02T08:00")
+    }
+
+    expect ann.client.get("/visits").json_at("items") == accepted.json_at("items")
+  })
+}
+
+test "the earliest minute that isn't proposed to her refuses the whole call, unless one has passed" {
+  with_server(() => {
+    Trio { ann, ben, cat } = family_taking_turns()
+    too_long = ("03-02T08:00", "03-02T20:01")
+    expect is_refused(ann.accept([day_1, day_2]), "not_your_turn", "03-03T08:00")
+    expect is_refused(ann.accept([too_long]), "not_a_gap", "03-02T20:00")
+    expect is_refused(ann.accept([day_2, too_long]), "not_a_gap", "03-02T20:00")
+    expect outcome(ann.accept([day_2, ("03-01T08:00", "03-01T09:00")])) == "passed"
+    expect ann.accept([]).status() == 400
+    expect ann.accept([("03-02T00:00", "03-10T00:00"), ("03-10T00:00", "03-18T00:00")]).status()
+      == 400
+
+    for sibling in [ann, ben, cat] { _ = sibling.decline([("03-02T12:00", "03-02T12:01")]) }
+    expect is_refused(ann.accept([day_1]), "not_your_turn", "03-02T12:00")
+    expect stretches(ann.client.get("/visits")).is_empty()
+  })
+}
+
+test "a refusal gives its time as the gaps do, by the family's clocks" {
+  with_server(() => {
+    for time_zone in ["UTC", "Asia/Kathmandu", "America/St_Johns", "Pacific/Chatham"] {
+      ann = new_family("Of {time_zone}", time_zone).ann
+      _ = ann.schedule_from("03-03", "need", "00:00", "00:00")
+      time = ann.visit("03-04T10:00", "03-04T11:00").text_at("starts_at")
+      expect ann.accept([("03-04T10:00", "03-04T11:00")]).text_at("error")
+        == "there's no gap at {time}"
+    }
+  })
+}
+
+test "stretches that touch make one visit, and what's left of their gap is offered afresh" {
+  with_server(() => {
+    ann = family_taking_turns().ann
+    accepted = ann.accept([("03-02T08:00", "03-02T09:30"), ("03-02T09:30", "03-02T11:00")])
+    expect stretches(accepted) == ["03-02T08:00 to 03-02T11:00"]
+    expect stretches(ann.gaps_on("03-02")) == ["03-02T11:00 to 03-02T20:00"]
+    expect offered(ann.gaps_on("03-02")) == ["Ben -60, Cat -60, Ann 120"]
+  })
+}
+
+test "each stretch is judged as things stood before the call" {
+  with_server(() => {
+    ann = family_taking_turns().ann
+    expect ann.accept([("03-02T08:00", "03-02T11:00"), ("03-02T12:00", "03-02T13:00")]).status()
+      == 201
+    expect is_refused(ann.accept([("03-02T11:00", "03-02T12:00")]), "not_your_turn", "03-02T11:00")
+  })
+}
+
+test "a stretch may span several gaps, and starts no sooner than the present minute" {
+  with_server(() => {
+    ann = new_family().ann
+    for kind in ["need", "availability"] { _ = ann.schedule(kind, "00:00", "00:00") }
+    move_clock(30s)
+    expect stretches(ann.accept([("02-28T00:00", "03-04T12:00")])) == ["03-01T09:00 to 03-04T12:00"]
+  })
+}
+
+test "a booked minute can be accepted until its shift is confirmed" {
+  with_server(() => {
+    ann = family_taking_turns().ann
+    rosa = ann.new_helper("Rosa")
+    _ = rosa.confirm(ann.book(rosa, "03-02T07:00", "03-02T10:00"))
+    _ = ann.book(rosa, "03-02T09:00", "03-02T12:00")
+    expect is_refused(ann.accept([day_1]), "not_a_gap", "03-02T08:00")
+    expect ann.accept([("03-02T10:00", "03-02T20:00")]).status() == 201
+  })
+}
+
+test "of ten calls at once that accept the same gap, just one succeeds" {
+  with_server(() => {
+    ann = family_taking_turns().ann
+    outcomes = tasks.map_index(10, _ => outcome(ann.accept([day_1])))
+    expect outcomes.count(each => each == "done") == 1
+    expect outcomes.count(each => each == "not_a_gap") == 9
+    expect stretches(ann.client.get("/visits")) == ["03-02T08:00 to 03-02T20:00"]
+  })
+}
+
+test "of calls at once for parts of a gap, none succeeds after an earlier part has ended her turn" {
+  with_server(() => {
+    ann = family_taking_turns().ann
+    parts = [("03-02T08:00", "03-02T11:00"), ("03-02T12:00", "03-02T13:00")]
+    outcomes = tasks.map_index(2, at => outcome(ann.accept([parts[at]])))
+
+    // The later part leaves the earlier one hers, so both succeed only in that order.
+    visits = ann.client.get("/visits")
+    expect outcomes == ["done", "not_your_turn"]
+      or (outcomes == ["done", "done"]
+        and visits.int_at("items.1.id") < visits.int_at("items.0.id"))
+  })
+}
+
+test "siblings who accept their own whole gaps at once all succeed" {
+  with_server(() => {
+    Trio { ann, ben, cat } = family_taking_turns()
+    siblings = [ann, ben, cat]
+    outcomes = tasks.map_index(6, at => {
+      outcome(siblings[at % 3].accept([("03-0{at + 2}T08:00", "03-0{at + 2}T20:00")]))
+    })
+
+    expect outcomes.all(each => each == "done")
+    expect stretches(siblings[0].client.get("/gaps?to=2027-03-07")).is_empty()
+  })
+}
