@@ -22,7 +22,7 @@ pub fn add_routes(edit router: http.Router<Text>) {
 }
 
 data Decline is Row { id: Id<Declines>, sibling_id: Int, starts_at: Moment, ends_at: Moment }
-data DeclineView is Json { id: Id<Declines>, sibling_id: Int, starts_at: Stamp, ends_at: Stamp }
+pub data DeclineView is Json { id: Id<Declines>, sibling_id: Int, starts_at: Stamp, ends_at: Stamp }
 
 fn Decline.view(self, local: Zone) -> DeclineView {
   (starts_at, ends_at) = (stamp(local, @starts_at), stamp(local, @ends_at))
@@ -51,7 +51,7 @@ fn add_declines(me: Sibling, edit tx: Tx, answer: Answer) -> Created<Declined> {
 }
 
 // Stores a decline for each of `spans`, within the quota, and returns them in the same order.
-fn store(me: Sibling, edit tx: Tx, spans: [Span], local: Zone) -> List<DeclineView> {
+pub fn store(me: Sibling, edit tx: Tx, spans: [Span], local: Zone) -> List<DeclineView> {
   added = spans.map(span => row.required(tx.execute_one<Decline>("""
     insert into {me.own_declines()} (sibling_id, starts_at, ends_at)
     values ({me.id}, {moment_of(span.start)}, {moment_of(span.end)}) returning *

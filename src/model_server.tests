@@ -17,7 +17,7 @@ test "the reports agree with the model, whatever is recorded and however the clo
   with_server(() => {
     var family = Family(clocks, seed)
     for _ in 0..4 {
-      for _ in 0..17 { family.act() }
+      for _ in 0..18 { family.act() }
 
       slots = family.records.slots()
       family.check_balances(slots)
@@ -51,7 +51,7 @@ fn Family.new(clocks: Clocks, seed: Int) -> Family {
 // ## What the family does
 
 fn Family.act(edit self) {
-  match @rng.below(29) {
+  match @rng.below(31) {
     0..=7 => @add_schedule()
     8 => @replace_schedule()
     9 => @delete_schedule()
@@ -64,6 +64,7 @@ fn Family.act(edit self) {
     23 => @withdraw_shares()
     24 | 25 => @decline()
     26 => @withdraw_decline()
+    27 | 28 => @give_back()
     else => @let_time_pass()
   }
 }
@@ -153,6 +154,20 @@ fn Family.add_visit(edit self) {
 fn Family.delete_visit(edit self) {
   visit = take_any(edit @rng, edit @records.visits) else return
   expect @siblings[visit.who].client.delete("/visits/{visit.id}").status() == 204
+}
+
+fn Family.give_back(edit self) {
+  visit = take_any(edit @rng, edit @records.visits) else return
+  reply = @siblings[visit.who].give_back(visit.id)
+  if visit.start < @now {
+    @records.visits.push(Stay { ..visit, end: min(visit.end, @now) })
+  }
+
+  if visit.end > @now {
+    @records.declines.push(Stay { ..visit, id: reply.int_at("id"), start: max(visit.start, @now) })
+  } else {
+    expect reply.text_at("code") == "passed"
+  }
 }
 
 fn answer_body(stays: [Stay]) -> Text {

@@ -101,6 +101,10 @@ pub fn Person.visit(self, start: Str, end: Str) -> Reply {
   @client.post("/visits", times(start, end).finish())
 }
 
+pub fn Person.give_back(self, visit_id: Int) -> Reply {
+  @client.post("/visits/{visit_id}/give-back", "")
+}
+
 pub fn answer_body(ends: [(Str, Str)]) -> Text {
   "\{\"times\": [{ends.map(((start, end)) => times(start, end).finish()).join(",")}]}"
 }

@@ -1,4 +1,5 @@
 // The routes for siblings' visits. One in the future is a plan, and earns its credit as it passes.
+import error
 import json { Json }
 import sql { Row }
 import zone { Zone }
@@ -9,6 +10,8 @@ import server/row
 import server/row_ids { Id }
 import server/verbs { Verbs }
 import ./access { Sibling, Visits }
+import ./answers
+import ./declines { DeclineView }
 import ./horizon { Days, Times }
 import ./hours { Span }
 import ./local_time { Stamp, moment_of, span_of, stamp }
@@ -18,6 +21,7 @@ pub fn add_routes(edit router: http.Router<Text>) {
   router.query("GET /visits", list_visits)
   router.change("POST /visits", add_visit)
   router.change("DELETE /visits/:id", delete_visit)
+  router.change("POST /visits/:id/give-back", give_back)
 }
 
 data Visit is Row { id: Id<Visits>, sibling_id: Int, starts_at: Moment, ends_at: Moment }
@@ -57,4 +61,19 @@ pub fn store(me: Sibling, edit tx: Tx, spans: [Span], local: Zone) -> List<Visit
 
 fn delete_visit(me: Sibling, edit tx: Tx, id: Id<Visits>) {
   tx.must_change("delete from {me.own_visits()} where id = {id}")
+}
+
+// She declines the minutes that she gives back, or she might be proposed for them again.
+fn give_back(me: Sibling, edit tx: Tx, id: Id<Visits>) -> Created<DeclineView> {
+  visit = error.found(tx.find<Visit>(me.own_visits(), id))
+  limits = horizon.load(edit tx, me.own_family())
+  whole = span_of(visit.starts_at, visit.ends_at)
+  rest = answers.still_to_come(whole, limits.now)
+  if rest == whole {
+    delete_visit(me, edit tx, id)
+  } else {
+    tx.must_change("update {me.own_visits()} set ends_at = {moment_of(rest.start)} where id = {id}")
+  }
+
+  Created(declines.store(me, edit tx, [rest], limits.local)[0])
 }
