@@ -12,7 +12,16 @@ import ./hours { Span }
 import ./records { Outlook }
 import ./visits { VisitView }
 
-pub fn add_routes(edit router: http.Router<Text>) { router.change("POST /offers/accept", accept) }
+// Accepting does a report's work inside its transaction, where it can't be handed to another
+// thread. That takes seconds for a family at every quota.
+pub const longest_calculation = 20s
+
+pub fn add_routes(edit router: http.Router<Text>) {
+  // Stretches that are two years apart can have a million gaps between them.
+  router.with(http.Options { cpu: longest_calculation, memory: 512 << 20 }, group => {
+    group.change("POST /offers/accept", accept)
+  })
+}
 
 data Accepted is Json { items: List<VisitView> }
 

@@ -16,7 +16,9 @@ import ./records { Named, Outlook, Records }
 
 // These aren't `query` routes, so that they give back their connection before they compute.
 pub fn add_routes(edit router: http.Router<Text>) {
-  router.with(http.Options { slow: :finish }, group => {
+  // The computing may run past `cpu`, but only if loading the records didn't. At every quota, that
+  // can take longer than the default.
+  router.with(http.Options { slow: :finish, cpu: 2s }, group => {
     group.read("GET /balances", show_balances)
     group.read("GET /gaps", list_gaps)
     group.read("GET /offers", list_offers)

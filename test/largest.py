@@ -1,19 +1,12 @@
 #!/usr/bin/env python3
 # Fills a family to every quota, with need and availability that change every few minutes for seven
 # years. Each report still has to add up, and each write past a quota is refused.
-import os
-import shutil
-import subprocess
-import sys
 import time
 from datetime import date, timedelta
 
-from service import add_family, call, running
+from service import add_family, answer, call, run_sql, running, skip_without_psql
 
-if not shutil.which("psql"):
-    with open(os.environ["SKIP_FILE"], "w") as reason:
-        reason.write("it needs psql to load the rows")
-    sys.exit()
+skip_without_psql()
 
 # The siblings' ids are 1 to 12, and the first helper's is 13.
 FILL = """
@@ -34,6 +27,14 @@ select 1, 1 + n % 12, at, at + (1 + n % 40) * interval '1 minute' from slot;
 insert into shift (family_id, helper_id, starts_at, ends_at, is_confirmed)
 select 1, 13 + n % 1000, at + interval '20 minutes', at + interval '25 minutes', true from slot;
 
+insert into decline (family_id, sibling_id, starts_at, ends_at)
+select 1, 1 + n % 12, at, at + (1 + n % 40) * interval '1 minute'
+from generate_series(1, 100000 - 11) n, lateral (select date_trunc('minute', now()) + n * interval '10 minutes' as at) times;
+
+-- Turns move as each minute passes. These days stay the first sibling's, since the others decline them.
+insert into decline (family_id, sibling_id, starts_at, ends_at)
+select 1, sibling, current_date + 695, current_date + 707 from generate_series(2, 12) sibling;
+
 insert into share (family_id, starts_at, sibling_id, share, set_by)
 select 1, date_trunc('minute', now()) + n * interval '3 hours', sibling, 1 + n * sibling % 1000, 1
 from generate_series(1, 5000) n, generate_series(1, 12) sibling;
@@ -42,7 +43,7 @@ analyze;
 
 with running():
     family, tokens = add_family([f"Sibling {n}" for n in range(12)], "Europe/London")
-    subprocess.run(["psql", os.environ["DATABASE_URL"], "-q", "-v", "ON_ERROR_STOP=1"], input=FILL, text=True, check=True)
+    run_sql(FILL)
 
     def timed(method, path, body=None, status=200):
         started = time.monotonic()
@@ -62,17 +63,26 @@ with running():
     gaps = timed("GET", f"/gaps?from={last - timedelta(19)}&to={last}")["items"]
     earlier = timed("GET", f"/balances?through={last - timedelta(20)}")
     assert sum(gap["minutes"] for gap in gaps) == totals["uncovered_minutes"] - earlier["uncovered_minutes"] > 0
-    assert timed("GET", f"/gaps?to={last}", status=422)["code"] == "too_many_gaps"
+    for path in ["/gaps", "/offers"]:
+        assert timed("GET", f"{path}?to={last}", status=422)["code"] == "too_many_gaps"
+
+    offers = timed("GET", f"/offers?from={last - timedelta(31)}&to={last - timedelta(24)}")["items"]
+    taken = offers[::2][:200]  # No two of these touch, so none are joined.
+    assert len(taken) == 200
 
     assert len(timed("GET", "/shares")["changes"]) == 5000
-    for path in ["/schedules", "/visits", "/shifts", "/helpers"]:
+    for path in ["/schedules", "/visits", "/declines", "/shifts", "/helpers"]:
         assert len(timed("GET", path)["items"]) == 200
 
     times = {"starts_at": f"{last}T10:00:00Z", "ends_at": f"{last}T11:00:00Z"}
     one_day = {"kind": "need", "first_day": str(last), "last_day": str(last), "start_time": "10:00", "end_time": "11:00"}
     shares = [{"sibling_id": sibling["id"], "share": 1} for sibling in family["siblings"]]
+    give_back = "/visits/99996/give-back"  # This is the first sibling's last visit.
     for method, path, body in [
         ("POST", "/visits", times),
+        ("POST", "/offers/accept", answer(offers[:1])),
+        ("POST", "/declines", answer([times])),
+        ("POST", give_back, None),
         ("POST", "/shifts", {"helper_id": 13, **times}),
         ("POST", "/helpers", {"name": "Rosa"}),
         ("POST", "/schedules", one_day),
@@ -80,3 +90,15 @@ with running():
         ("PUT", f"/shares/{last}", {"shares": shares}),
     ]:
         assert timed(method, path, body, 409)["code"] == "over_quota"
+
+    # With room for 199 more, a call with 200 stretches stores none, and one with 199 fills the quota.
+    for path, table in [("/offers/accept", "visit"), ("/declines", "decline")]:
+        run_sql(f"delete from {table} where id < 200")
+        assert timed("POST", path, answer(taken), 409)["code"] == "over_quota"
+        assert answer(timed("POST", path, answer(taken[1:]), 201)["items"]) == answer(taken[1:])
+
+    timed("DELETE", "/declines/1200", status=204)
+    timed("POST", give_back, status=201)
+
+    run_sql("update shift set is_confirmed = false")
+    assert sum(gap["booked_minutes"] for gap in timed("GET", "/gaps")["items"]) > 0

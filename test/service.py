@@ -7,8 +7,10 @@ import contextlib
 import http.client
 import json
 import os
+import shutil
 import socket
 import subprocess
+import sys
 import time
 
 PORT = int(os.environ["PORT"])
@@ -34,15 +36,37 @@ def is_listening():
         return probe.connect_ex(("127.0.0.1", PORT)) == 0
 
 
-def call(token, method, path, body=None, status=200):
-    """Returns the reply's JSON, after checking its status."""
+def send(token, method, path, body=None):
+    """Returns the reply's status and its JSON."""
     headers = {"Content-Type": "application/json", "Authorization": f"Bearer {token}"}
     with contextlib.closing(http.client.HTTPConnection("127.0.0.1", PORT, timeout=60)) as connection:
         connection.request(method, path, None if body is None else json.dumps(body), headers)
         response = connection.getresponse()
         text = response.read()
-    assert response.status == status, (method, path, response.status, text[:300])
-    return json.loads(text) if text else None
+    return response.status, json.loads(text) if text else None
+
+
+def call(token, method, path, body=None, status=200):
+    """Returns the reply's JSON, after checking its status."""
+    got, reply = send(token, method, path, body)
+    assert got == status, (method, path, got, str(reply)[:300])
+    return reply
+
+
+def answer(items):
+    """Returns the body that accepts or declines the times of these gaps."""
+    return {"times": [{"starts_at": item["starts_at"], "ends_at": item["ends_at"]} for item in items]}
+
+
+def skip_without_psql():
+    if not shutil.which("psql"):
+        with open(os.environ["SKIP_FILE"], "w") as reason:
+            reason.write("it needs psql to load the rows")
+        sys.exit()
+
+
+def run_sql(statements):
+    subprocess.run(["psql", os.environ["DATABASE_URL"], "-q", "-v", "ON_ERROR_STOP=1"], input=statements, text=True, check=True)
 
 
 def add_family(names, time_zone):

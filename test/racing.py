@@ -1,0 +1,37 @@
+#!/usr/bin/env python3
+# Three siblings accept a week's 28 offers, each in a call of its own that's sent three times, all at
+# once. Each offer is taken just once.
+from concurrent.futures import ThreadPoolExecutor
+from datetime import date, timedelta
+
+from service import add_family, answer, call, running, send
+
+first, last = date.today() + timedelta(2), date.today() + timedelta(8)
+
+with running():
+    family, tokens = add_family(["Ann", "Ben", "Cat"], "America/Chicago")
+
+    def schedule(token, kind, start, end):
+        days = {"first_day": str(first), "last_day": str(last)}
+        call(token, "POST", "/schedules", {"kind": kind, "start_time": start, "end_time": end, **days}, 201)
+
+    for start, end in [("08:00", "09:41"), ("09:41", "12:00"), ("15:00", "18:00"), ("17:00", "20:07")]:
+        schedule(tokens[0], "need", start, end)
+    for token in tokens:
+        schedule(token, "availability", "07:00", "21:00")
+
+    def accept(token, gap):
+        status, reply = send(token, "POST", "/offers/accept", answer([gap]))
+        return "done" if status == 201 else reply.get("code", reply["error"])
+
+    gaps = call(tokens[0], "GET", "/gaps")["items"]
+    offers = [(token, gap) for token in tokens for gap in call(token, "GET", "/offers")["items"]]
+    with ThreadPoolExecutor(3 * len(offers)) as pool:
+        sent = [[pool.submit(accept, *offer) for _ in range(3)] for offer in offers]
+
+    outcomes = [sorted(each.result() for each in calls) for calls in sent]
+    assert outcomes == [["done", "not_a_gap", "not_a_gap"]] * 28, outcomes
+
+    visits = call(tokens[0], "GET", "/visits")["items"]
+    assert answer(visits) == answer(gaps)
+    assert [visit["sibling_id"] for visit in visits] == [gap["proposed_sibling_id"] for gap in gaps]
