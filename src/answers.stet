@@ -30,6 +30,14 @@ pub fn Answer.stretches(self, limits: Horizon) -> List<Span> {
 
 // Returns the minutes of `span` from the present one on, or fails with 409 if there are none.
 pub fn still_to_come(span: Span, now: Moment) -> Span {
+  claim fails == (span.end * 60 <= now.seconds())
+  claim if succeeds {
+    every minute: Int {
+      (result.start <= minute < result.end)
+        == (span.start <= minute < span.end and now.seconds() < (minute + 1) * 60)
+    }
+  }
+
   start = max(span.start, minute_of(now))
   if start >= span.end { fail error.conflict("that time has passed", code: "passed") }
   Span { start, end: span.end }

@@ -46,8 +46,19 @@ spec fn Gap.is_fairly_offered(self, available: [Availability], now: Int) -> Bool
   }
 }
 
+// `declined_by` has just those who would be offered the gap but for a decline, once and in order.
+spec fn Gap.shows_declines(self, available: [Availability], now: Int) -> Bool {
+  (every i in 1..@declined_by.size { @declined_by[i - 1] < @declined_by[i] })
+    and (every sibling in @declined_by { 0 <= sibling < available.size })
+    and every minute in @span.start..@span.end {
+      every sibling, hours in available {
+        @declined_by.has(sibling) == (minute >= now and hours.status(minute) == :declined)
+      }
+    }
+}
+
 // Everyone who is free is asked, in their turn, and is shown with their real balance.
-spec fn follow(offers: [Offer], turn: Turn) -> Bool {
+pub spec fn follow(offers: [Offer], turn: Turn) -> Bool {
   opaque
 
   (every sibling, is_free in turn.is_free { is_offered(offers, sibling) == is_free })
@@ -59,9 +70,9 @@ spec fn follow(offers: [Offer], turn: Turn) -> Bool {
     }
 }
 
-spec fn Gap.has(self, minute: Int) -> Bool { @span.start <= minute < @span.end }
+pub spec fn Gap.has(self, minute: Int) -> Bool { @span.start <= minute < @span.end }
 
-spec fn is_listed(gaps: [Gap], minute: Int) -> Bool {
+pub spec fn is_listed(gaps: [Gap], minute: Int) -> Bool {
   any gap in gaps { gap.has(minute) }
 }
 
@@ -71,8 +82,11 @@ spec fn is_in_order(gaps: [Gap]) -> Bool {
   }
 }
 
-spec fn Gap.is_rightly_cut(self, facts: Facts, window: Span) -> Bool {
-  (@span.start == window.start or facts.is_cut(@span.start))
+pub spec fn Gap.is_rightly_cut(self, facts: Facts, window: Span) -> Bool {
+  window.start <= @span.start
+    and @span.end <= window.end
+    and (@span.start == window.start or facts.is_cut(@span.start))
+    and (@span.end == window.end or facts.is_cut(@span.end))
     and every minute in @span.start + 1..@span.end { not facts.is_cut(minute) }
 }
 
@@ -95,6 +109,10 @@ pub fn find(
 
   claim if succeeds {
     every gap in result { gap.is_fairly_offered(available, search.now) }
+  }
+
+  claim if succeeds {
+    every gap in result { gap.shows_declines(available, search.now) }
   }
 
   // They're in order, and no minute is listed twice.
@@ -257,7 +275,7 @@ spec fn records_proposals(taken: Calendar, calendar: Calendar, gaps: [Gap], end:
     }
 }
 
-spec fn is_proposed(gaps: [Gap], sibling: Int, minute: Int) -> Bool {
+pub spec fn is_proposed(gaps: [Gap], sibling: Int, minute: Int) -> Bool {
   any gap in gaps { gap.has(minute) and gap.offers.first()?.sibling == sibling }
 }
 
@@ -339,8 +357,15 @@ fn rank(statuses: [Status], ledger: Ledger, shares: Weights) -> List<Offer> {
 }
 
 fn who_declined(statuses: [Status]) -> List<Int> {
+  claim every sibling, status in statuses { result.has(sibling) == (status == :declined) }
+  claim every sibling in result { 0 <= sibling < statuses.size }
+  claim every i in 1..result.size { result[i - 1] < result[i] }
+
   var siblings = List<Int>()
   for sibling, status in statuses {
+    invariant every earlier in siblings { 0 <= earlier < sibling }
+    invariant every i in 0..sibling { siblings.has(i) == (statuses[i] == :declined) }
+
     if status == :declined { siblings.push(sibling) }
   }
 

@@ -28,12 +28,20 @@ spec fn runs_into(spans: [Span], minute: Int) -> Bool {
   any span in spans { span.start < minute < span.end }
 }
 
+// Whether no two spans touch, so that every edge is one between a minute that's in and one that's
+// out.
+pub spec fn Hours.is_joined(self) -> Bool {
+  every minute: Int { @has_edge(minute) == (@has(minute - 1) != @has(minute)) }
+}
+
 // Joins the spans that overlap or touch. They may be in any order.
 pub fn Hours.of(spans: [Span]) -> Hours {
   claim every minute: Int { result.has(minute) == includes(spans, minute) }
   claim every minute: Int {
     runs_into(result.spans, minute) == (includes(spans, minute - 1) and includes(spans, minute))
   }
+
+  claim result.is_joined()
 
   var sorted = copy spans
   sorted.sort_by_int(span => span.start)
@@ -134,8 +142,12 @@ pub fn Hours.trim(self, edit span: Span) -> Bool {
 
 // Counts the minutes of `span` that these hours have.
 pub fn Hours.minutes_in(self, span: Span) -> Int {
+  claim result == range_list(span.start, span.end).count(minute => @has(minute))
+
   var minutes = 0, at = span.start
   while at < span.end {
+    invariant minutes == range_list(span.start, at).count(minute => @has(minute))
+
     var part = Span { start: at, end: span.end }
     if @trim(edit part) { minutes += part.minutes() }
     at = part.end
@@ -146,8 +158,13 @@ pub fn Hours.minutes_in(self, span: Span) -> Int {
 
 // Returns the first minute of `span` that these hours don't have.
 pub fn Hours.first_missing(self, span: Span) -> Int? {
+  claim if result is some(first) { span.start <= first < span.end and not @has(first) }
+  claim every minute in span.start..(result else span.end) { @has(minute) }
+
   var at = span.start
   while at < span.end {
+    invariant every minute in span.start..at { @has(minute) }
+
     var part = Span { start: at, end: span.end }
     if not @trim(edit part) { return at }
     at = part.end

@@ -123,6 +123,16 @@ fn Outlook.period(self) -> Span {
 
 // Returns each sibling's availability, which is complete from the present to the window's end.
 fn Outlook.availability(self) -> List<Availability> {
+  // Whatever her schedules say, nobody is available in a minute of one of her own declines.
+  claim result.size == @family.siblings.size
+  claim every at, sibling in @family.siblings {
+    every minute: Int {
+      if any decline in @declines { decline.member_id == sibling.id and decline.has(minute) } {
+        not result[at].has(minute)
+      }
+    }
+  }
+
   @family.siblings.map(
     sibling => Availability.of(
       @family.scheduled(:availability, @period(), sibling.id),

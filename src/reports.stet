@@ -180,6 +180,12 @@ fn view(family: Records, gap: Gap, booked: Hours) -> GapView {
       and result.offers[at].balance_minutes == offer.balance
   }
 
+  claim result.booked_minutes
+    == range_list(gap.span.start, gap.span.end).count(minute => booked.has(minute))
+  claim result.declined_by.size == gap.declined_by.size and every at, sibling in gap.declined_by {
+    family.siblings.get(sibling)?.id == result.declined_by[at]
+  }
+
   offers = gap.offers.map(offer => {
     sibling = family.siblings[offer.sibling]
     OfferView { sibling_id: sibling.id, name: sibling.name, balance_minutes: offer.balance }

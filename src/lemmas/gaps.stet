@@ -18,7 +18,7 @@ proof fn one_turn_per_gap(facts: Facts, window: Span, gap: Gap, minute: Int) {
   if minute > gap.span.start { one_turn_per_gap(facts, window, gap, minute - 1) }
 }
 
-proof fn listed_proposal_is_planned(facts: Facts, window: Span, gaps: [Gap], minute: Int) {
+pub proof fn listed_proposal_is_planned(facts: Facts, window: Span, gaps: [Gap], minute: Int) {
   require every gap in gaps {
     facts.start <= gap.span.start
       and gap.is_rightly_cut(facts, window)
@@ -40,7 +40,7 @@ proof fn listed_proposal_is_planned(facts: Facts, window: Span, gaps: [Gap], min
   }
 }
 
-proof fn turn_decides_offers(first: [Offer], second: [Offer], turn: Turn) {
+pub proof fn turn_decides_offers(first: [Offer], second: [Offer], turn: Turn) {
   require follow(first, turn), follow(second, turn)
 
   claim first == second
