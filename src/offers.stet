@@ -28,6 +28,8 @@ data Accepted is Json { items: List<VisitView> }
 // The proposals are worked out in the transaction that stores the visits. So if calls race, each is
 // judged by what the others have left.
 fn accept(me: Sibling, edit tx: Tx, answer: Answer) -> Created<Accepted> {
+  claim before visits.store(_, _, stored, _) { judge(stretches: stored) returned none }
+
   limits = horizon.load(edit tx, me.own_family())
   stretches = answer.stretches(limits)
   window = Span { start: stretches[0].start, end: stretches[stretches.size - 1].end }

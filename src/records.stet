@@ -53,6 +53,9 @@ pub fn Records.calendar(self, period: Span) -> Calendar {
     result.shifts.has(minute) == any shift in @confirmed_shifts { shift.has(minute) }
   }
 
+  // A visit that touches another of the same sibling's makes no edge.
+  claim every visits in result.visits { visits.is_joined() }
+
   Calendar {
     // Periods of need that follow or overlap each other are separate gaps, so they can go to
     // different siblings.
