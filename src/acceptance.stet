@@ -116,10 +116,6 @@ pub proof fn whole_gaps_alter_no_other(
           }
         }
       } by {
-        prove every at in new_gap.span.start..new_gap.span.end { after.is_gap(at) } by {
-          prove is_listed(became, at)
-        }
-
         times_are_kept(facts, after, second.window, old_gap, new_gap, minute)
         turn_is_kept(facts, after, new_gap.span.start)
         gaps.turn_decides_offers(old_gap.offers, new_gap.offers, facts.turn_for(new_gap.span.start))

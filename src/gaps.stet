@@ -236,8 +236,6 @@ pub proof fn later_changes_alter_no_offer(
       prove every gap in was {
         if gap.has(minute) { follow(gap.offers, facts.turn_for(minute)) }
       } by {
-        prove is_listed(was, gap.span.start)
-
         // In both lists, the gap's turn is also that of `minute`, wherever the window has cut it.
         one_turn_per_gap(facts, first.window, gap, minute)
       }
@@ -245,7 +243,6 @@ pub proof fn later_changes_alter_no_offer(
       prove every gap in became {
         if gap.has(minute) { follow(gap.offers, changed.turn_for(minute)) }
       } by {
-        prove is_listed(became, gap.span.start)
         one_turn_per_gap(changed, second.window, gap, minute)
       }
 
@@ -312,12 +309,6 @@ pub proof fn offer_foretells_balance(
 
       turns.plan_is_history(facts, taken, period.end)
     }
-
-    prove every gap in gaps {
-      if gap.span.start == period.end { period.end <= search.window.end }
-    } by {
-      prove is_listed(gaps, gap.span.start)
-    }
   }
 }
 
@@ -363,9 +354,6 @@ fn who_declined(statuses: [Status]) -> List<Int> {
 
   var siblings = List<Int>()
   for sibling, status in statuses {
-    invariant every earlier in siblings { 0 <= earlier < sibling }
-    invariant every i in 0..sibling { siblings.has(i) == (statuses[i] == :declined) }
-
     if status == :declined { siblings.push(sibling) }
   }
 

@@ -163,8 +163,6 @@ pub fn Hours.first_missing(self, span: Span) -> Int? {
 
   var at = span.start
   while at < span.end {
-    invariant every minute in span.start..at { @has(minute) }
-
     var part = Span { start: at, end: span.end }
     if not @trim(edit part) { return at }
     at = part.end

@@ -38,15 +38,9 @@ proof fn whole_gaps_keep_minute(
 
   gaps.listed_proposal_is_planned(facts, window, taken, minute)
   if is_listed(taken, minute) { prove facts.is_taken_in(after, minute) }
-  if not facts.is_cut(minute) {
-    prove every gap in taken { gap.has(minute - 1) == gap.has(minute) }
-    prove every sibling, visits in facts.calendar.visits {
-      visits.has(minute - 1) == visits.has(minute)
-        and is_proposed(taken, sibling, minute - 1) == is_proposed(taken, sibling, minute)
-    }
 
-    prove not after.has_edge(minute)
-  }
+  // The gaps are whole, so their visits start and end only where there was a cut already.
+  prove facts.is_cut(minute) or every gap in taken { gap.has(minute - 1) == gap.has(minute) }
 }
 
 proof fn latest_cut_is_kept(facts: Facts, after: Calendar, minute: Int) {
@@ -55,20 +49,9 @@ proof fn latest_cut_is_kept(facts: Facts, after: Calendar, minute: Int) {
 
   claim Facts { ..facts, calendar: after }.latest_cut(minute) == facts.latest_cut(minute)
 
-  if minute > facts.start {
-    prove is_kept(facts, after, minute)
-    prove Facts { ..facts, calendar: after }.is_cut(minute) == facts.is_cut(minute)
-    if not facts.is_cut(minute) {
-      gap_starts_at_edge(after, minute)
-      latest_cut_is_kept(facts, after, minute - 1)
-    }
+  if minute > facts.start and not facts.is_cut(minute) {
+    latest_cut_is_kept(facts, after, minute - 1)
   }
-}
-
-proof fn gap_starts_at_edge(calendar: Calendar, minute: Int) {
-  require calendar.is_gap(minute), not calendar.has_edge(minute)
-
-  claim calendar.is_gap(minute - 1)
 }
 
 proof fn plan_is_kept(facts: Facts, after: Calendar, end: Int) {
@@ -117,10 +100,6 @@ proof fn times_are_kept(
   require every at in became.span.start..became.span.end { after.is_gap(at) }
 
   claim was.span == became.span
-
-  prove is_kept(facts, after, was.span.start) and is_kept(facts, after, became.span.start)
-  prove is_kept(facts, after, was.span.end) and is_kept(facts, after, became.span.end)
-  prove was.span.start == became.span.start
 }
 
 proof fn turn_is_kept(facts: Facts, after: Calendar, minute: Int) {
