@@ -252,3 +252,23 @@ Shares is tables.OfTenant {
 }
 
 pub fn Sibling.shares(self) -> sql.Writable<Shares> { Shares.writable(@family) }
+
+// ## Handovers
+
+// The rows that a caller's handovers are worked out from.
+pub data Sources {
+  members: sql.Rows<Members>,
+  visits: sql.Rows<Visits>,
+  day_center: sql.Rows<Schedules>,
+}
+
+fn sources(family: FamilyKey) -> Sources {
+  Sources {
+    members: Members.readable(family),
+    visits: Visits.readable(family),
+    day_center: Schedules.readable(family).where("kind = 'day_center'"),
+  }
+}
+
+pub fn Sibling.handover_sources(self) -> Sources { sources(@family) }
+pub fn Helper.handover_sources(self) -> Sources { sources(@family) }

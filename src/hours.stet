@@ -140,6 +140,11 @@ pub fn Hours.trim(self, edit span: Span) -> Bool {
   is_inside
 }
 
+pub fn Hours.contains(self, minute: Int) -> Bool {
+  var span = Span { start: minute, end: minute + 1 }
+  @trim(edit span)
+}
+
 // Counts the minutes of `span` that these hours have.
 pub fn Hours.minutes_in(self, span: Span) -> Int {
   claim result == range_list(span.start, span.end).count(minute => @has(minute))

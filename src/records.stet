@@ -13,7 +13,7 @@ import ./schedules { Kind, Schedule }
 import ./shares
 
 pub data Named is Row { id: Int, name: Text }
-data Stay is Row { member_id: Int, starts_at: Moment, ends_at: Moment }
+pub data Stay is Row { member_id: Int, starts_at: Moment, ends_at: Moment }
 
 // `siblings` are in the order of their ids, which gives each their position in the rules' lists.
 pub type Records {
@@ -72,7 +72,7 @@ spec fn Stay.has(self, minute: Int) -> Bool {
   @starts_at.seconds() < (minute + 1) * 60 <= @ends_at.seconds()
 }
 
-fn Stay.span(self) -> Span { span_of(@starts_at, @ends_at) }
+pub fn Stay.span(self) -> Span { span_of(@starts_at, @ends_at) }
 
 fn Records.scheduled(self, kind: Kind, period: Span, sibling_id: Int? = none) -> List<Span> {
   var spans = List<Span>()

@@ -10,17 +10,19 @@ import server/owned
 import server/row
 import server/row_ids { Id }
 import server/verbs { Verbs }
-import ./access { Helper, Shifts, Sibling }
-import ./horizon { Days, Horizon, Times }
-import ./local_time { Stamp, moment_of, stamp }
+import ./access { Families, Helper, Shifts, Sibling, Sources }
+import ./handovers { Companion, Roster }
+import ./horizon { Days, Times }
+import ./hours { Span }
+import ./local_time { Stamp, moment_of, span_of, stamp }
 import ./refusals { check_quota }
 
 pub fn add_routes(edit router: http.Router<Text>) {
-  router.query("GET /shifts", list_shifts)
+  router.read("GET /shifts", list_shifts)
   router.change("POST /shifts", book_shift)
   router.change("DELETE /shifts/:id", cancel_shift)
 
-  router.query("GET /my/shifts", list_own_shifts)
+  router.read("GET /my/shifts", list_own_shifts)
   router.change("POST /my/shifts/:id/confirm", confirm_shift)
 }
 
@@ -38,33 +40,74 @@ data ShiftView is Json {
   starts_at: Stamp,
   ends_at: Stamp,
   is_confirmed: Bool,
+  takes_over_from: List<Companion>,
+  hands_over_to: List<Companion>,
 }
 
-fn Shift.view(self, local: Zone) -> ShiftView {
-  (starts_at, ends_at) = (stamp(local, @starts_at), stamp(local, @ends_at))
-  ShiftView { id: @id, helper_id: @helper_id, starts_at, ends_at, is_confirmed: @is_confirmed }
+// The lists' only text is members' names. A member is never deleted, so a repeat may show them.
+ShiftView is row_ids.Searchable {
+  skip takes_over_from
+  skip hands_over_to
+}
+
+fn Shift.span(self) -> Span { span_of(@starts_at, @ends_at) }
+
+fn Shift.view(self, local: Zone, roster: Roster) -> ShiftView {
+  ShiftView {
+    id: @id,
+    helper_id: @helper_id,
+    starts_at: stamp(local, @starts_at),
+    ends_at: stamp(local, @ends_at),
+    is_confirmed: @is_confirmed,
+    takes_over_from: roster.companions(@span().start - 1),
+    hands_over_to: roster.companions(@span().end),
+  }
+}
+
+fn show(edit tx: Tx, shift: Shift, sources: Sources, local: Zone) -> ShiftView {
+  shift.view(local, handovers.load(edit tx, sources, local, shift.span()).roster())
 }
 
 type Paging = owned.Wanted<200>
 
+// A page can span years of records, so this gives back its connection before it computes.
 fn page_of(
-  edit tx: Tx,
+  request: http.Request,
+  family: sql.Rows<Families>,
   shifts: sql.Rows<Shifts>,
-  limits: Horizon,
+  sources: Sources,
   days: Days,
   paging: Paging,
 ) -> Page<ShiftView> {
-  window = limits.window(days)
-  rows = shifts.where("ends_at > {moment_of(window.start)} and starts_at < {moment_of(window.end)}")
-  page = tx.page<Shift>(rows, "starts_at, id", paging.page())
-  Page { items: page.items.map(shift => shift.view(limits.local)), next: page.next }
+  (page, nearby) = db.snapshot(tx => {
+    limits = horizon.load(edit tx, family)
+    window = limits.window(days)
+    rows =
+      shifts.where("ends_at > {moment_of(window.start)} and starts_at < {moment_of(window.end)}")
+    found = tx.page<Shift>(rows, "starts_at, id", paging.page())
+    period = period_of(found.items) else return none
+    (found, handovers.load(edit tx, sources, limits.local, period))
+  }) else return Page { items: [], next: none }
+
+  items = request.compute(() => {
+    roster = nearby.roster()
+    page.items.map(shift => shift.view(nearby.local, roster))
+  })
+
+  Page { items, next: page.next }
+}
+
+// Returns the time from the earliest start to the latest end, or none if there are no shifts.
+fn period_of(shifts: [Shift]) -> Span? {
+  start = try shifts.map(shift => shift.span().start).min()
+  end = try shifts.map(shift => shift.span().end).max()
+  Span { start, end }
 }
 
 // ## For siblings
 
-fn list_shifts(me: Sibling, edit tx: Tx, days: Days, paging: Paging) -> Page<ShiftView> {
-  limits = horizon.load(edit tx, me.own_family())
-  page_of(edit tx, me.shifts().read_only(), limits, days, paging)
+fn list_shifts(me: Sibling, request: http.Request, days: Days, paging: Paging) -> Page<ShiftView> {
+  page_of(request, me.own_family(), me.shifts().read_only(), me.handover_sources(), days, paging)
 }
 
 data NewShift is Json { helper_id: Int, starts_at: Stamp, ends_at: Stamp }
@@ -89,7 +132,7 @@ fn book_shift(me: Sibling, edit tx: Tx, new: NewShift) -> Created<ShiftView> {
     """))
 
   check_quota(row.required(tx.one<Int>("select count(*) from {me.shifts()}")), 100_000, "shifts")
-  Created(added.view(limits.local))
+  Created(show(edit tx, added, me.handover_sources(), limits.local))
 }
 
 fn cancel_shift(me: Sibling, edit tx: Tx, id: Id<Shifts>) {
@@ -98,14 +141,18 @@ fn cancel_shift(me: Sibling, edit tx: Tx, id: Id<Shifts>) {
 
 // ## For a helper
 
-fn list_own_shifts(me: Helper, edit tx: Tx, days: Days, paging: Paging) -> Page<ShiftView> {
-  limits = horizon.load(edit tx, me.own_family())
-  page_of(edit tx, me.own_shifts(), limits, days, paging)
+fn list_own_shifts(
+  me: Helper,
+  request: http.Request,
+  days: Days,
+  paging: Paging,
+) -> Page<ShiftView> {
+  page_of(request, me.own_family(), me.own_shifts(), me.handover_sources(), days, paging)
 }
 
 // Another helper's shift gets 404, as if it didn't exist.
 fn confirm_shift(me: Helper, edit tx: Tx, id: Id<Shifts>) -> ShiftView {
   tx.must_change(me.confirmation(id.value))
   shift = error.found(tx.find<Shift>(me.own_shifts(), id))
-  shift.view(horizon.load(edit tx, me.own_family()).local)
+  show(edit tx, shift, me.handover_sources(), horizon.load(edit tx, me.own_family()).local)
 }

@@ -1,0 +1,74 @@
+// Who is with Dad just before a shift, and just after it.
+import json { Json }
+import sql { Row }
+import zone { Zone }
+import server/db { Tx }
+import ./access { Sources }
+import ./hours { Hours, Span }
+import ./local_time { moment_of }
+import ./pattern { Pattern }
+import ./records { Stay }
+
+pub type Kind = day_center | sibling
+pub Kind is Json, Row
+
+// An entry in a handover. The day center has no name.
+pub data Companion { kind: Kind, name: Text? }
+pub Companion is Json { writes_null = true }
+
+data Member is Row { id: Int, role: Kind, name: Text }
+
+// What's recorded of who is with Dad in `window`. `members` are in the order that they're listed.
+pub type Nearby {
+  pub readonly local: Zone,
+  window: Span,
+  day_center: List<Pattern>,
+  members: List<Member>,
+  stays: List<Stay>,
+}
+
+// Loads the records for the handovers of any shifts that lie within `period`.
+pub fn load(edit tx: Tx, sources: Sources, take local: Zone, period: Span) -> Nearby {
+  window = Span { start: period.start - 1, end: period.end + 1 }
+  Nearby {
+    local,
+    window,
+    day_center: tx.all<Pattern>("select * from {sources.day_center}"),
+    members: tx.all<Member>("select * from {sources.members} where role = 'sibling' order by id"),
+    stays: tx.all<Stay>("""
+      select sibling_id as member_id, starts_at, ends_at from {sources.visits}
+      where ends_at > {moment_of(window.start)} and starts_at < {moment_of(window.end)}
+      """),
+  }
+}
+
+data Carer { member: Member, hours: Hours }
+
+// The same records as hours, so that a page's minutes can each be looked up quickly.
+pub type Roster { day_center: Hours, carers: List<Carer> }
+
+pub fn Nearby.roster(self) -> Roster {
+  var open = List<Span>()
+  for pattern in @day_center { pattern.add_spans(edit open, @local, @window) }
+
+  Roster {
+    day_center: Hours.of(open),
+    carers: @members.map(member => Carer {
+      member,
+      hours: Hours.of(@stays.filter(stay => stay.member_id == member.id).map(stay => stay.span())),
+    }),
+  }
+}
+
+// Lists who is with Dad in `minute`.
+pub fn Roster.companions(self, minute: Int) -> List<Companion> {
+  var listed = List<Companion>()
+  if @day_center.contains(minute) { listed.push(Companion { kind: :day_center, name: none }) }
+  for carer in @carers {
+    if carer.hours.contains(minute) {
+      listed.push(Companion { kind: carer.member.role, name: carer.member.name })
+    }
+  }
+
+  listed
+}
