@@ -259,16 +259,20 @@ pub fn Sibling.shares(self) -> sql.Writable<Shares> { Shares.writable(@family) }
 pub data Sources {
   members: sql.Rows<Members>,
   visits: sql.Rows<Visits>,
+  shifts: sql.Rows<Shifts>,
   day_center: sql.Rows<Schedules>,
 }
 
-fn sources(family: FamilyKey) -> Sources {
+fn sources(family: FamilyKey, take shifts: sql.Rows<Shifts>) -> Sources {
   Sources {
     members: Members.readable(family),
     visits: Visits.readable(family),
+    shifts,
     day_center: Schedules.readable(family).where("kind = 'day_center'"),
   }
 }
 
-pub fn Sibling.handover_sources(self) -> Sources { sources(@family) }
-pub fn Helper.handover_sources(self) -> Sources { sources(@family) }
+pub fn Sibling.handover_sources(self) -> Sources { sources(@family, @shifts().read_only()) }
+
+// Naming another helper would give away that helper's shift, so a helper's have only her own.
+pub fn Helper.handover_sources(self) -> Sources { sources(@family, @own_shifts()) }

@@ -9,7 +9,7 @@ import ./local_time { moment_of }
 import ./pattern { Pattern }
 import ./records { Stay }
 
-pub type Kind = day_center | sibling
+pub type Kind = day_center | sibling | helper
 pub Kind is Json, Row
 
 // An entry in a handover. The day center has no name.
@@ -18,7 +18,8 @@ pub Companion is Json { writes_null = true }
 
 data Member is Row { id: Int, role: Kind, name: Text }
 
-// What's recorded of who is with Dad in `window`. `members` are in the order that they're listed.
+// What's recorded of who is with Dad in `window`. `members` are in the order that they're listed,
+// and `stays` has their visits and confirmed shifts.
 pub type Nearby {
   pub readonly local: Zone,
   window: Span,
@@ -30,14 +31,18 @@ pub type Nearby {
 // Loads the records for the handovers of any shifts that lie within `period`.
 pub fn load(edit tx: Tx, sources: Sources, take local: Zone, period: Span) -> Nearby {
   window = Span { start: period.start - 1, end: period.end + 1 }
+  (start, end) = (moment_of(window.start), moment_of(window.end))
   Nearby {
     local,
     window,
     day_center: tx.all<Pattern>("select * from {sources.day_center}"),
-    members: tx.all<Member>("select * from {sources.members} where role = 'sibling' order by id"),
+    members: tx.all<Member>("select * from {sources.members} order by role = 'helper', id"),
     stays: tx.all<Stay>("""
       select sibling_id as member_id, starts_at, ends_at from {sources.visits}
-      where ends_at > {moment_of(window.start)} and starts_at < {moment_of(window.end)}
+      where ends_at > {start} and starts_at < {end}
+      union all
+      select helper_id, starts_at, ends_at from {sources.shifts}
+      where is_confirmed and ends_at > {start} and starts_at < {end}
       """),
   }
 }
@@ -60,12 +65,12 @@ pub fn Nearby.roster(self) -> Roster {
   }
 }
 
-// Lists who is with Dad in `minute`.
-pub fn Roster.companions(self, minute: Int) -> List<Companion> {
+// Lists who is with Dad in `minute`, apart from the shift's own helper.
+pub fn Roster.companions(self, minute: Int, own_helper_id: Int) -> List<Companion> {
   var listed = List<Companion>()
   if @day_center.contains(minute) { listed.push(Companion { kind: :day_center, name: none }) }
   for carer in @carers {
-    if carer.hours.contains(minute) {
+    if carer.member.id != own_helper_id and carer.hours.contains(minute) {
       listed.push(Companion { kind: carer.member.role, name: carer.member.name })
     }
   }

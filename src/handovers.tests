@@ -1,4 +1,5 @@
 import keys
+import tasks
 import server/scenarios { Reply }
 import ./scenes { Person, Trio, new_family, schedule_body, test_keys, with_server }
 
@@ -8,6 +9,8 @@ with Keys, keys.KeyChecks = test_keys()
 const anns_entry: Str = `{"kind":"sibling","name":"Ann Okafor"}`
 const bens_entry: Str = `{"kind":"sibling","name":"Ben Okafor"}`
 const cats_entry: Str = `{"kind":"sibling","name":"Cat Okafor"}`
+const rosas_entry: Str = `{"kind":"helper","name":"Rosa"}`
+const miras_entry: Str = `{"kind":"helper","name":"Mira"}`
 const centers_entry: Str = `{"kind":"day_center","name":null}`
 
 // A shift's two lists, as they're sent.
@@ -106,6 +109,72 @@ test "a handover can be outside the days that are asked for" {
     expected = between([anns_entry], [bens_entry])
     expect ann.sees("/shifts?from=2027-03-03&to=2027-03-03") == expected
     expect rosa.sees("/my/shifts?from=2027-03-03&to=2027-03-03") == expected
+  })
+}
+
+test "a sibling is shown another helper once her shift is confirmed, but a helper never is" {
+  with_server(() => {
+    Trio { ann, cat, .. } = new_family("Okafor", "UTC")
+    (rosa, mira) = (ann.new_helper("Rosa"), ann.new_helper("Mira"))
+    afternoon = ann.book_afternoon(rosa)
+    evening = ann.book(mira, "03-02T17:00", "03-02T21:00")
+    _ = cat.visit("03-02T16:00", "03-02T18:00")
+    expect ann.sees("/shifts") == between([], [cats_entry])
+
+    _ = mira.confirm(evening)
+    expect ann.sees("/shifts") == between([], [cats_entry, miras_entry])
+    expect ann.sees("/shifts?limit=1") == between([], [cats_entry, miras_entry])
+    expect ann.sees("/shifts", 1) == between([cats_entry], [])
+
+    expect rosa.sees("/my/shifts") == between([], [cats_entry])
+    expect shown(rosa.confirm(afternoon)) == between([], [cats_entry])
+    expect mira.sees("/my/shifts") == between([cats_entry], [])
+    expect ann.sees("/shifts", 1) == between([cats_entry, rosas_entry], [])
+  })
+}
+
+test "helpers are listed in the order that they were added, even two with the same name" {
+  with_server(() => {
+    ann = new_family("Okafor", "UTC").ann
+    [rosa, mira, other_rosa, zoe] = ["Rosa", "Mira", "Rosa", "Zoe"].map(
+      name => ann.new_helper(name)
+    ) else panic("four were added")
+    for helper in [mira, zoe, other_rosa, mira, rosa] {
+      _ = helper.confirm(ann.book(helper, "03-02T11:00", "03-02T12:00"))
+    }
+
+    expect shown(ann.book_afternoon(zoe)) == between([rosas_entry, miras_entry, rosas_entry], [])
+  })
+}
+
+test "a helper who's removed stays in the handovers for the time that she worked, and no more" {
+  with_server(() => {
+    ann = new_family("Okafor", "UTC").ann
+    (rosa, mira) = (ann.new_helper("Rosa"), ann.new_helper("Mira"))
+    _ = mira.confirm(ann.book(mira, "03-01T06:00", "03-01T12:00"))
+    expect shown(ann.book(rosa, "03-01T07:00", "03-01T09:00"))
+      == between([miras_entry], [miras_entry])
+
+    _ = ann.client.delete("/helpers/{mira.id}")
+    expect ann.sees("/shifts", 1) == between([miras_entry], [])
+  })
+}
+
+test "of helpers who confirm at once, each is shown to the siblings and not to the other" {
+  with_server(() => {
+    Trio { ann, cat, .. } = new_family("Okafor", "UTC")
+    (rosa, mira) = (ann.new_helper("Rosa"), ann.new_helper("Mira"))
+    (afternoon, evening) = (ann.book_afternoon(rosa), ann.book(mira, "03-02T17:00", "03-02T21:00"))
+    replies = tasks.map_index(3, turn => match turn {
+      0 => rosa.confirm(afternoon)
+      1 => mira.confirm(evening)
+      else => cat.visit("03-02T21:00", "03-02T22:00")
+    })
+
+    expect shown(replies[0]) == between([], [])
+    expect [between([], []), between([], [cats_entry])].has(shown(replies[1]))
+    expect ann.sees("/shifts") == between([], [miras_entry])
+    expect ann.sees("/shifts", 1) == between([rosas_entry], [cats_entry])
   })
 }
 

@@ -59,8 +59,8 @@ fn Shift.view(self, local: Zone, roster: Roster) -> ShiftView {
     starts_at: stamp(local, @starts_at),
     ends_at: stamp(local, @ends_at),
     is_confirmed: @is_confirmed,
-    takes_over_from: roster.companions(@span().start - 1),
-    hands_over_to: roster.companions(@span().end),
+    takes_over_from: roster.companions(@span().start - 1, @helper_id),
+    hands_over_to: roster.companions(@span().end, @helper_id),
   }
 }
 

@@ -154,7 +154,7 @@ test "a helper's pages have each of her shifts once, in order, even those that s
   })
 }
 
-test "a helper can't tell that another has shifts, by any page, id or refusal" {
+test "a helper can't tell that another has shifts, by any page, id, handover or refusal" {
   set_time_limit(5m)
   two_worlds.run(with_server, worlds => {
     ann = new_family().ann
@@ -168,6 +168,8 @@ test "a helper can't tell that another has shifts, by any page, id or refusal" {
         _ = mira.confirm(ann.book(mira, "03-0{day}T10:00", "03-0{day}T12:00"))
       }
 
+      // She's also there at both ends of Rosa's, where a sibling would see her in the handovers.
+      _ = mira.confirm(ann.book(mira, "03-03T09:00", "03-05T13:00"))
       ann.book(mira, "03-05T10:00", "03-05T12:00")
     })
 
