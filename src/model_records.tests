@@ -70,6 +70,7 @@ pub data Records {
   visits: List<Stay> = [],
   declines: List<Stay> = [],
   shifts: List<Stay> = [],
+  helpers: List<(Int, Text)> = [],  // each one's id and name, in the order that they were added
   removed_helpers: List<Int> = [],
   changes: List<Change> = [],
 }
@@ -140,4 +141,29 @@ fn Records.slot(self, minute: Int, need_ends: [Int]) -> Slot {
     shares: started.max_by(change => change.start)?.shares else [1, 1, 1],
     has_new_shares: @changes.any(change => change.start == minute),
   }
+}
+
+pub data Companion { kind: Text, name: Text? }
+
+// Returns who is with Dad in `minute`, apart from the helper whose id is `own`.
+pub fn Records.companions(self, minute: Int, own: Int) -> List<Companion> {
+  var listed = List<Companion>()
+  if @schedules.any(each => each.kind == "day_center" and each.has(@local(minute))) {
+    listed.push(Companion { kind: "day_center", name: none })
+  }
+
+  for who, name in ["Ann Okafor", "Ben Okafor", "Cat Okafor"] {
+    if @visits.any(visit => visit.who == who and visit.start <= minute < visit.end) {
+      listed.push(Companion { kind: "sibling", name })
+    }
+  }
+
+  working = @shifts.filter(shift => shift.is_confirmed and shift.start <= minute < shift.end)
+  for (id, name) in @helpers {
+    if id != own and working.any(shift => shift.who == id) {
+      listed.push(Companion { kind: "helper", name })
+    }
+  }
+
+  listed
 }

@@ -4,7 +4,9 @@ import keys
 import random { Rng }
 import server/scenarios { Reply, move_clock }
 import ./model { Slot }
-import ./model_records { Change, Clocks, Records, Schedule, Stay, date, days_in_all, parse_minute }
+import ./model_records {
+  Change, Clocks, Companion, Records, Schedule, Stay, date, days_in_all, parse_minute,
+}
 import ./scenes { Person, new_family, test_keys, with_server }
 
 with scenarios
@@ -22,6 +24,7 @@ test "the reports agree with the model, whatever is recorded and however the clo
       slots = family.records.slots()
       family.check_balances(slots)
       family.check_gaps(slots)
+      family.check_handovers(slots)
       family.accept_until_done(slots)
     }
   })
@@ -30,7 +33,7 @@ test "the reports agree with the model, whatever is recorded and however the clo
 type Family { rng: Rng, records: Records, now: Int, siblings: List<Person>, helpers: List<Person> }
 
 fn Family.new(clocks: Clocks, seed: Int) -> Family {
-  records = Records(clocks)
+  var records = Records(clocks)
   now = records.minute_at(records.first_day() + 1)
   move_clock(1m * (now - parse_minute("2027-03-01T09:00:00Z")))
 
@@ -39,6 +42,7 @@ fn Family.new(clocks: Clocks, seed: Int) -> Family {
 
   trio = new_family("Okafor", clocks.time_zone)
   helpers = ["Rosa", "Mira"].map(name => trio.ann.new_helper(name))
+  records.helpers = [(helpers[0].id, "Rosa"), (helpers[1].id, "Mira")]
   Family {
     rng: random.new(u64(seed)),
     records,
@@ -264,7 +268,13 @@ fn Family.book_shift(edit self) {
   booked = @siblings[0].client.post("/shifts", times(shift).int("helper_id", helper.id).finish())
   shift.id = booked.int_at("id")
   shift.is_confirmed = @rng.below(3) > 0
-  if shift.is_confirmed { expect helper.confirm(booked).status() == 200 }
+  if shift.is_confirmed {
+    confirmed = helper.confirm(booked)
+    expect confirmed.status() == 200
+    expect json.try_decode<ShownShift>(confirmed.body)
+      == @expected_shift(shift, is_for_helper: true)
+  }
+
   @records.shifts.push(shift)
 }
 
@@ -283,6 +293,7 @@ fn Family.replace_helper(edit self) {
   @records.shifts.retain(shift => shift.start < shift.end)
   @records.removed_helpers.push(gone.id)
   @helpers.push(@siblings[2].new_helper("After {gone.id}"))
+  @records.helpers.push((@helpers[1].id, "After {gone.id}"))
 }
 
 // Drops any change that's still to start on `day`. Returns when a new one would, if it's not too
@@ -368,6 +379,75 @@ fn Family.check_gaps(edit self, slots: [Slot]) {
     reply = @siblings[1].client.get("/gaps?from={date(from)}&to={date(to)}")
     expect @listed_gaps(reply)
       == model.gaps_between(slots, @now, @records.minute_at(from), @records.minute_at(to + 1))
+  }
+}
+
+data ShownShift is json.Json {
+  id: Int,
+  takes_over_from: List<Companion>,
+  hands_over_to: List<Companion>,
+}
+
+data ShownShifts is json.Json { items: List<ShownShift>, next: Text? }
+
+fn Family.expected_shift(self, shift: Stay, is_for_helper: Bool = false) -> ShownShift {
+  [takes_over_from, hands_over_to] = [shift.start - 1, shift.end].map(minute => {
+    @records.companions(minute, shift.who)
+      .filter(each => not is_for_helper or each.kind != "helper")
+  }) else panic("a shift has two ends")
+
+  ShownShift { id: shift.id, takes_over_from, hands_over_to }
+}
+
+// Follows the pages of a list of shifts.
+fn all_shifts(caller: Person, path: Str) -> List<ShownShift> {
+  var shifts = List<ShownShift>(), after = ""
+  loop {
+    reply = caller.client.get("{path}&after={after}")
+    page = json.try_decode<ShownShifts>(reply.body) else panic("not a page of shifts")
+    shifts.extend(page.items)
+    after = page.next else return shifts
+  }
+}
+
+// Random shifts seldom meet anyone exactly. These start and end within a minute of when somebody
+// comes or goes, or the clocks change.
+fn Family.book_at_edges(edit self, slots: [Slot]) -> List<Stay> {
+  var edges: List<Int> = [@records.clocks_change]
+  for stay in @records.visits + @records.shifts { edges.extend([stay.start, stay.end]) }
+  for at in 1..slots.size {
+    if slots[at].is_at_day_center != slots[at - 1].is_at_day_center { edges.push(slots[at].start) }
+  }
+
+  var booked = List<Stay>()
+  for helper in copy @helpers {
+    one = edges[@rng.below(edges.size)] + @rng.below(3) - 1
+    another = edges[@rng.below(edges.size)] + @rng.below(3) - 1
+    start = min(one, another)
+    var shift = Stay { id: 0, who: helper.id, start, end: max(max(one, another), start + 1) }
+    reply = @siblings[0].client.post("/shifts", times(shift).int("helper_id", helper.id).finish())
+    shift.id = reply.int_at("id")
+    expect json.try_decode<ShownShift>(reply.body) == @expected_shift(shift)
+    booked.push(shift)
+  }
+
+  booked
+}
+
+fn Family.check_handovers(edit self, slots: [Slot]) {
+  at_edges = @book_at_edges(slots)
+  shifts = (@records.shifts + at_edges).sorted_by(shift => (shift.start, shift.id))
+  expect all_shifts(@siblings[2], "/shifts?limit={2 + @rng.below(9)}")
+    == shifts.map(shift => @expected_shift(shift))
+
+  (helper, day) = (copy @helpers[@rng.below(2)], @any_day())
+  expect all_shifts(helper, "/my/shifts?from={date(day)}")
+    == shifts
+      .filter(shift => shift.who == helper.id and shift.end > @records.minute_at(day))
+      .map(shift => @expected_shift(shift, is_for_helper: true))
+
+  for shift in at_edges {
+    expect @siblings[1].client.delete("/shifts/{shift.id}").status() == 204
   }
 }
 
