@@ -18,12 +18,17 @@ import ./local_time { Stamp, moment_of, span_of, stamp }
 import ./refusals { check_quota }
 
 pub fn add_routes(edit router: http.Router<Text>) {
-  router.read("GET /shifts", list_shifts)
-  router.change("POST /shifts", book_shift)
-  router.change("DELETE /shifts/:id", cancel_shift)
+  // At every quota, handovers load about as many records as a report does.
+  router.with(http.Options { cpu: 10s }, group => {
+    // If 1,000 helpers with long names are all there at once, a page is 250 MB.
+    group.with(http.Options { memory: 1 << 30 }, large => large.read("GET /shifts", list_shifts))
+    group.change("POST /shifts", book_shift)
 
-  router.read("GET /my/shifts", list_own_shifts)
-  router.change("POST /my/shifts/:id/confirm", confirm_shift)
+    group.read("GET /my/shifts", list_own_shifts)
+    group.change("POST /my/shifts/:id/confirm", confirm_shift)
+  })
+
+  router.change("DELETE /shifts/:id", cancel_shift)
 }
 
 data Shift is Row {
