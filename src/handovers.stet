@@ -52,21 +52,51 @@ data Carer { member: Member, hours: Hours }
 // The same records as hours, so that a page's minutes can each be looked up quickly.
 pub type Roster { day_center: Hours, carers: List<Carer> }
 
+spec fn Nearby.has_stay(self, member: Member, minute: Int) -> Bool {
+  any stay in @stays { stay.member_id == member.id and stay.has(minute) }
+}
+
 pub fn Nearby.roster(self) -> Roster {
+  // Each member keeps their place, and has the hours of just their own visits or shifts.
+  claim result.carers.size == @members.size
+  claim every at, member in @members {
+    result.carers[at].member == member and every minute: Int {
+      result.carers[at].hours.has(minute) == @has_stay(member, minute)
+    }
+  }
+
   var open = List<Span>()
   for pattern in @day_center { pattern.add_spans(edit open, @local, @window) }
 
-  Roster {
-    day_center: Hours.of(open),
-    carers: @members.map(member => Carer {
-      member,
-      hours: Hours.of(@stays.filter(stay => stay.member_id == member.id).map(stay => stay.span())),
-    }),
+  var carers = List<Carer>()
+  for member in @members { carers.push(Carer { member, hours: @hours_of(member) }) }
+
+  Roster { day_center: Hours.of(open), carers }
+}
+
+fn Nearby.hours_of(self, member: Member) -> Hours {
+  claim every minute: Int { result.has(minute) == @has_stay(member, minute) }
+
+  Hours.of(@stays.filter(stay => stay.member_id == member.id).map(stay => stay.span()))
+}
+
+// Whether `listed` is the day center if it's open, and then each of the others who is there.
+pub spec fn Roster.is_listed(self, listed: [Companion], minute: Int, own_helper_id: Int) -> Bool {
+  center: [Companion] = if @day_center.has(minute) {
+    [Companion { kind: :day_center, name: none }]
+  } else {
+    []
   }
+
+  there = @carers.filter(carer => carer.member.id != own_helper_id and carer.hours.has(minute))
+  listed
+    == center + there.map(carer => Companion { kind: carer.member.role, name: carer.member.name })
 }
 
 // Lists who is with Dad in `minute`, apart from the shift's own helper.
 pub fn Roster.companions(self, minute: Int, own_helper_id: Int) -> List<Companion> {
+  claim @is_listed(result, minute, own_helper_id)
+
   var listed = List<Companion>()
   if @day_center.contains(minute) { listed.push(Companion { kind: :day_center, name: none }) }
   for carer in @carers {
@@ -76,4 +106,23 @@ pub fn Roster.companions(self, minute: Int, own_helper_id: Int) -> List<Companio
   }
 
   listed
+}
+
+// A helper is never told to expect somebody who isn't recorded as being there, or to wait for
+// herself.
+pub proof fn names_nobody_absent(nearby: Nearby, minute: Int, own_helper_id: Int) {
+  claim if nearby.roster() returns roster {
+    every named in roster.companions(minute, own_helper_id) {
+      if named.name is some(name) {
+        any member in nearby.members {
+          member.name == name
+            and member.role == named.kind
+            and member.id != own_helper_id
+            and nearby.has_stay(member, minute)
+        }
+      } else {
+        named.kind == :day_center and roster.day_center.has(minute)
+      }
+    }
+  }
 }

@@ -141,6 +141,8 @@ pub fn Hours.trim(self, edit span: Span) -> Bool {
 }
 
 pub fn Hours.contains(self, minute: Int) -> Bool {
+  claim result == @has(minute)
+
   var span = Span { start: minute, end: minute + 1 }
   @trim(edit span)
 }

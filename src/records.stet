@@ -68,7 +68,7 @@ pub fn Records.calendar(self, period: Span) -> Calendar {
   }
 }
 
-spec fn Stay.has(self, minute: Int) -> Bool {
+pub spec fn Stay.has(self, minute: Int) -> Bool {
   @starts_at.seconds() < (minute + 1) * 60 <= @ends_at.seconds()
 }
 

@@ -58,6 +58,13 @@ ShiftView is row_ids.Searchable {
 fn Shift.span(self) -> Span { span_of(@starts_at, @ends_at) }
 
 fn Shift.view(self, local: Zone, roster: Roster) -> ShiftView {
+  claim roster.is_listed(
+    result.takes_over_from,
+    (@starts_at.seconds() - 60).floor_div(60),
+    @helper_id,
+  )
+  claim roster.is_listed(result.hands_over_to, @ends_at.seconds().floor_div(60), @helper_id)
+
   ShiftView {
     id: @id,
     helper_id: @helper_id,
@@ -104,6 +111,14 @@ fn page_of(
 
 // Returns the time from the earliest start to the latest end, or none if there are no shifts.
 fn period_of(shifts: [Shift]) -> Span? {
+  claim (result is none) == shifts.is_empty()
+  claim if result is some(period) {
+    every shift in shifts {
+      period.start * 60 <= shift.starts_at.seconds()
+        and shift.ends_at.seconds() < (period.end + 1) * 60
+    }
+  }
+
   start = try shifts.map(shift => shift.span().start).min()
   end = try shifts.map(shift => shift.span().end).max()
   Span { start, end }
