@@ -1,9 +1,9 @@
 import json
 import keys
-import server/scenarios { Reply, wait }
+import server/scenarios { Reply, move_clock, wait }
 import ./scenes {
-  Trio, family_taking_turns, new_family, offered, operator, schedule_body, test_keys, times,
-  with_server, with_token,
+  Trio, family_always_free, family_taking_turns, new_family, offered, operator, schedule_body,
+  test_keys, times, with_server, with_token,
 }
 
 with scenarios
@@ -303,6 +303,59 @@ test "an offer shows the balance that its sibling has once the earlier proposals
         }
       }
     }
+  })
+}
+
+// ## Turns and rounding
+
+// Returns who each gap is proposed to, as "Ann Ben Cat".
+fn proposed(reply: Reply) -> Text { offered(reply).map(offers => copy offers[..3]).join(" ") }
+
+test "turns stay as they are while a gap goes by unaccepted" {
+  with_server(() => {
+    ann = family_always_free().ann
+    _ = ann.schedule("need", "08:00", "20:00")
+    for _ in 0..6 {
+      expect proposed(ann.client.get("/gaps?from=2027-03-02&to=2027-03-03")) == "Ben Cat"
+      move_clock(1m)
+    }
+  })
+}
+
+test "siblings with the same records are tied, however their balances are rounded" {
+  (first_end, offers) = each(
+    ("19:28", "Ben -230, Cat -229, Ann 459"),
+    ("19:29", "Ben -229, Cat -230, Ann 459"),
+    ("19:30", "Ben -230, Cat -230, Ann 460"),
+  )
+
+  with_server(() => {
+    Trio { ann, ben, cat } = family_always_free()
+    first_day = schedule_body("need", "08:00", first_end, `"last_day": "2027-03-01"`)
+    _ = ann.client.post("/schedules", first_day.replace("03-01", "03-02"))
+    _ = ann.schedule_from("03-03", "need", "08:00", "20:00")
+    expect proposed(ann.client.get("/gaps?to=2027-03-07")) == "Ann Ben Cat Ann Ben Cat"
+    expect offered(ann.gaps_on("03-03")) == [offers]
+
+    day_2 = ("03-03T08:00", "03-03T20:00")
+    expect cat.accept([day_2]).text_at("code") == "not_your_turn"
+    expect ben.accept([day_2]).status() == 201
+  })
+}
+
+test "siblings who visited together are tied, though one is shown with the odd minute" {
+  with_server(() => {
+    Trio { ann, ben, .. } = new_family("Okafor", "UTC")
+    _ = ann.schedule_from("03-02", "need", "08:00", "20:00")
+    for sibling in [ann, ben] {
+      _ = sibling.schedule("availability", "00:00", "00:00")
+      _ = sibling.visit("03-02T08:00", "03-02T09:01")
+    }
+
+    expect listed(ann.gaps_on("03-02")) == ["03-02T09:01 to 20:00 for Ann Okafor"]
+    expect offered(ann.gaps_on("03-02")) == ["Ann 11, Ben 9"]
+    expect each_siblings(ann.client.get("/balances?through=2027-03-02"), "balance_minutes")
+      == [11, 9, -20]
   })
 }
 

@@ -70,6 +70,16 @@ pub fn family_taking_turns() -> Trio {
   family
 }
 
+// Adds a family in UTC whose three siblings can always come. Dad needs no company yet.
+pub fn family_always_free() -> Trio {
+  family = new_family("Okafor", "UTC")
+  for sibling in [family.ann, family.ben, family.cat] {
+    _ = sibling.schedule("availability", "00:00", "00:00")
+  }
+
+  family
+}
+
 pub const day_1: (Str, Str) = ("03-02T08:00", "03-02T20:00")
 
 // Lists the gaps of one day in 2027, such as "03-02".
