@@ -80,6 +80,14 @@ pub fn Pools.exact(self, who: Int) -> F64 {
   total
 }
 
+// Returns a sibling's exact total, in units of which a minute has `per_minute`.
+fn Pools.in_units(self, who: Int, per_minute: i128) -> i128 {
+  var total: i128 = 0
+  for weights, minutes in @minutes { total += per_minute / weights.sum() * minutes * weights[who] }
+
+  total
+}
+
 pub fn Pools.shared_sets(self, who: Int) -> Int {
   @minutes.count((weights, _) => 0 < weights[who] < weights.sum())
 }
@@ -123,6 +131,16 @@ fn Outcome.add(edit self, slot: Slot) {
 
 pub fn Outcome.balance(self, who: Int) -> Int { @credited.rounded(who) - @owed.rounded(who) }
 
+// Returns a sibling's balance with no rounding, in a unit that's the same for all of them.
+fn Outcome.exact_balance(self, who: Int) -> i128 {
+  var per_minute: i128 = 1
+  for weights in @credited.minutes.keys() + @owed.minutes.keys() {
+    if per_minute % weights.sum() != 0 { per_minute *= weights.sum() }
+  }
+
+  @credited.in_units(who, per_minute) - @owed.in_units(who, per_minute)
+}
+
 pub fn outcome(slots: [Slot], end: Int) -> Outcome {
   var so_far = Outcome {}
   for slot in slots {
@@ -140,8 +158,8 @@ pub fn gaps_between(slots: [Slot], now: Int, start: Int, end: Int) -> List<Gap> 
     if slot.is_gap() {
       if at == 0 or not slot.continues_gap(slots[at - 1], now) {
         offers = slot.offered_to(now)
+          .sorted_by(who => (so_far.exact_balance(who), -slot.shares[who], who))
           .map(who => (who, so_far.balance(who)))
-          .sorted_by(((who, balance)) => (balance, -slot.shares[who], who))
         gaps.push(Gap {
           start: slot.start,
           end: slot.end,

@@ -119,12 +119,12 @@ pub fn Tally.add(edit self, added: Int, weights: Weights) {
 // ## How far rounding can move a total
 
 // A sibling's total with no rounding, in units of which a minute has `per_minute`.
-spec fn exact_total(history: [Weights], sibling: Int, per_minute: Int) -> Int {
+pub spec fn exact_total(history: [Weights], sibling: Int, per_minute: Int) -> Int {
   history.sum(weights => (weights.get(sibling) else 0) * (per_minute / weights.sum()))
 }
 
 // Counts the different sets of weights by which a sibling splits minutes with somebody else.
-spec fn shared_sets(history: [Weights], sibling: Int) -> Int {
+pub spec fn shared_sets(history: [Weights], sibling: Int) -> Int {
   decreases history.size
 
   weights = history.first() else return 0

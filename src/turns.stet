@@ -7,7 +7,7 @@ import ./availability { Availability }
 import ./calendar { Calendar, Cover }
 import ./hours { Span }
 import ./ledger { count_grows, credit_history, owed_history }
-import ./tally { Weight, Weights, repeated, total_of }
+import ./tally { Weight, Weights, exact_total, repeated, shared_sets, total_of }
 
 // All that a gap depends on, which doesn't include the days that are asked for. The family's
 // history begins at `start`.
@@ -128,4 +128,36 @@ pub spec fn Facts.plan(self, end: Int) -> Plan {
 // How things stood at the start of the gap that has this minute.
 pub spec fn Facts.turn_for(self, minute: Int) -> Turn {
   @turn(@latest_cut(minute), @plan(@latest_cut(minute)))
+}
+
+// ## Rounding never decides whose turn it is
+
+// Siblings who have had the same part in every minute are tied, wherever they are in the list.
+pub proof fn same_records_are_tied(turn: Turn, first: Int, second: Int) {
+  require every visitors in turn.plan.credit { visitors.get(first) == visitors.get(second) }
+  require every shares in turn.plan.owed { shares.get(first) == shares.get(second) }
+
+  claim turn.asks_before(first, second) == wins_tie(turn.shares, first, second)
+}
+
+spec fn Plan.exact_balance(self, sibling: Int, per_minute: Int) -> Int {
+  exact_total(@credit, sibling, per_minute) - exact_total(@owed, sibling, per_minute)
+}
+
+spec fn Plan.sets_shared_by(self, sibling: Int) -> Int {
+  shared_sets(@credit, sibling) + shared_sets(@owed, sibling)
+}
+
+// Of two siblings, the one who is really further behind is asked first, unless that's by no more
+// than a millionth of a minute for each group of visitors or set of shares that each has split. Any
+// unit will do that lets all of those divide a minute exactly.
+pub proof fn further_behind_is_asked_first(turn: Turn, first: Int, second: Int, per_minute: Int) {
+  spec plan = turn.plan
+
+  require per_minute > 0, every visitors in plan.credit { per_minute % visitors.sum() == 0 }
+  require every shares in plan.owed { per_minute % shares.sum() == 0 }
+
+  spec behind_by = plan.exact_balance(second, per_minute) - plan.exact_balance(first, per_minute)
+  spec sets = plan.sets_shared_by(first) + plan.sets_shared_by(second)
+  claim if behind_by * 1_000_000 > sets * per_minute { turn.asks_before(first, second) }
 }
