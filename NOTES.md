@@ -21,6 +21,7 @@
 12. Nobody is offered a minute that she has declined, and declining never changes which minutes are gaps, or what `GET /balances` says.
 13. A handover never names anyone who isn't recorded as being with Dad in that minute.
 14. Showing handovers changes no gap, offer or balance.
+15. Rounding to whole minutes never decides whose turn it is.
 
 ## Other rules
 
@@ -44,6 +45,7 @@
 - A gap also ends where the shares change, or, from the present on, those who are available or its `declined_by` do. It's cut at the present, and at the edges of the days asked for. One that's cut at those edges keeps the offers and balances of the whole gap, but its `booked_minutes` counts only the part that's listed, and accepting that part leaves the rest to be offered afresh.
 - A gap that has passed, or that nobody is available for, is listed with no proposal.
 - Who is furthest behind is judged at each gap's start, supposing that planned visits happen and that earlier proposals are taken. Each of those counts as a visit would, in its sibling's credit and in what everyone owes. A gap with no proposal counts for nothing.
+- Who is furthest behind, and who is tied, goes by balances before they're rounded, to within the limit in README.md.
 - Of siblings who are equally far behind, the one with the larger share is asked first, and then the one listed first. A sibling whose share is 0 is asked in their turn like any other, unless they clear their availability.
 - Nothing is sent to anyone, and an offer isn't stored.
 - A gap's `declined_by` has those whose schedules make them available for it but who have declined it, in the family's order. It's empty once the gap has passed.

@@ -9,6 +9,7 @@ import ./ledger { Ledger }
 import ./tally { Weight, Weights }
 import ./turns { Facts, Turn, alone, wins_tie }
 
+// `balance` is rounded to minutes, so a gap's offers may look out of order.
 pub data Offer { sibling: Int, balance: Int }
 
 // The first offer is the proposal. There are none if nobody is available, or the gap has passed.
@@ -31,15 +32,9 @@ spec fn Offer.is_from(self, ledger: Ledger) -> Bool {
     and @balance == credited - owed
 }
 
-spec fn is_furthest_behind_first(offers: [Offer]) -> Bool {
-  every i in 0..offers.size {
-    every j in i..offers.size { offers[i].balance <= offers[j].balance }
-  }
-}
-
 // A gap that's to come is offered to just those who are available, and they are for all of it.
 spec fn Gap.is_fairly_offered(self, available: [Availability], now: Int) -> Bool {
-  is_furthest_behind_first(@offers) and every minute in @span.start..@span.end {
+  every minute in @span.start..@span.end {
     every sibling, hours in available {
       is_offered(@offers, sibling) == (minute >= now and hours.has(minute))
     }
@@ -63,7 +58,8 @@ pub spec fn follow(offers: [Offer], turn: Turn) -> Bool {
 
   (every sibling, is_free in turn.is_free { is_offered(offers, sibling) == is_free })
     and (every offer in offers {
-      0 <= offer.sibling < turn.is_free.size and offer.balance == turn.balance(offer.sibling)
+      0 <= offer.sibling < turn.is_free.size
+        and offer.balance == turn.balance(offer.sibling, :minutes)
     })
     and every i in 0..offers.size {
       every j in i + 1..offers.size { turn.asks_before(offers[i].sibling, offers[j].sibling) }
@@ -312,6 +308,10 @@ pub proof fn offer_foretells_balance(
   }
 }
 
+spec fn ticks_ahead(ledger: Ledger, sibling: Int) -> Int {
+  (ledger.credited.ticks.get(sibling) else 0) - (ledger.owed.ticks.get(sibling) else 0)
+}
+
 fn rank(statuses: [Status], ledger: Ledger, shares: Weights) -> List<Offer> {
   require statuses.is_empty() or statuses.size == shares.size
 
@@ -320,13 +320,12 @@ fn rank(statuses: [Status], ledger: Ledger, shares: Weights) -> List<Offer> {
   }
 
   claim every offer in result { offer.is_from(ledger) }
-  claim is_furthest_behind_first(result)
   claim every offer in result { 0 <= offer.sibling < statuses.size }
   claim every i in 0..result.size {
     every j in i + 1..result.size {
-      if result[i].balance == result[j].balance {
-        wins_tie(shares, result[i].sibling, result[j].sibling)
-      }
+      ticks_ahead(ledger, result[i].sibling) < ticks_ahead(ledger, result[j].sibling)
+        or (ticks_ahead(ledger, result[i].sibling) == ticks_ahead(ledger, result[j].sibling)
+          and wins_tie(shares, result[i].sibling, result[j].sibling))
     }
   }
 
@@ -342,8 +341,9 @@ fn rank(statuses: [Status], ledger: Ledger, shares: Weights) -> List<Offer> {
     }
   }
 
+  in_ticks = List.filled_by(statuses.size, sibling => ledger.balance_in_ticks(sibling))
   offers.sort_by_int(offer => -shares[offer.sibling])
-  offers.sort_by_int(offer => offer.balance)
+  offers.sort_by_int(offer => in_ticks[offer.sibling])
   offers
 }
 

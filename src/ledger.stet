@@ -27,6 +27,11 @@ pub fn Ledger.balance(self, sibling: Int) -> Int {
   @credited.minutes[sibling] - @owed.minutes[sibling]
 }
 
+// The balance before it's rounded to minutes, which is what decides whose turn it is.
+pub fn Ledger.balance_in_ticks(self, sibling: Int) -> Int {
+  @credited.ticks[sibling] - @owed.ticks[sibling]
+}
+
 // Siblings owe shares of only the time that they covered, so nobody owes a gap.
 pub fn Ledger.record(edit self, minutes: Int, cover: Cover, shares: Weights) {
   match cover {
@@ -52,11 +57,12 @@ pub fn add_up(calendar: Calendar, agreement: Agreement, period: Span) -> Ledger 
   // Each sibling is credited by who was there in each minute, and owes by that minute's shares.
   claim result.credited.minutes.size == result.owed.minutes.size == calendar.visits.size
   claim every sibling, minutes in result.credited.minutes {
-    minutes == total_of(credit_history(calendar, period.start, period.end), sibling)
+    minutes == total_of(credit_history(calendar, period.start, period.end), sibling, :minutes)
   }
 
   claim every sibling, minutes in result.owed.minutes {
-    minutes == total_of(owed_history(calendar, agreement, period.start, period.end), sibling)
+    minutes
+      == total_of(owed_history(calendar, agreement, period.start, period.end), sibling, :minutes)
   }
 
   so_far = agreement.before(period.end)

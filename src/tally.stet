@@ -5,6 +5,16 @@ part lemmas/tally
 pub type Weight = Int where 0 <= it <= 1_000
 pub type Weights = List<Weight> where it.sum() > 0
 
+// Totals are shown in whole minutes, and compared in ticks. A minute's ticks divide exactly among
+// any group of visitors, and by shares that add up to 16 or less, or to 100 or 1,000.
+const ticks_per_minute = 36_036_000
+
+pub type Unit = minutes | ticks
+
+spec fn Unit.in_a_minute(self) -> Int {
+  if self == :ticks { ticks_per_minute } else { 1 }
+}
+
 // What the first `count` siblings get between them, to the nearest minute.
 spec fn running_total(minutes: Int, weights: Weights, count: Int) -> Int {
   require 0 <= count <= weights.size
@@ -12,21 +22,26 @@ spec fn running_total(minutes: Int, weights: Weights, count: Int) -> Int {
   (minutes * weights[..count].sum() + weights.sum() / 2) / weights.sum()
 }
 
-spec fn part_of(minutes: Int, weights: Weights, sibling: Int) -> Int {
+// A part in ticks is rounded down on its own, so a sibling's position makes no difference to it.
+spec fn part_of(minutes: Int, weights: Weights, sibling: Int, unit: Unit) -> Int {
   opaque
 
   if not 0 <= sibling < weights.size { return 0 }
+  if unit == :ticks {
+    return minutes * ticks_per_minute * weights[sibling] / weights.sum()
+  }
+
   running_total(minutes, weights, sibling + 1) - running_total(minutes, weights, sibling)
 }
 
 // A history lists the weights of each minute that's to be divided. A sibling's total has one part
 // for each different set of weights, which is of all the minutes that have that set.
-pub spec fn total_of(history: [Weights], sibling: Int) -> Int {
+pub spec fn total_of(history: [Weights], sibling: Int, unit: Unit) -> Int {
   decreases history.size
 
   weights = history.first() else return 0
-  part_of(history.count(each => each == weights), weights, sibling)
-    + total_of(history[1..].filter(each => each != weights), sibling)
+  part_of(history.count(each => each == weights), weights, sibling, unit)
+    + total_of(history[1..].filter(each => each != weights), sibling, unit)
 }
 
 pub spec fn repeated(weights: Weights, minutes: Int) -> List<Weights> {
@@ -38,7 +53,7 @@ pub fn split(minutes: Int, weights: Weights) -> List<Int> {
   require minutes >= 0
 
   claim result.size == weights.size and result.sum() == minutes
-  claim every i in 0..weights.size { result[i] == part_of(minutes, weights, i) }
+  claim every i in 0..weights.size { result[i] == part_of(minutes, weights, i, :minutes) }
 
   // Each part is less than a minute from its exact share.
   claim every i in 0..weights.size {
@@ -59,20 +74,31 @@ pub fn split(minutes: Int, weights: Weights) -> List<Int> {
     carry = due % whole
     prove parts.sum() * whole + carry == minutes * weights[..at + 1].sum() + whole / 2
     prove parts.sum() == running_total(minutes, weights, at + 1)
-    prove parts[at] == part_of(minutes, weights, at)
+    prove parts[at] == part_of(minutes, weights, at, :minutes)
   }
 
   parts
+}
+
+fn split_into_ticks(minutes: Int, weights: Weights) -> List<Int> {
+  claim result.size == weights.size
+  claim every i in 0..weights.size { result[i] == part_of(minutes, weights, i, :ticks) }
+
+  whole: Int = weights.sum()
+  weights.map(weight => minutes * ticks_per_minute * weight / whole)
 }
 
 // Minutes for each sibling. All the minutes that have the same weights are pooled and split as one.
 // So the odd minutes don't keep going to one sibling, and it doesn't matter how time is cut up.
 pub type Tally {
   pub readonly minutes: List<Int>,
+  pub readonly ticks: List<Int>,
   pools: Map<Weights, Int>,
   pub readonly history: ProofOnly<List<Weights>> = proof_only([]),
 }
-  claim every i in 0..@minutes.size { @minutes[i] == total_of(@history, i) }
+  claim every i in 0..@minutes.size { @minutes[i] == total_of(@history, i, :minutes) }
+  claim @ticks.size == @minutes.size
+  claim every i in 0..@ticks.size { @ticks[i] == total_of(@history, i, :ticks) }
   claim every weights: Weights {
     (@pools.get(weights) else 0) == @history.count(each => each == weights)
   }
@@ -82,7 +108,7 @@ pub fn Tally.new(siblings: Size) -> Tally {
   claim every each in result.minutes { each == 0 }
   claim result.history.size == 0
 
-  Tally { minutes: List.filled(siblings, 0), pools: Map() }
+  Tally { minutes: List.filled(siblings, 0), ticks: List.filled(siblings, 0), pools: Map() }
 }
 
 pub fn Tally.add(edit self, added: Int, weights: Weights) {
@@ -96,14 +122,23 @@ pub fn Tally.add(edit self, added: Int, weights: Weights) {
 
   edit pool = @pools.get_or_insert(weights, 0)
   (before, after) = (split(pool, weights), split(pool + added, weights))
+  ticks_before = split_into_ticks(pool, weights)
+  ticks_after = split_into_ticks(pool + added, weights)
   pool += added
 
   for at in 0..weights.size { @minutes[at] += after[at] - before[at] }
+  for at in 0..weights.size { @ticks[at] += ticks_after[at] - ticks_before[at] }
 
   prove every i in 0..weights.size {
-    @minutes[i] == total_of(@history + repeated(weights, added), i)
+    @minutes[i] == total_of(@history + repeated(weights, added), i, :minutes)
   } by {
-    total_grows(@history, weights, added, i)
+    total_grows(@history, weights, added, i, :minutes)
+  }
+
+  prove every i in 0..weights.size {
+    @ticks[i] == total_of(@history + repeated(weights, added), i, :ticks)
+  } by {
+    total_grows(@history, weights, added, i, :ticks)
   }
 
   prove every other: Weights {
@@ -126,25 +161,38 @@ pub spec fn exact_total(history: [Weights], sibling: Int, per_minute: Int) -> In
 // Counts the different sets of weights by which a sibling splits minutes with somebody else.
 pub spec fn shared_sets(history: [Weights], sibling: Int) -> Int {
   decreases history.size
+  claim result >= 0
 
   weights = history.first() else return 0
   Int(0 < (weights.get(sibling) else 0) < weights.sum())
     + shared_sets(history[1..].filter(each => each != weights), sibling)
 }
 
-// A total is less than a minute from exact for each of those sets, however long the history is.
-// Any unit will do that lets every set divide a minute exactly.
-pub proof fn rounding_is_bounded(history: [Weights], sibling: Int, per_minute: Int) {
+// A total is less than one of its units from exact for each of those sets, however long the history
+// is. Any `per_minute` will do that lets every set divide a minute exactly.
+pub proof fn rounding_is_bounded(history: [Weights], sibling: Int, unit: Unit, per_minute: Int) {
   decreases history.size
   require per_minute > 0, every weights in history { per_minute % weights.sum() == 0 }
 
-  claim (total_of(history, sibling) * per_minute - exact_total(history, sibling, per_minute)).abs()
+  spec exact = exact_total(history, sibling, per_minute) * unit.in_a_minute()
+  claim (total_of(history, sibling, unit) * per_minute - exact).abs()
     <= shared_sets(history, sibling) * (per_minute - 1)
 
   if history.first() is some(first) {
     others = history[1..].filter(each => each != first)
-    rounding_is_bounded(others, sibling, per_minute)
+    rounding_is_bounded(others, sibling, unit, per_minute)
     exact_total_by_pool(history, first, sibling, per_minute)
-    part_is_near(history.count(each => each == first), first, sibling, per_minute)
+    part_is_near(history.count(each => each == first), first, sibling, unit, per_minute)
+  }
+}
+
+pub proof fn same_weights_get_same_ticks(history: [Weights], one: Int, another: Int) {
+  decreases history.size
+  require every weights in history { weights.get(one) == weights.get(another) }
+
+  claim total_of(history, one, :ticks) == total_of(history, another, :ticks)
+
+  if history.first() is some(first) {
+    same_weights_get_same_ticks(history[1..].filter(each => each != first), one, another)
   }
 }

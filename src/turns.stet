@@ -7,7 +7,7 @@ import ./availability { Availability }
 import ./calendar { Calendar, Cover }
 import ./hours { Span }
 import ./ledger { count_grows, credit_history, owed_history }
-import ./tally { Weight, Weights, exact_total, repeated, shared_sets, total_of }
+import ./tally { Unit, Weight, Weights, exact_total, repeated, shared_sets, total_of }
 
 // All that a gap depends on, which doesn't include the days that are asked for. The family's
 // history begins at `start`.
@@ -54,8 +54,8 @@ spec fn Plan.with_visit(self, visitors: Weights, shares: Weights, minutes: Int) 
 // How things stand as a minute starts. `plan` has the minutes before.
 pub spec data Turn { is_free: List<Bool>, shares: Weights, plan: Plan }
 
-pub spec fn Turn.balance(self, sibling: Int) -> Int {
-  total_of(@plan.credit, sibling) - total_of(@plan.owed, sibling)
+pub spec fn Turn.balance(self, sibling: Int, unit: Unit) -> Int {
+  total_of(@plan.credit, sibling, unit) - total_of(@plan.owed, sibling, unit)
 }
 
 // A tie goes to the larger share, and then to the sibling who is first in the family's list.
@@ -65,8 +65,8 @@ pub spec fn wins_tie(shares: Weights, first: Int, second: Int) -> Bool {
 }
 
 pub spec fn Turn.asks_before(self, first: Int, second: Int) -> Bool {
-  @balance(first) < @balance(second)
-    or (@balance(first) == @balance(second) and wins_tie(@shares, first, second))
+  @balance(first, :ticks) < @balance(second, :ticks)
+    or (@balance(first, :ticks) == @balance(second, :ticks) and wins_tie(@shares, first, second))
 }
 
 pub spec fn Turn.asks_first(self, sibling: Int) -> Bool {
@@ -138,6 +138,9 @@ pub proof fn same_records_are_tied(turn: Turn, first: Int, second: Int) {
   require every shares in turn.plan.owed { shares.get(first) == shares.get(second) }
 
   claim turn.asks_before(first, second) == wins_tie(turn.shares, first, second)
+
+  tally.same_weights_get_same_ticks(turn.plan.credit, first, second)
+  tally.same_weights_get_same_ticks(turn.plan.owed, first, second)
 }
 
 spec fn Plan.exact_balance(self, sibling: Int, per_minute: Int) -> Int {
@@ -160,4 +163,15 @@ pub proof fn further_behind_is_asked_first(turn: Turn, first: Int, second: Int, 
   spec behind_by = plan.exact_balance(second, per_minute) - plan.exact_balance(first, per_minute)
   spec sets = plan.sets_shared_by(first) + plan.sets_shared_by(second)
   claim if behind_by * 1_000_000 > sets * per_minute { turn.asks_before(first, second) }
+
+  tally.rounding_is_bounded(plan.credit, first, :ticks, per_minute)
+  tally.rounding_is_bounded(plan.owed, first, :ticks, per_minute)
+  tally.rounding_is_bounded(plan.credit, second, :ticks, per_minute)
+  tally.rounding_is_bounded(plan.owed, second, :ticks, per_minute)
+  prove sets >= 0
+  prove sets * (per_minute - 1) == sets * per_minute - sets
+  if behind_by * 1_000_000 > sets * per_minute {
+    prove turn.balance(first, :ticks) * per_minute < turn.balance(second, :ticks) * per_minute
+    prove turn.balance(first, :ticks) < turn.balance(second, :ticks)
+  }
 }

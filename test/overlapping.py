@@ -3,6 +3,7 @@
 # years. Each lasts a day and overlaps all of the others, so that each one's end cuts a gap.
 import time
 from datetime import date, timedelta
+from itertools import combinations
 
 from service import add_family, call, running
 
@@ -34,4 +35,8 @@ with running():
     assert [gap["minutes"] for gap in gaps] == ([2] * (PERIODS - 1) + [1440 - 2 * (PERIODS - 1)]) * 20
     for gap in gaps:
         balances = [offer["balance_minutes"] for offer in gap["offers"]]
-        assert len(balances) == SIBLINGS and sum(balances) == 0 and balances == sorted(balances), gap
+        assert len(balances) == SIBLINGS and sum(balances) == 0, gap
+
+        # All owe the same, so only a tie can look out of order, by the minute that rounding moved.
+        for one, later in combinations(gap["offers"], 2):
+            assert one["balance_minutes"] - later["balance_minutes"] <= int(one["sibling_id"] < later["sibling_id"]), gap

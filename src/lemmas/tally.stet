@@ -12,31 +12,32 @@ proof fn pool_grows(history: [Weights], weights: Weights, added: Int, other: Wei
 }
 
 // More minutes with the same weights change only that pool's part of a total.
-proof fn total_grows(history: [Weights], weights: Weights, added: Int, sibling: Int) {
+proof fn total_grows(history: [Weights], weights: Weights, added: Int, sibling: Int, unit: Unit) {
   decreases added
   require added >= 0
 
   spec pool = history.count(each => each == weights)
-  claim total_of(history + repeated(weights, added), sibling) - total_of(history, sibling)
-    == part_of(pool + added, weights, sibling) - part_of(pool, weights, sibling)
+  claim total_of(history + repeated(weights, added), sibling, unit)
+      - total_of(history, sibling, unit)
+    == part_of(pool + added, weights, sibling, unit) - part_of(pool, weights, sibling, unit)
 
   if added > 0 {
-    total_grows(history, weights, added - 1, sibling)
+    total_grows(history, weights, added - 1, sibling, unit)
     pool_grows(history, weights, added - 1, weights)
-    total_grows_by_a_minute(history + repeated(weights, added - 1), weights, sibling)
+    total_grows_by_a_minute(history + repeated(weights, added - 1), weights, sibling, unit)
   }
 }
 
-proof fn total_grows_by_a_minute(history: [Weights], weights: Weights, sibling: Int) {
+proof fn total_grows_by_a_minute(history: [Weights], weights: Weights, sibling: Int, unit: Unit) {
   decreases history.size
 
   spec pool = history.count(each => each == weights)
-  claim total_of(history + [weights], sibling) - total_of(history, sibling)
-    == part_of(pool + 1, weights, sibling) - part_of(pool, weights, sibling)
+  claim total_of(history + [weights], sibling, unit) - total_of(history, sibling, unit)
+    == part_of(pool + 1, weights, sibling, unit) - part_of(pool, weights, sibling, unit)
 
   if history.first() is some(first) {
     others = history[1..].filter(each => each != first)
-    total_grows_by_a_minute(others, weights, sibling)
+    total_grows_by_a_minute(others, weights, sibling, unit)
     prove (history + [weights])[1..] == history[1..] + [weights]
     prove if weights != first { others.count(each => each == weights) == pool } by {
       pool_is_kept(history[1..], first, weights)
@@ -69,17 +70,17 @@ proof fn exact_total_by_pool(history: [Weights], weights: Weights, sibling: Int,
   }
 }
 
-proof fn part_is_near(minutes: Int, weights: Weights, sibling: Int, per_minute: Int) {
+proof fn part_is_near(minutes: Int, weights: Weights, sibling: Int, unit: Unit, per_minute: Int) {
   require minutes >= 0, per_minute > 0, per_minute % weights.sum() == 0
 
   spec weight = weights.get(sibling) else 0
-  spec unit = per_minute / weights.sum()
-  claim (part_of(minutes, weights, sibling) * per_minute - minutes * (weight * unit)).abs()
+  spec exact = minutes * (weight * (per_minute / weights.sum())) * unit.in_a_minute()
+  claim (part_of(minutes, weights, sibling, unit) * per_minute - exact).abs()
     <= if 0 < weight < weights.sum() { per_minute - 1 } else { 0 }
 
   if 0 <= sibling < weights.size {
-    (whole, part) = (weights.sum(), part_of(minutes, weights, sibling))
-    error = part * whole - minutes * weight
+    (whole, part) = (weights.sum(), part_of(minutes, weights, sibling, unit))
+    error = part * whole - minutes * unit.in_a_minute() * weight
     prove error.abs() < whole
     prove if weight == 0 or weight >= whole { error == 0 }
   }
