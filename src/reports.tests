@@ -3,7 +3,7 @@ import keys
 import server/scenarios { Reply, move_clock, wait }
 import ./scenes {
   Trio, family_always_free, family_taking_turns, new_family, offered, operator, schedule_body,
-  test_keys, times, with_server, with_token,
+  stretches, test_keys, times, with_server, with_token,
 }
 
 with scenarios
@@ -455,6 +455,43 @@ test "a sibling's offers are the gaps that are proposed to her, and are refused 
     for query in ["from=9999-12-31", "to=2029-03-02", "from=2027-03-05&to=2027-03-04", "to=soon"] {
       (refused, as_gaps) = (ann.client.get("/offers?{query}"), ann.client.get("/gaps?{query}"))
       expect refused.status() == 400 and refused.body == as_gaps.body
+    }
+  })
+}
+
+test "an offer is listed whole from either of its days, and accepting it moves no other night" {
+  with_server(() => {
+    ann = family_always_free().ann
+    _ = ann.schedule_from("03-02", "need", "20:00", "08:00")
+    _ = ann.book(ann.new_helper("Rosa"), "03-02T23:00", "03-03T01:00")
+    for day in ["03-02", "03-03"] {
+      offers = ann.client.get("/offers?from=2027-{day}&to=2027-{day}")
+      expect stretches(offers) == ["03-02T20:00 to 03-03T08:00"]
+      expect (offers.int_at("items.0.minutes"), offers.int_at("items.0.booked_minutes"))
+        == (720, 120)
+    }
+
+    gaps = ann.gaps_on("03-02")
+    expect stretches(gaps) == ["03-02T20:00 to 03-03T00:00"]
+    expect (gaps.int_at("items.0.minutes"), gaps.int_at("items.0.booked_minutes")) == (240, 60)
+
+    nights = "/gaps?from=2027-03-02&to=2027-03-05"
+    expect proposed(ann.client.get(nights)) == "Ann Ben Cat Ann"
+    expect ann.accept([("03-02T20:00", "03-03T08:00")]).status() == 201
+    expect proposed(ann.client.get(nights)) == "Ben Cat Ann"
+  })
+}
+
+test "only the present and the end of the family's last day cut an offer short" {
+  with_server(() => {
+    ann = new_family("Okafor", "UTC").ann
+    for kind in ["need", "availability"] { _ = ann.schedule_from("02-28", kind, "20:00", "10:00") }
+    expect stretches(ann.client.get("/offers?to=2027-03-01"))
+      == ["03-01T09:00 to 03-01T10:00", "03-01T20:00 to 03-02T10:00"]
+    expect stretches(ann.client.get("/offers?from=2029-03-01"))
+      == ["02-28T20:00 to 03-01T10:00", "03-01T20:00 to 03-02T00:00"]
+    for days in ["from=2027-02-28&to=2027-02-28", "from=2022-03-01&to=2022-03-01"] {
+      expect stretches(ann.client.get("/offers?{days}")).is_empty()
     }
   })
 }
