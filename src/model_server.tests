@@ -24,6 +24,7 @@ test "the reports agree with the model, whatever is recorded and however the clo
       slots = family.records.slots()
       family.check_balances(slots)
       family.check_gaps(slots)
+      family.check_offers(slots)
       family.check_handovers(slots)
       family.accept_until_done(slots)
     }
@@ -379,6 +380,35 @@ fn Family.check_gaps(edit self, slots: [Slot]) {
     reply = @siblings[1].client.get("/gaps?from={date(from)}&to={date(to)}")
     expect @listed_gaps(reply)
       == model.gaps_between(slots, @now, @records.minute_at(from), @records.minute_at(to + 1))
+  }
+}
+
+// Each sibling accepts her offers for some days just as they're listed, and then deletes the
+// visits.
+fn Family.check_offers(edit self, slots: [Slot]) {
+  (first, last) = (@records.first_day(), @records.first_day() + days_in_all - 1)
+  gaps = model.gaps_between(slots, @now, slots[0].start, slots[slots.size - 1].end)
+
+  // The model doesn't know where a gap ends if it runs past the week.
+  (one, another) = (min(@any_day(), last - 1), min(@any_day(), last - 1))
+  (from, to) = (min(one, another), max(one, another))
+  (start, end) = (@records.minute_at(from), @records.minute_at(to + 1))
+
+  for who, sibling in @siblings {
+    listed = @listed_gaps(sibling.client.get("/offers?from={date(from)}&to={date(to)}"))
+    if not listed.is_empty() {
+      sent = listed.map(gap => Stay { id: 0, who, start: gap.start, end: gap.end })
+      accepted = sibling.client.post("/offers/accept", answer_body(sent))
+      expect @listed_gaps(sibling.client.get("/gaps?from={date(first)}&to={date(last)}"))
+        == gaps.filter(gap => not listed.has(gap))
+
+      for at in 0..accepted.int_at("items.size") {
+        expect sibling.client.delete("/visits/{accepted.int_at("items.{at}.id")}").status() == 204
+      }
+    }
+
+    expect listed
+      == gaps.filter(gap => gap.offers.first()?.0 == who and gap.start < end and gap.end > start)
   }
 }
 
