@@ -22,6 +22,7 @@
 13. A handover never names anyone who isn't recorded as being with Dad in that minute.
 14. Showing handovers changes no gap, offer or balance.
 15. Rounding to whole minutes never decides whose turn it is.
+16. Accepting offers just as `GET /offers` lists them changes no other gap's times or offers.
 
 ## Other rules
 
@@ -42,7 +43,7 @@
 - A handover has the day center first, then siblings in the family's order, then helpers in the order that they were added. Each is there once, though two people may have the same name. The shift's own helper is left out, and a helper is shown no helper at all.
 - Handovers follow the records as they stand, for past shifts too, except in a repeated write's reply.
 - A gap ends wherever one day's period of need ends, even if another period carries on. The exception is a period that lies wholly inside a longer one, which cuts nothing. A period that starts during another makes no cut at its start, and neither does midnight. Overlapping need counts once.
-- A gap also ends where the shares change, or, from the present on, those who are available or its `declined_by` do. It's cut at the present, and at the edges of the days asked for. One that's cut at those edges keeps the offers and balances of the whole gap, but its `booked_minutes` counts only the part that's listed, and accepting that part leaves the rest to be offered afresh.
+- A gap also ends where the shares change, or, from the present on, those who are available or its `declined_by` do. It's cut at the present, and `GET /gaps` also cuts it at the edges of the days asked for. One that's cut at those edges keeps the offers and balances of the whole gap, but its `booked_minutes` counts only the part that's listed, and accepting that part leaves the rest to be offered afresh.
 - A gap that has passed, or that nobody is available for, is listed with no proposal.
 - Who is furthest behind is judged at each gap's start, supposing that planned visits happen and that earlier proposals are taken. Each of those counts as a visit would, in its sibling's credit and in what everyone owes. A gap with no proposal counts for nothing.
 - Who is furthest behind, and who is tied, goes by balances before they're rounded, to within the limit in README.md.
@@ -56,4 +57,4 @@
 - Giving a visit back removes its minutes from the present one on, and stores one decline for them, even of over 14 days. A visit with no minutes left is deleted, and one that has ended gets `passed`. Her other visits in those minutes stay. At the quota of declines it's refused, and the visit stays.
 - In a schedule, a time that the clocks skip means the moment when they jump, and one that they repeat means the first.
 - Days run from five years before the family joined to two years after today. A schedule may go on past that.
-- A family may have 12 siblings, 1,000 helpers, 100,000 visits, 100,000 shifts, 100,000 declines, including those that have passed, 5,000 changes of shares, and 10,000 schedules, of which 500 may run for over 31 days. A schedule may skip 1,000 days, a share is at most 1,000, and days that have over 10,000 gaps have to be asked for in parts. `GET /offers` counts everyone's gaps toward that, and accepting has no such limit.
+- A family may have 12 siblings, 1,000 helpers, 100,000 visits, 100,000 shifts, 100,000 declines, including those that have passed, 5,000 changes of shares, and 10,000 schedules, of which 500 may run for over 31 days. A schedule may skip 1,000 days, a share is at most 1,000, and days that have over 10,000 gaps have to be asked for in parts. `GET /offers` counts everyone's gaps in those days toward that, and accepting has no such limit.

@@ -84,3 +84,10 @@ pub fn Horizon.window(self, days: Days) -> Span {
   check_that(start < end, "to", "is before from")
   Span { start, end }
 }
+
+// Adds the day before `window` and the day after it, if they're within the horizon.
+pub fn Horizon.with_days_around(self, window: Span) -> Span {
+  from = max(local_time.day_of(@local, window.start - 1), @first_day)
+  to = min(local_time.day_of(@local, window.end), @last_day)
+  @window(Days { from, to })
+}

@@ -139,11 +139,20 @@ fn list_gaps(me: Sibling, request: http.Request, days: Days) -> GapList {
     records.load_outlook(me, edit tx, family, window)
   })
 
-  request.compute(() => find_gaps(outlook))
+  request.compute(() => find_gaps(outlook, outlook.window))
 }
 
+// Offers are listed whole, since accepting a part of one changes later turns. A gap is inside one
+// period of need, which ends by the day after it starts, so one more day on each side is enough.
 fn list_offers(me: Sibling, request: http.Request, days: Days) -> GapList {
-  var listed = list_gaps(me, request, days)
+  (outlook, asked) = db.snapshot(tx => {
+    family = records.load(me, edit tx)
+    window = window_for(days, family.limits)
+    wider = family.limits.with_days_around(window)
+    (records.load_outlook(me, edit tx, family, wider), window)
+  })
+
+  var listed = request.compute(() => find_gaps(outlook, asked))
   listed.items.retain(gap => gap.proposed_sibling_id == me.id)
   listed
 }
@@ -156,17 +165,19 @@ fn window_for(days: Days, limits: Horizon) -> Span {
   limits.window(Days { from, to })
 }
 
-fn find_gaps(outlook: Outlook) -> GapList {
-  found = outlook.find_gaps(most_gaps) catch _ {
-    fail error.new(
-      422,
-      "those days have over {most_gaps} gaps, so ask for fewer",
-      code: "too_many_gaps",
-    )
-  }
+// Lists the outlook's gaps that have a minute in `asked`. Only those count toward the limit.
+fn find_gaps(outlook: Outlook, asked: Span) -> GapList {
+  most_others = outlook.window.minutes() - asked.minutes()
+  var found = outlook.find_gaps(most_gaps + most_others) catch _ { fail too_many_gaps() }
+  found.retain(gap => gap.span.start < asked.end and asked.start < gap.span.end)
+  if found.size > most_gaps { fail too_many_gaps() }
 
   booked = outlook.booked()
   GapList { items: found.map(gap => view(outlook.family, gap, booked)) }
+}
+
+fn too_many_gaps() -> error.Error {
+  error.new(422, "those days have over {most_gaps} gaps, so ask for fewer", code: "too_many_gaps")
 }
 
 fn view(family: Records, gap: Gap, booked: Hours) -> GapView {

@@ -31,6 +31,14 @@ with running():
     def listed(path):
         return [gap for day in [first, last] for gap in call(tokens[0], "GET", f"{path}?from={day}&to={day}")["items"]]
 
+    # Offers are looked for in the days on either side too, but those don't count toward 10,000 gaps.
+    week = f"from={first + timedelta(1)}&to={first + timedelta(7)}"
+    six_days = f"from={first + timedelta(1)}&to={first + timedelta(6)}"
+    assert call(tokens[0], "GET", f"/offers?{week}", status=422)["code"] == "too_many_gaps"
+    assert call(tokens[0], "GET", f"/offers?{six_days}")["items"] == [
+        gap for gap in call(tokens[0], "GET", f"/gaps?{six_days}")["items"] if gap["proposed_sibling_id"] == 1
+    ]
+
     gaps, offers = listed("/gaps"), listed("/offers")
     assert len(gaps) == 2 * 1440
     taken = offers[:100] + offers[-100:]
