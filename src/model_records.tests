@@ -92,6 +92,19 @@ pub fn Records.minute_at(self, day: Int, time_of_day: Int = 0) -> Int {
   minute
 }
 
+// Whether an edit adds or removes a minute of Dad's schedule before `now`. None is a deletion.
+pub fn Records.changes_past(self, before: Schedule, after: Schedule?, now: Int) -> Bool {
+  if before.kind == "availability" { return false }
+
+  for minute in @minute_at(@first_day())..now {
+    if before.has(@local(minute)) != (after is some(edited) and edited.has(@local(minute))) {
+      return true
+    }
+  }
+
+  false
+}
+
 // Returns the start and the end of each day's periods of need.
 fn Records.periods_of_need(self) -> List<(Int, Int)> {
   var periods = List<(Int, Int)>()

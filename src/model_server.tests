@@ -2,7 +2,7 @@
 import json
 import keys
 import random { Rng }
-import server/scenarios { Reply, move_clock }
+import server/scenarios { Reply, TestClient, move_clock }
 import ./model { Slot }
 import ./model_records {
   Change, Clocks, Companion, Records, Schedule, Stay, date, days_in_all, parse_minute,
@@ -122,15 +122,47 @@ fn Family.add_schedule(edit self) {
 
 fn Family.replace_schedule(edit self) {
   before = take_any(edit @rng, edit @records.schedules) else return
-  after = @any_schedule(before.id, before.kind, before.who)
-  expect @siblings[after.who].client.put("/schedules/{after.id}", schedule_body(after)).status()
-    == 200
+  other = @any_schedule(before.id, before.kind, before.who)
+
+  // Most edits change one thing, so that many leave the past alone, or nearly do.
+  var after = copy before
+  match @rng.below(6) {
+    0 => after.last_day = max(before.first_day, @records.day_of(@now) - @rng.below(2))
+    1 => after.weekdays = copy other.weekdays
+    2 => after.skipped_days = [@any_day()]
+    3 => after.end_time = other.end_time
+    else => after = copy other
+  }
+
+  after.skipped_days.retain(day => after.first_day <= day <= (after.last_day else day))
+  @change_schedule(before, after)
   @records.schedules.push(after)
 }
 
 fn Family.delete_schedule(edit self) {
   schedule = take_any(edit @rng, edit @records.schedules) else return
-  expect @siblings[schedule.who].client.delete("/schedules/{schedule.id}").status() == 204
+  @change_schedule(schedule, none)
+}
+
+// Edits a schedule, or deletes it if `after` is none. That's sent as a correction only once it has
+// been refused, and until then the past balances have to stay as they were.
+fn Family.change_schedule(self, before: Schedule, after: Schedule?) {
+  client = @siblings[before.who].client
+  (balances, schedules) = (client.get("/balances").body, client.get("/schedules").body)
+  var reply = send_schedule(client, "/schedules/{before.id}", after)
+  expect client.get("/balances").body == balances
+
+  if @records.changes_past(before, after, @now) {
+    expect reply.status() == 409 and reply.text_at("code") == "changes_past"
+    expect client.get("/schedules").body == schedules
+    reply = send_schedule(client, "/schedules/{before.id}?correct_past=true", after)
+  }
+
+  expect reply.status() == if after is none { 204 } else { 200 }
+}
+
+fn send_schedule(client: TestClient, path: Str, schedule: Schedule?) -> Reply {
+  if schedule is some(sent) { client.put(path, schedule_body(sent)) } else { client.delete(path) }
 }
 
 fn take_any<T>(edit rng: Rng, edit items: List<T>) -> T? {
