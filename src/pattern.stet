@@ -3,7 +3,7 @@ import json { Json }
 import sql { Row }
 import time { Date, TimeOfDay }
 import zone { Zone }
-import ./hours { Span }
+import ./hours { Hours, Span }
 import ./local_time
 import ./refusals { check_that }
 
@@ -69,4 +69,12 @@ pub fn Pattern.add_spans(self, edit spans: List<Span>, local: Zone, window: Span
     end = min(local_time.minute_at(local, end_day, @end_time), window.end)
     if start < end { spans.push(Span { start, end }) }
   }
+}
+
+// Returns this pattern's minutes in `window`. They're joined, so the same minutes always give the
+// same hours.
+pub fn Pattern.hours_in(self, local: Zone, window: Span) -> Hours {
+  var spans = List<Span>()
+  @add_spans(edit spans, local, window)
+  Hours.of(spans)
 }

@@ -11,7 +11,9 @@ import server/row
 import server/row_ids { Id }
 import server/verbs { Verbs }
 import ./access { Schedules, Sibling }
-import ./horizon
+import ./horizon { Horizon }
+import ./hours { Hours, Span }
+import ./local_time { minute_of }
 import ./pattern { Pattern }
 import ./refusals { check_quota, check_that }
 
@@ -48,14 +50,14 @@ fn list_schedules(
 
 data NewSchedule is Json { kind: Kind, pattern: Flat<Pattern> }
 
-fn validate(me: Sibling, edit tx: Tx, pattern: Pattern) {
-  horizon.load(edit tx, me.own_family()).check_day("first_day", pattern.first_day)
+fn validate(limits: Horizon, pattern: Pattern) {
+  limits.check_day("first_day", pattern.first_day)
   pattern.validate()
 }
 
 fn add_schedule(me: Sibling, edit tx: Tx, new: NewSchedule) -> Created<Schedule> {
   sent = new.pattern.value
-  validate(me, edit tx, sent)
+  validate(horizon.load(edit tx, me.own_family()), sent)
 
   sibling_id: Int? = if new.kind == :availability { me.id } else { none }
   added = row.required(tx.execute_one<Schedule>("""
@@ -70,10 +72,35 @@ fn add_schedule(me: Sibling, edit tx: Tx, new: NewSchedule) -> Created<Schedule>
   Created(added)
 }
 
-fn replace_schedule(me: Sibling, edit tx: Tx, id: Id<Schedules>, new: NewSchedule) -> Schedule {
+data Correction is http.Query { correct_past: Bool = false }
+
+// Fails with 409 if a schedule of Dad's would gain or lose a minute before the present one, since
+// that could change past balances. `after` is none if it's to be deleted.
+fn check_past_is_kept(limits: Horizon, before: Schedule, after: Pattern?) {
+  if before.kind == :availability { return }
+
+  past = Span { start: limits.first_minute(), end: minute_of(limits.now) }
+  kept = if after is some(pattern) { pattern.hours_in(limits.local, past) } else { Hours.of([]) }
+  if kept.spans != before.pattern.value.hours_in(limits.local, past).spans {
+    fail error.conflict(
+      "that would change hours that have passed, so give it a last_day and add a new schedule, or send ?correct_past=true",
+      code: "changes_past",
+    )
+  }
+}
+
+fn replace_schedule(
+  me: Sibling,
+  edit tx: Tx,
+  id: Id<Schedules>,
+  query: Correction,
+  new: NewSchedule,
+) -> Schedule {
   before = error.found(tx.find<Schedule>(me.editable_schedules(), id))
   check_that(new.kind == before.kind, "kind", "can't be changed")
-  validate(me, edit tx, new.pattern.value)
+  limits = horizon.load(edit tx, me.own_family())
+  validate(limits, new.pattern.value)
+  if not query.correct_past { check_past_is_kept(limits, before, new.pattern.value) }
 
   after = Schedule { ..copy before, pattern: new.pattern }
   tx.save(me.editable_schedules(), before, after)
@@ -81,7 +108,12 @@ fn replace_schedule(me: Sibling, edit tx: Tx, id: Id<Schedules>, new: NewSchedul
   after
 }
 
-fn delete_schedule(me: Sibling, edit tx: Tx, id: Id<Schedules>) {
+fn delete_schedule(me: Sibling, edit tx: Tx, id: Id<Schedules>, query: Correction) {
+  before = error.found(tx.find<Schedule>(me.editable_schedules(), id))
+  if not query.correct_past {
+    check_past_is_kept(horizon.load(edit tx, me.own_family()), before, none)
+  }
+
   tx.must_change("delete from {me.editable_schedules()} where id = {id}")
 }
 

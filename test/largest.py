@@ -86,10 +86,15 @@ with running():
         ("POST", "/shifts", {"helper_id": 13, **times}),
         ("POST", "/helpers", {"name": "Rosa"}),
         ("POST", "/schedules", one_day),
-        ("PUT", "/schedules/501", {**one_day, "last_day": None}),
+        ("PUT", "/schedules/501?correct_past=true", {**one_day, "last_day": None}),
         ("PUT", f"/shares/{last}", {"shares": shares}),
     ]:
         assert timed(method, path, body, 409)["code"] == "over_quota"
+
+    # Changing the past is refused ahead of the quota, even for the longest schedule that skips the most days.
+    for path in ["/schedules/501", "/schedules/3"]:
+        assert timed("PUT", path, {**one_day, "last_day": None}, 409)["code"] == "changes_past"
+        assert timed("DELETE", path, status=409)["code"] == "changes_past"
 
     # With room for 199 more, a call with 200 stretches stores none, and one with 199 fills the quota.
     for path, table in [("/offers/accept", "visit"), ("/declines", "decline")]:
