@@ -72,6 +72,10 @@ fn add_schedule(me: Sibling, edit tx: Tx, new: NewSchedule) -> Created<Schedule>
   Created(added)
 }
 
+// It may have the fields that only a stored schedule has, so that one can be sent back as it's
+// shown.
+data Replacement is Json { id: Int??, kind: Kind, sibling_id: Int??, pattern: Flat<Pattern> }
+
 data Correction is http.Query { correct_past: Bool = false }
 
 // Fails with 409 if a schedule of Dad's would gain or lose a minute before the present one, since
@@ -94,10 +98,15 @@ fn replace_schedule(
   edit tx: Tx,
   id: Id<Schedules>,
   query: Correction,
-  new: NewSchedule,
+  new: Replacement,
 ) -> Schedule {
   before = error.found(tx.find<Schedule>(me.editable_schedules(), id))
+  if new.id is some(sent) { check_that(sent == id.value, "id", "can't be changed") }
   check_that(new.kind == before.kind, "kind", "can't be changed")
+  if new.sibling_id is some(sent) {
+    check_that(sent == before.sibling_id, "sibling_id", "can't be changed")
+  }
+
   limits = horizon.load(edit tx, me.own_family())
   validate(limits, new.pattern.value)
   if not query.correct_past { check_past_is_kept(limits, before, new.pattern.value) }

@@ -76,6 +76,33 @@ test "a schedule that makes no sense is refused, by the field that's wrong" {
   })
 }
 
+test "a schedule can be sent back with its own id and sibling_id, but no other" {
+  with_server(() => {
+    Trio { ann, ben, .. } = new_family()
+    for (kind, own, other) in [("need", "null", "{ann.id}"), ("availability", "{ann.id}", "null")] {
+      added = ann.schedule(kind, "08:00", "20:00")
+      path = "/schedules/{added.int_at("id")}"
+      for body in [added.body, schedule_body(kind, "08:00", "20:00", "\"sibling_id\": {own}")] {
+        expect ann.client.put(path, body).body == added.body
+      }
+
+      for (field, value) in [
+        ("id", "{added.int_at("id") + 1}"),
+        ("id", "null"),
+        ("id", "true"),
+        ("sibling_id", "{ben.id}"),
+        ("sibling_id", other),
+      ] {
+        refused =
+          ann.client.put(path, schedule_body(kind, "07:00", "20:00", "\"{field}\": {value}"))
+        expect refused.status() == 400 and refused.text_at("field") == field
+      }
+
+      expect ann.client.post("/schedules", added.body).text_at("field") == "id"
+    }
+  })
+}
+
 // ## Changes that reach the past
 
 fn four_weeks_old(kind: Str, start_time: Str, end_time: Str, more: Str = "") -> Text {
@@ -175,7 +202,8 @@ test "ending a weekend schedule doesn't make its past daily" {
     last_day = `, "last_day": "2027-03-01"}`
     daily = four_weeks_old("need", "08:00", "20:00")
     expect changes_past(ann.client.put(path, daily.replace("}", last_day)))
-    expect ann.client.put(path, weekends.replace("}", last_day)).status() == 200
+    shown = ann.client.get("/schedules").json_at("items.0")
+    expect ann.client.put(path, shown.replace("}", last_day)).status() == 200
     expect ann.through_yesterday().int_at("uncovered_minutes") == 5_760
   })
 }
