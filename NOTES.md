@@ -37,7 +37,7 @@
 - A new visit or shift lasts at most 20,160 minutes, which is 14 days unless the clocks change. A longer one gets a 400 that names `ends_at` and gives the limit, unless its `starts_at` is itself refused. Longer ones that are already stored still count, and can be listed, confirmed and deleted.
 - A planned visit closes its gap at once, and earns its credit as it passes. If it doesn't happen, its sibling has to delete it.
 - Adding a schedule that starts in the past, or deleting a visit or a shift, is a correction. It changes past balances too, and needs no flag.
-- `changes_past` goes by the schedule's own minutes before the present one, even if another schedule has them too. It comes after any 400 or 404, and before `over_quota`.
+- `changes_past` goes by the schedule's own minutes before the present one, even if another schedule has them too. It comes after any 400 or 404, and before `over_quota`. A `correct_past` that isn't `true` or `false` gets a 400.
 - A shift covers nothing until its helper confirms it, which she can also do afterward. Only her token confirms it, and any sibling may issue that token.
 - A new shift's id is a random number of 15 digits. Other ids come from counters that all families share. Shifts are listed by their start, and then by id.
 - Removing a helper ends her token, and drops the time that she hasn't worked yet. A shift that she hadn't confirmed by then never counts.

@@ -76,7 +76,10 @@ fn add_schedule(me: Sibling, edit tx: Tx, new: NewSchedule) -> Created<Schedule>
 // shown.
 data Replacement is Json { id: Int??, kind: Kind, sibling_id: Int??, pattern: Flat<Pattern> }
 
-data Correction is http.Query { correct_past: Bool = false }
+// A Bool would also take 1, on and yes.
+type Flag = Text where it == "true" or it == "false", "must be true or false"
+
+data Correction is http.Query { correct_past: Flag = "false" }
 
 // Fails with 409 if a schedule of Dad's would gain or lose a minute before the present one, since
 // that could change past balances. `after` is none if it's to be deleted.
@@ -109,7 +112,7 @@ fn replace_schedule(
 
   limits = horizon.load(edit tx, me.own_family())
   validate(limits, new.pattern.value)
-  if not query.correct_past { check_past_is_kept(limits, before, new.pattern.value) }
+  if query.correct_past != "true" { check_past_is_kept(limits, before, new.pattern.value) }
 
   after = Schedule { ..copy before, pattern: new.pattern }
   tx.save(me.editable_schedules(), before, after)
@@ -119,7 +122,7 @@ fn replace_schedule(
 
 fn delete_schedule(me: Sibling, edit tx: Tx, id: Id<Schedules>, query: Correction) {
   before = error.found(tx.find<Schedule>(me.editable_schedules(), id))
-  if not query.correct_past {
+  if query.correct_past != "true" {
     check_past_is_kept(horizon.load(edit tx, me.own_family()), before, none)
   }
 

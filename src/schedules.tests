@@ -182,6 +182,7 @@ test "a 400 or a 404 comes before changes_past" {
       ("kind", "", four_weeks_old("day_center", "10:00", "20:00")),
       ("start_time", "", four_weeks_old("need", "10:00:30", "20:00")),
       ("correct_past", "?correct_past=maybe", four_weeks_old("need", "10:00", "20:00")),
+      ("correct_past", "?correct_past=1", four_weeks_old("need", "10:00", "20:00")),
     ] {
       refused = ann.client.put(path + query, body)
       expect refused.status() == 400 and refused.text_at("field") == field
