@@ -1,4 +1,5 @@
 import keys
+import tasks
 import server/scenarios { move_clock }
 import ./scenes {
   Trio, day_1, family_taking_turns, new_family, offered, stretches, test_keys, with_server,
@@ -98,5 +99,85 @@ test "a decline leaves her visits and the balances alone, and she may still volu
     expect ann.decline([("03-01T00:00", "03-08T00:00")]).status() == 201
     expect paths.map(path => ann.client.get(path).body) == before
     expect ann.visit("03-03T10:00", "03-03T12:00").status() == 201
+  })
+}
+
+// ## The visits that she still has
+
+test "declining a holiday tells her of the visit that she forgot, which she can then give back" {
+  with_server(() => {
+    Trio { ann, ben, .. } = family_taking_turns()
+    forgotten = ann.visit("03-04T08:00", "03-04T20:00")
+    _ = ann.visit("03-09T00:00", "03-09T04:00")
+    _ = ben.visit("03-05T08:00", "03-05T20:00")
+
+    declined = ann.decline([("03-02T00:00", "03-09T00:00")])
+    expect declined.status() == 201 and declined.json_at("visits_kept") == "[{forgotten.body}]"
+    expect stretches(ann.gaps_on("03-04")).is_empty()
+
+    expect ann.give_back(forgotten.int_at("id")).json_at("visits_kept") == "[]"
+    expect stretches(ann.gaps_on("03-04")) == ["03-04T08:00 to 03-04T20:00"]
+    expect not ann.client.get("/declines").contains("visits_kept")
+  })
+}
+
+test "giving back a visit that she recorded twice tells her of the other" {
+  with_server(() => {
+    ann = family_taking_turns().ann
+    first = ann.visit("03-04T08:00", "03-04T20:00")
+    second = ann.visit("03-04T08:00", "03-04T20:00")
+
+    given_back = ann.give_back(first.int_at("id"))
+    decline = ann.client.get("/declines").json_at("items.0")
+    expect given_back.body == decline.replace("}", ",\"visits_kept\":[{second.body}]}")
+  })
+}
+
+test "she's told of her first 200 visits in the declined minutes, by start and then by id" {
+  with_server(() => {
+    ann = new_family().ann
+    for at in 0..201 { _ = ann.visit("03-02T1{2 - at % 3}:00", "03-02T15:00") }
+
+    declined = ann.decline([("03-02T12:00", "03-02T13:00"), ("03-02T14:00", "03-02T15:00")])
+    expect declined.int_at("visits_kept.size") == 200
+    expect declined.json_at("visits_kept") == ann.client.get("/visits").json_at("items")
+  })
+}
+
+test "a repeat gets its first reply, even once a visit that it names is gone" {
+  is_given_back = each(false, true)
+  with_server(() => {
+    var ann = new_family().ann
+    plain = copy ann.client
+    id = ann.visit("03-02T10:00", "03-02T12:00").int_at("id")
+    kept = ann.visit("03-02T11:00", "03-02T13:00").int_at("id")
+
+    ann.client = plain.with_header("idempotency-key", "k")
+    var replies = List<Text>()
+    for status in [204, 404] {
+      reply = if is_given_back {
+        ann.give_back(id)
+      } else {
+        ann.decline([("03-02T12:00", "03-02T13:00")])
+      }
+
+      expect reply.status() == 201 and reply.int_at("visits_kept.0.id") == kept
+      replies.push(reply.body)
+      expect plain.delete("/visits/{kept}").status() == status
+    }
+
+    expect replies[0] == replies[1]
+  })
+}
+
+test "if she accepts and declines a gap at once, she's refused it or is told that she has it" {
+  declining = each(0, 1)
+  with_server(() => {
+    ann = family_taking_turns().ann
+    replies = tasks.map_index(2, at => {
+      if at == declining { ann.decline([day_1]) } else { ann.accept([day_1]) }
+    })
+
+    expect replies[declining].json_at("visits_kept") == ann.client.get("/visits").json_at("items")
   })
 }
