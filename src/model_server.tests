@@ -201,10 +201,27 @@ fn Family.give_back(edit self) {
   }
 
   if visit.end > @now {
-    @records.declines.push(Stay { ..visit, id: reply.int_at("id"), start: max(visit.start, @now) })
+    decline = Stay { ..visit, id: reply.int_at("id"), start: max(visit.start, @now) }
+    @records.declines.push(decline)
+    @check_visits_kept(reply, [decline])
   } else {
     expect reply.text_at("code") == "passed"
   }
+}
+
+// She has to be told of just those visits by which she still counts as coming in a declined minute.
+fn Family.check_visits_kept(self, reply: Reply, declined: [Stay]) {
+  expected = @records.visits.filter(visit => declined.any(decline => {
+    decline.who == visit.who and max(decline.start, visit.start) < min(decline.end, visit.end)
+  }))
+
+  expect expected.sorted_by(visit => (visit.start, visit.id))
+    == List.filled_by(reply.int_at("visits_kept.size"), at => Stay {
+      id: reply.int_at("visits_kept.{at}.id"),
+      who: @position_of(reply.int_at("visits_kept.{at}.sibling_id")),
+      start: parse_minute(reply.text_at("visits_kept.{at}.starts_at")),
+      end: parse_minute(reply.text_at("visits_kept.{at}.ends_at")),
+    })
 }
 
 fn answer_body(stays: [Stay]) -> Text {
@@ -243,6 +260,7 @@ fn Family.decline(edit self) {
   reply = @siblings[who].client.post("/declines", answer_body(sent))
   if @runs_left(sent) is some(runs) {
     @records.declines.append(@added(reply, runs))
+    @check_visits_kept(reply, runs)
   } else {
     expect reply.text_at("code") == "passed"
   }
