@@ -56,6 +56,7 @@
 - The stretches of an acceptance or a decline are joined where they touch or overlap. Each has to pass a new visit's checks, as sent and once joined, and gets the same 400. Minutes before the present one are then dropped, and a joined stretch with none left gets the 409 `passed`, ahead of any other 409.
 - An acceptance is judged by the proposals as they stood just before it. Its earliest minute that isn't proposed to the caller gets the 409 `not_a_gap` or `not_your_turn`, ahead of `over_quota`. The message has that minute by the family's clocks.
 - A decline makes its sibling unavailable whatever her schedules say, now or later. It leaves her visits alone, and she may still record one in its minutes. Declines from different calls are stored apart, so a minute stays declined until each that has it is withdrawn.
+- `visits_kept` goes by the minutes that the call declined, so not by those that had passed. Each visit is there once, in order of start and then id, and any after the first 200 are left out.
 - Giving a visit back removes its minutes from the present one on, and stores one decline for them, even of over 14 days. A visit with no minutes left is deleted, and one that has ended gets `passed`. Her other visits in those minutes stay. At the quota of declines it's refused, and the visit stays.
 - In a schedule, a time that the clocks skip means the moment when they jump, and one that they repeat means the first.
 - Days run from five years before the family joined to two years after today. A schedule may go on past that.

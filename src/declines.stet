@@ -14,6 +14,7 @@ import ./horizon { Days }
 import ./hours { Span }
 import ./local_time { Stamp, moment_of, stamp }
 import ./refusals { check_quota }
+import ./visits { VisitView }
 
 pub fn add_routes(edit router: http.Router<Text>) {
   router.query("GET /declines", list_declines)
@@ -43,15 +44,19 @@ fn list_declines(
   Page { items: page.items.map(decline => decline.view(limits.local)), next: page.next }
 }
 
-data Declined is Json { items: List<DeclineView> }
+// A decline leaves her visits alone, so she's told of those that she still counts as coming to.
+pub data Declined is Json { items: List<DeclineView>, visits_kept: List<VisitView> }
+
+// A repeat gets its first reply, even if one of those visits has since been deleted.
+Declined is row_ids.Searchable { skip visits_kept }
 
 fn add_declines(me: Sibling, edit tx: Tx, answer: Answer) -> Created<Declined> {
   limits = horizon.load(edit tx, me.own_family())
-  Created(Declined { items: store(me, edit tx, answer.stretches(limits), limits.local) })
+  Created(store(me, edit tx, answer.stretches(limits), limits.local))
 }
 
 // Stores a decline for each of `spans`, within the quota, and returns them in the same order.
-pub fn store(me: Sibling, edit tx: Tx, spans: [Span], local: Zone) -> List<DeclineView> {
+pub fn store(me: Sibling, edit tx: Tx, spans: [Span], local: Zone) -> Declined {
   added = spans.map(span => row.required(tx.execute_one<Decline>("""
     insert into {me.own_declines()} (sibling_id, starts_at, ends_at)
     values ({me.id}, {moment_of(span.start)}, {moment_of(span.end)}) returning *
@@ -59,7 +64,10 @@ pub fn store(me: Sibling, edit tx: Tx, spans: [Span], local: Zone) -> List<Decli
 
   count = row.required(tx.one<Int>("select count(*) from {me.declines()}"))
   check_quota(count, 100_000, "declines")
-  added.map(decline => decline.view(local))
+  Declined {
+    items: added.map(decline => decline.view(local)),
+    visits_kept: visits.own_during(me, edit tx, spans, local),
+  }
 }
 
 fn withdraw_decline(me: Sibling, edit tx: Tx, id: Id<Declines>) {

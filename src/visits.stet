@@ -1,5 +1,6 @@
 // The routes for siblings' visits. One in the future is a plan, and earns its credit as it passes.
 import error
+import format { Flat }
 import json { Json }
 import sql { Row }
 import zone { Zone }
@@ -41,6 +42,21 @@ fn list_visits(me: Sibling, edit tx: Tx, days: Days, paging: owned.Wanted<200>) 
   Page { items: page.items.map(visit => visit.view(limits.local)), next: page.next }
 }
 
+// Returns the first 200 of the caller's visits that have a minute in any of `spans`.
+pub fn own_during(me: Sibling, edit tx: Tx, spans: [Span], local: Zone) -> List<VisitView> {
+  starts = spans.map(span => moment_of(span.start))
+  ends = spans.map(span => moment_of(span.end))
+  found = tx.all<Visit>("""
+    select * from {me.own_visits()}
+    where tstzrange(starts_at, ends_at) && (
+      select range_agg(tstzrange(span_start, span_end))
+      from unnest({starts}::timestamptz[], {ends}::timestamptz[]) as span (span_start, span_end))
+    order by starts_at, id limit 200
+    """)
+
+  found.map(visit => visit.view(local))
+}
+
 fn add_visit(me: Sibling, edit tx: Tx, times: Times) -> Created<VisitView> {
   limits = horizon.load(edit tx, me.own_family())
   limits.check_times(times)
@@ -63,8 +79,13 @@ fn delete_visit(me: Sibling, edit tx: Tx, id: Id<Visits>) {
   tx.must_change("delete from {me.own_visits()} where id = {id}")
 }
 
+data GivenBack is Json { decline: Flat<DeclineView>, visits_kept: List<VisitView> }
+
+// A repeat gets its first reply, even if one of those visits has since been deleted.
+GivenBack is row_ids.Searchable { skip visits_kept }
+
 // She declines the minutes that she gives back, or she might be proposed for them again.
-fn give_back(me: Sibling, edit tx: Tx, id: Id<Visits>) -> Created<DeclineView> {
+fn give_back(me: Sibling, edit tx: Tx, id: Id<Visits>) -> Created<GivenBack> {
   visit = error.found(tx.find<Visit>(me.own_visits(), id))
   limits = horizon.load(edit tx, me.own_family())
   whole = span_of(visit.starts_at, visit.ends_at)
@@ -75,5 +96,6 @@ fn give_back(me: Sibling, edit tx: Tx, id: Id<Visits>) -> Created<DeclineView> {
     tx.must_change("update {me.own_visits()} set ends_at = {moment_of(rest.start)} where id = {id}")
   }
 
-  Created(declines.store(me, edit tx, [rest], limits.local)[0])
+  declined = declines.store(me, edit tx, [rest], limits.local)
+  Created(GivenBack { decline: Flat(declined.items[0]), visits_kept: declined.visits_kept })
 }

@@ -100,7 +100,8 @@ test "a visit that's given back before it starts is deleted, and its minutes are
       .int_at("items.0.id")
     decline = ann.give_back(id)
     expect decline.status() == 201 and stretches(ann.client.get("/visits")).is_empty()
-    expect ann.client.get("/declines").json_at("items") == "[{decline.body}]"
+    expect ann.client.get("/declines").json_at("items")
+      == "[{decline.body.replace(`,"visits_kept":[]`, "")}]"
 
     gaps = ann.gaps_on("03-02")
     expect stretches(gaps) == ["03-02T08:00 to 03-02T11:00", "03-02T11:00 to 03-02T20:00"]
