@@ -42,7 +42,9 @@ fn set_up_family(name: Str) -> Customer {
   _ = ann.schedule("need", "08:00", "20:00")
   _ = ann.visit("03-01T08:00", "03-01T10:00")
   _ = ann.visit("03-02T08:00", "03-02T10:00")
-  _ = ann.schedule("availability", "00:00", "00:00")
+  always = ann.schedule("availability", "00:00", "00:00").int_at("id")
+  own = schedule_body("availability", "00:00", "00:00", "\"sibling_id\": {ann.id}")
+  expect ann.client.put("/schedules/{always}", own).status() == 200
   expect ann.accept([("03-07T08:00", "03-07T10:00")]).status() == 201
   _ = ann.decline([("03-05T08:00", "03-05T10:00"), ("03-06T08:00", "03-06T10:00")])
   _ = rosa.confirm(ann.book(rosa, "03-02T10:00", "03-02T12:00"))
