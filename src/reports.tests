@@ -150,6 +150,23 @@ test "reports are of two weeks unless asked, and stay within the family's days" 
   })
 }
 
+test "balances aren't given for a period other than the one that was asked for" {
+  with_server(() => {
+    ann = family_taking_turns().ann
+    for (field, query) in [
+      ("to", "to=2027-03-04"),
+      ("from", "from=2027-03-02&through=2027-03-04"),
+      ("from", "from=2027-03-02&to=2027-03-04"),
+    ] {
+      refused = ann.client.get("/balances?{query}")
+      expect refused.status() == 400 and refused.text_at("field") == field
+    }
+
+    expect ann.client.get("/balances?through=2027-03-04").int_at("uncovered_minutes") == 2_160
+    expect ann.client.get("/gaps?through=2027-03-04").body == ann.client.get("/gaps").body
+  })
+}
+
 test "a gap that runs to the end of the family's last day can be taken, or given to a helper" {
   with_server(() => {
     ann = new_family().ann
