@@ -167,6 +167,26 @@ test "balances aren't given for a period other than the one that was asked for" 
   })
 }
 
+test "balances refuse every query name but through, and say which" (names: List<Text>) {
+  with_server(() => {
+    ann = new_family().ann
+    for name in names + ["Through", "through[]", "limit", ""] {
+      if name == "through" { continue }
+
+      pair = name.percent_encode()
+      for query in ["{pair}=", "{pair}=2027-03-04", "through=2027-03-04&{pair}=1"] {
+        refused = ann.client.get("/balances?{query}")
+        expect refused.status() == 400
+        if not name.is_empty() { expect refused.text_at("field") == name }
+      }
+    }
+
+    for query in ["", "through=", "&thr%6Fugh=2027-03-04&"] {
+      expect ann.client.get("/balances?{query}").status() == 200
+    }
+  })
+}
+
 test "a gap that runs to the end of the family's last day can be taken, or given to a helper" {
   with_server(() => {
     ann = new_family().ann
