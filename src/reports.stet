@@ -3,6 +3,7 @@
 import error
 import json { Json }
 import time { Date }
+import url
 import server/db
 import server/http
 import server/verbs { Verbs }
@@ -50,7 +51,21 @@ data Balances is Json {
 
 data Through is http.Query { through: Date? = none }
 
+// The lists take `from` and `to`, and ignoring those here would answer for the wrong period.
+fn check_query_names(request: http.Request) {
+  (_, query) = request.target().cut('?')
+  for sent in url.parse_query(query else "") {
+    if sent.name != "through" {
+      fail error.with_field(
+        error.bad_request("isn't known, as balances take only through"),
+        sent.name,
+      )
+    }
+  }
+}
+
 fn show_balances(me: Sibling, request: http.Request, query: Through) -> Balances {
+  check_query_names(request)
   family = db.snapshot(tx => records.load(me, edit tx))
   end = if query.through is some(day) {
     family.limits.whole_day("through", day).end
