@@ -1,10 +1,5 @@
 # Notes
 
-## Open questions
-
-- May a helper be told which other helper she takes over from, or hands over to? The ticket on handovers would name that helper wherever a shift is shown, but that gives away another's shift, which rule 5 forbids. The rule is kept, so only siblings see helpers in a handover. A helper's list can therefore be empty when she should wait for another helper, and a sibling has to tell her.
-- Should a booking or a confirmation that's repeated with its `Idempotency-Key` show fresh handovers? For now it gets its first reply, like any other repeated write. So rule 13 holds of it as of that first reply, and it can name somebody whose visit has since been deleted.
-
 ## Rules that must always hold
 
 1. Every minute in which Dad needs company and has none is listed as a gap, and no other minute is.
@@ -19,7 +14,7 @@
 10. Accepting never takes a minute that's already covered or isn't proposed to the caller, even when calls race.
 11. Accepting whole gaps changes no other gap's times or offers.
 12. Nobody is offered a minute that she has declined, and declining never changes which minutes are gaps, or what `GET /balances` says.
-13. A handover never names anyone who isn't recorded as being with Dad in that minute.
+13. A handover never names anyone who isn't recorded as being with Dad in that minute. For a repeated write, that's as of its first reply.
 14. Showing handovers changes no gap, offer or balance.
 15. Rounding to whole minutes never decides whose turn it is.
 16. Accepting offers just as `GET /offers` lists them changes no other gap's times or offers.
@@ -43,7 +38,8 @@
 - Removing a helper ends her token, and drops the time that she hasn't worked yet. A shift that she hadn't confirmed by then never counts.
 - A shift's `takes_over_from` has who is with Dad in the minute before it starts, and its `hands_over_to` has who is in the minute that begins at its `ends_at`. That's the day center in its hours, a sibling in her visits, and a helper in her confirmed shifts, even one who has since been removed. Need makes no difference, and nor do the days or the page that are asked for.
 - A handover has the day center first, then siblings in the family's order, then helpers in the order that they were added. Each is there once, though two people may have the same name. The shift's own helper is left out, and a helper is shown no helper at all.
-- Handovers follow the records as they stand, for past shifts too, except in a repeated write's reply.
+- Handovers follow the records as they stand, for past shifts too.
+- A write that's repeated with its `Idempotency-Key` gets its first reply, so its handovers or its `visits_kept` can show a visit that has since been deleted.
 - A gap ends wherever one day's period of need ends, even if another period carries on. The exception is a period that lies wholly inside a longer one, which cuts nothing. A period that starts during another makes no cut at its start, and neither does midnight. Overlapping need counts once.
 - A gap also ends where the shares change, or, from the present on, those who are available or its `declined_by` do. It's cut at the present, and `GET /gaps` also cuts it at the edges of the days asked for. One that's cut at those edges keeps the offers and balances of the whole gap, but its `booked_minutes` counts only the part that's listed, and accepting that part leaves the rest to be offered afresh.
 - A gap that has passed, or that nobody is available for, is listed with no proposal.
