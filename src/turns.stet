@@ -168,10 +168,7 @@ pub proof fn further_behind_is_asked_first(turn: Turn, first: Int, second: Int, 
   tally.rounding_is_bounded(plan.owed, first, :ticks, per_minute)
   tally.rounding_is_bounded(plan.credit, second, :ticks, per_minute)
   tally.rounding_is_bounded(plan.owed, second, :ticks, per_minute)
-  prove sets >= 0
-  prove sets * (per_minute - 1) == sets * per_minute - sets
   if behind_by * 1_000_000 > sets * per_minute {
     prove turn.balance(first, :ticks) * per_minute < turn.balance(second, :ticks) * per_minute
-    prove turn.balance(first, :ticks) < turn.balance(second, :ticks)
   }
 }
