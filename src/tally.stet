@@ -80,12 +80,8 @@ pub fn split(minutes: Int, weights: Weights) -> List<Int> {
   parts
 }
 
-fn split_into_ticks(minutes: Int, weights: Weights) -> List<Int> {
-  claim result.size == weights.size
-  claim every i in 0..weights.size { result[i] == part_of(minutes, weights, i, :ticks) }
-
-  whole: Int = weights.sum()
-  weights.map(weight => minutes * ticks_per_minute * weight / whole)
+fn ticks_for(minutes: Int, weight: Weight, whole: Int) -> Int {
+  minutes * ticks_per_minute * weight / whole
 }
 
 // Minutes for each sibling. All the minutes that have the same weights are pooled and split as one.
@@ -122,12 +118,15 @@ pub fn Tally.add(edit self, added: Int, weights: Weights) {
 
   edit pool = @pools.get_or_insert(weights, 0)
   (before, after) = (split(pool, weights), split(pool + added, weights))
-  ticks_before = split_into_ticks(pool, weights)
-  ticks_after = split_into_ticks(pool + added, weights)
-  pool += added
-
   for at in 0..weights.size { @minutes[at] += after[at] - before[at] }
-  for at in 0..weights.size { @ticks[at] += ticks_after[at] - ticks_before[at] }
+
+  whole: Int = weights.sum()
+  for at, weight in weights {
+    if weight == 0 { continue }
+    @ticks[at] += ticks_for(pool + added, weight, whole) - ticks_for(pool, weight, whole)
+  }
+
+  pool += added
 
   prove every i in 0..weights.size {
     @minutes[i] == total_of(@history + repeated(weights, added), i, :minutes)
