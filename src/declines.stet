@@ -4,7 +4,6 @@ import sql { Row }
 import zone { Zone }
 import server/db { Page, Tx }
 import server/http { Created }
-import server/owned
 import server/row
 import server/row_ids { Id }
 import server/verbs { Verbs }
@@ -14,6 +13,7 @@ import ./horizon { Days }
 import ./hours { Span }
 import ./local_time { Stamp, moment_of, stamp }
 import ./refusals { check_quota }
+import ./timed_rows { Paging }
 import ./visits { VisitView }
 
 pub fn add_routes(edit router: http.Router<Text>) {
@@ -30,17 +30,9 @@ fn Decline.view(self, local: Zone) -> DeclineView {
   DeclineView { id: @id, sibling_id: @sibling_id, starts_at, ends_at }
 }
 
-fn list_declines(
-  me: Sibling,
-  edit tx: Tx,
-  days: Days,
-  paging: owned.Wanted<200>,
-) -> Page<DeclineView> {
+fn list_declines(me: Sibling, edit tx: Tx, days: Days, paging: Paging) -> Page<DeclineView> {
   limits = horizon.load(edit tx, me.own_family())
-  window = limits.window(days)
-  rows = me.declines()
-    .where("ends_at > {moment_of(window.start)} and starts_at < {moment_of(window.end)}")
-  page = tx.page<Decline>(rows, "starts_at, id", paging.page())
+  page: Page<Decline> = timed_rows.page(edit tx, me.declines(), limits.window(days), paging)
   Page { items: page.items.map(decline => decline.view(limits.local)), next: page.next }
 }
 

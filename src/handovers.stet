@@ -5,9 +5,9 @@ import zone { Zone }
 import server/db { Tx }
 import ./access { Sources }
 import ./hours { Hours, Span }
-import ./local_time { moment_of }
 import ./pattern { Pattern }
 import ./records { Stay }
+import ./timed_rows { has_minute_in }
 
 pub type Kind = day_center | sibling | helper
 pub Kind is Json, Row
@@ -31,7 +31,6 @@ pub type Nearby {
 // Loads the records for the handovers of any shifts that lie within `period`.
 pub fn load(edit tx: Tx, sources: Sources, take local: Zone, period: Span) -> Nearby {
   window = Span { start: period.start - 1, end: period.end + 1 }
-  (start, end) = (moment_of(window.start), moment_of(window.end))
   Nearby {
     local,
     window,
@@ -39,10 +38,10 @@ pub fn load(edit tx: Tx, sources: Sources, take local: Zone, period: Span) -> Ne
     members: tx.all<Member>("select * from {sources.members} order by role = 'helper', id"),
     stays: tx.all<Stay>("""
       select sibling_id as member_id, starts_at, ends_at from {sources.visits}
-      where ends_at > {start} and starts_at < {end}
+      where {has_minute_in(window)}
       union all
       select helper_id, starts_at, ends_at from {sources.shifts}
-      where is_confirmed and ends_at > {start} and starts_at < {end}
+      where is_confirmed and {has_minute_in(window)}
       """),
   }
 }

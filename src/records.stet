@@ -11,6 +11,7 @@ import ./hours { Hours, Span }
 import ./local_time { minute_of, moment_of, span_of }
 import ./schedules { Kind, Schedule }
 import ./shares
+import ./timed_rows { has_minute_in, overlaps }
 
 pub data Named is Row { id: Int, name: Text }
 pub data Stay is Row { member_id: Int, starts_at: Moment, ends_at: Moment }
@@ -100,13 +101,13 @@ pub fn load_outlook(me: Sibling, edit tx: Tx, take family: Records, window: Span
   // A decline before the window moves a proposal, and so alters whose turn it is in the window.
   declines = tx.all<Stay>("""
     select sibling_id as member_id, starts_at, ends_at from {me.declines()}
-    where ends_at > {family.limits.now} and starts_at < {moment_of(window.end)}
+    where {overlaps(family.limits.now, moment_of(window.end))}
     """)
 
   unconfirmed_shifts = tx.all<Stay>("""
     select helper_id as member_id, starts_at, ends_at from {me.shifts()}
     where not is_confirmed and helper_id in (select id from {me.helpers()} where not is_removed)
-      and ends_at > {moment_of(window.start)} and starts_at < {moment_of(window.end)}
+      and {has_minute_in(window)}
     """)
 
   Outlook { family, window, declines, unconfirmed_shifts }

@@ -6,7 +6,6 @@ import sql { Row }
 import zone { Zone }
 import server/db { Page, Tx }
 import server/http { Created }
-import server/owned
 import server/row
 import server/row_ids { Id }
 import server/verbs { Verbs }
@@ -14,8 +13,9 @@ import ./access { Families, Helper, Shifts, Sibling, Sources }
 import ./handovers { Companion, Roster }
 import ./horizon { Days, Times }
 import ./hours { Span }
-import ./local_time { Stamp, moment_of, span_of, stamp }
+import ./local_time { Stamp, span_of, stamp }
 import ./refusals { check_quota }
+import ./timed_rows { Paging }
 
 pub fn add_routes(edit router: http.Router<Text>) {
   // At every quota, handovers load about as many records as a report does.
@@ -80,8 +80,6 @@ fn show(edit tx: Tx, shift: Shift, sources: Sources, local: Zone) -> ShiftView {
   shift.view(local, handovers.load(edit tx, sources, local, shift.span()).roster())
 }
 
-type Paging = owned.Wanted<200>
-
 // A page can span years of records, so this gives back its connection before it computes.
 fn page_of(
   request: http.Request,
@@ -93,10 +91,7 @@ fn page_of(
 ) -> Page<ShiftView> {
   (page, nearby) = db.snapshot(tx => {
     limits = horizon.load(edit tx, family)
-    window = limits.window(days)
-    rows =
-      shifts.where("ends_at > {moment_of(window.start)} and starts_at < {moment_of(window.end)}")
-    found = tx.page<Shift>(rows, "starts_at, id", paging.page())
+    found: Page<Shift> = timed_rows.page(edit tx, shifts, limits.window(days), paging)
     period = period_of(found.items) else return none
     (found, handovers.load(edit tx, sources, limits.local, period))
   }) else return Page { items: [], next: none }

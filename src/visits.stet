@@ -6,7 +6,6 @@ import sql { Row }
 import zone { Zone }
 import server/db { Page, Tx }
 import server/http { Created }
-import server/owned
 import server/row
 import server/row_ids { Id }
 import server/verbs { Verbs }
@@ -17,6 +16,7 @@ import ./horizon { Days, Times }
 import ./hours { Span }
 import ./local_time { Stamp, moment_of, span_of, stamp }
 import ./refusals { check_quota }
+import ./timed_rows { Paging }
 
 pub fn add_routes(edit router: http.Router<Text>) {
   router.query("GET /visits", list_visits)
@@ -33,12 +33,9 @@ fn Visit.view(self, local: Zone) -> VisitView {
   VisitView { id: @id, sibling_id: @sibling_id, starts_at, ends_at }
 }
 
-fn list_visits(me: Sibling, edit tx: Tx, days: Days, paging: owned.Wanted<200>) -> Page<VisitView> {
+fn list_visits(me: Sibling, edit tx: Tx, days: Days, paging: Paging) -> Page<VisitView> {
   limits = horizon.load(edit tx, me.own_family())
-  window = limits.window(days)
-  rows =
-    me.visits().where("ends_at > {moment_of(window.start)} and starts_at < {moment_of(window.end)}")
-  page = tx.page<Visit>(rows, "starts_at, id", paging.page())
+  page: Page<Visit> = timed_rows.page(edit tx, me.visits(), limits.window(days), paging)
   Page { items: page.items.map(visit => visit.view(limits.local)), next: page.next }
 }
 
