@@ -5,7 +5,9 @@ import server/scenarios
 import server/test_db
 import ./database
 import ./main
-import ./scenes { Trio, new_family, schedule_body, test_keys }
+import ./scenes {
+  Trio, day_1, family_taking_turns, new_family, schedule_body, stretches, test_keys, with_server,
+}
 
 with scenarios
 with Keys, keys.KeyChecks = test_keys()
@@ -79,4 +81,30 @@ test "each route keeps families apart, and a helper to her own shifts" {
     ],
     read_rows: test_db.rows,
   )
+}
+
+test "a helper can't see or answer offers, and only its own sibling reaches a visit or a decline" {
+  with_server(() => {
+    Trio { ann, ben, .. } = family_taking_turns()
+    (rosa, stranger) = (ann.new_helper("Rosa"), new_family("Lind").ann)
+    visit_id = ann.visit("03-03T10:00", "03-03T12:00").int_at("id")
+    decline_path = "/declines/{ann.decline([day_1]).int_at("items.0.id")}"
+
+    for reply in [
+      rosa.client.get("/offers"),
+      rosa.accept([day_1]),
+      rosa.client.get("/declines"),
+      rosa.decline([day_1]),
+      rosa.client.delete(decline_path),
+      rosa.give_back(visit_id),
+    ] {
+      expect reply.status() == 403
+    }
+
+    expect stretches(stranger.client.get("/declines")).is_empty()
+    for other in [stranger, ben] {
+      expect other.client.delete(decline_path).status() == 404
+      expect other.give_back(visit_id).status() == 404
+    }
+  })
 }
