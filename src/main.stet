@@ -9,12 +9,13 @@ import server/config
 import server/db { Db }
 import server/http
 import ./access
+import ./balances
 import ./database
 import ./declines
 import ./families
+import ./gap_list
 import ./helpers
 import ./offers
-import ./reports
 import ./schedules
 import ./shares
 import ./shifts
@@ -28,7 +29,8 @@ fn add_routes(edit router: http.Router<Text>) {
   helpers.add_routes(edit router)
   shifts.add_routes(edit router)
   shares.add_routes(edit router)
-  reports.add_routes(edit router)
+  balances.add_routes(edit router)
+  gap_list.add_routes(edit router)
   offers.add_routes(edit router)
   router.health("/healthz", () => true)
 }

@@ -1,4 +1,4 @@
-// The route by which a sibling accepts what's proposed to her.
+// The routes by which a sibling lists what's proposed to her, and accepts it.
 import error
 import json { Json }
 import server/db { Tx }
@@ -7,9 +7,11 @@ import server/verbs { Verbs }
 import ./acceptance { Refusal }
 import ./access { Sibling }
 import ./answers { Answer }
-import ./horizon
+import ./gap_list { GapList, most_gaps, too_many_gaps }
+import ./gaps { Gap }
+import ./horizon { Days }
 import ./hours { Span }
-import ./records { Outlook }
+import ./records { Outlook, report_options }
 import ./visits { VisitView }
 
 // Accepting does a report's work inside its transaction, where it can't be handed to another
@@ -17,11 +19,45 @@ import ./visits { VisitView }
 pub const longest_calculation = 20s
 
 pub fn add_routes(edit router: http.Router<Text>) {
+  router.with(report_options, group => group.read("GET /offers", list_offers))
+
   // Stretches that are two years apart can have a million gaps between them.
   router.with(http.Options { cpu: longest_calculation, memory: 512 << 20 }, group => {
     group.change("POST /offers/accept", accept)
   })
 }
+
+// ## Listing
+
+// Offers are listed whole, since accepting a part of one changes later turns. A gap is inside one
+// period of need, which ends by the day after it starts, so one more day on each side is enough.
+fn list_offers(me: Sibling, request: http.Request, days: Days) -> GapList {
+  (outlook, asked) = db.snapshot(tx => {
+    limits = horizon.load(edit tx, me.own_family())
+    window = gap_list.window_for(days, limits)
+    (records.load_outlook(me, edit tx, limits, limits.with_days_around(window)), window)
+  })
+
+  sibling = outlook.family.position_of(me)
+  request.compute(() => {
+    var found = gaps_that_reach(outlook, asked)
+    found.retain(gap => gap.offers.first()?.sibling == sibling)
+    gap_list.show(outlook, found)
+  })
+}
+
+// Returns the outlook's gaps that have a minute in `asked`. Fails with 422 if there are too many.
+fn gaps_that_reach(outlook: Outlook, asked: Span) -> List<Gap> {
+  // The gaps of the days around `asked` don't count, so the search has to leave room for them.
+  // Each gap has a minute of its own, so they can't outnumber those days' minutes.
+  most_gaps_around = outlook.window.minutes() - asked.minutes()
+  var found = outlook.find_gaps(most_gaps + most_gaps_around) catch _ { fail too_many_gaps() }
+  found.retain(gap => gap.span.start < asked.end and asked.start < gap.span.end)
+  if found.size > most_gaps { fail too_many_gaps() }
+  found
+}
+
+// ## Accepting
 
 data Accepted is Json { items: List<VisitView> }
 
@@ -33,10 +69,9 @@ fn accept(me: Sibling, edit tx: Tx, answer: Answer) -> Created<Accepted> {
   limits = horizon.load(edit tx, me.own_family())
   stretches = answer.stretches(limits)
   window = Span { start: stretches[0].start, end: stretches[stretches.size - 1].end }
-  family = records.load(me, edit tx)
-  outlook = records.load_outlook(me, edit tx, family, window)
+  outlook = records.load_outlook(me, edit tx, limits, window)
 
-  if judge(outlook, me.id, stretches) is some(refusal) {
+  if judge(outlook, me, stretches) is some(refusal) {
     time = limits.stamp(refusal.minute).sentence()
     fail if refusal.is_gap {
       error.conflict("the gap at {time} isn't proposed to you", code: "not_your_turn")
@@ -48,12 +83,10 @@ fn accept(me: Sibling, edit tx: Tx, answer: Answer) -> Created<Accepted> {
   Created(Accepted { items: visits.store(me, edit tx, stretches, limits.local) })
 }
 
-fn judge(outlook: Outlook, sibling_id: Int, stretches: [Span]) -> Refusal? {
-  sibling = outlook.family.siblings.find_where(each => each.id == sibling_id)
-    else panic("the caller is one of her family's siblings")
+fn judge(outlook: Outlook, me: Sibling, stretches: [Span]) -> Refusal? {
   listed = outlook.find_gaps(outlook.window.minutes()) catch _ {
     panic("each gap has a minute of its own")
   }
 
-  acceptance.refusal(listed, sibling, stretches)
+  acceptance.refusal(listed, outlook.family.position_of(me), stretches)
 }

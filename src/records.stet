@@ -1,6 +1,7 @@
 // Reads all that a family has recorded, and turns it into the hours that the rules work on.
 import sql { Row }
 import server/db { Tx }
+import server/http
 import ./access { Sibling }
 import ./agreement { Agreement }
 import ./availability { Availability }
@@ -12,6 +13,11 @@ import ./local_time { minute_of, moment_of, span_of }
 import ./schedules { Kind, Schedule }
 import ./shares
 import ./timed_rows { has_minute_in, overlaps }
+
+// For the routes that report on the records. Those aren't `query` routes, so that they give back
+// their connection before they compute. The computing may run past `cpu`, but only if loading the
+// records didn't, and at every quota that can take longer than the default.
+pub const report_options = http.Options { slow: :finish, cpu: 2s }
 
 pub data Named is Row { id: Int, name: Text }
 pub data Stay is Row { member_id: Int, starts_at: Moment, ends_at: Moment }
@@ -26,9 +32,9 @@ pub type Records {
   confirmed_shifts: List<Stay>,
 }
 
-pub fn load(me: Sibling, edit tx: Tx) -> Records {
+pub fn load(me: Sibling, edit tx: Tx, take limits: Horizon) -> Records {
   Records {
-    limits: horizon.load(edit tx, me.own_family()),
+    limits,
     siblings: tx.all<Named>("select * from {me.siblings()} order by id"),
     agreement: shares.load_agreement(me, edit tx),
     schedules: tx.all<Schedule>("select * from {me.schedules()}"),
@@ -37,6 +43,11 @@ pub fn load(me: Sibling, edit tx: Tx) -> Records {
       "select helper_id as member_id, starts_at, ends_at from {me.shifts()} where is_confirmed"
     ),
   }
+}
+
+pub fn Records.position_of(self, me: Sibling) -> Int {
+  @siblings.find_where(sibling => sibling.id == me.id)
+    else panic("the caller is one of her family's siblings")
 }
 
 // The result is only complete for the minutes of `period`.
@@ -97,11 +108,13 @@ pub type Outlook {
   unconfirmed_shifts: List<Stay>,
 }
 
-pub fn load_outlook(me: Sibling, edit tx: Tx, take family: Records, window: Span) -> Outlook {
+pub fn load_outlook(me: Sibling, edit tx: Tx, limits: Horizon, window: Span) -> Outlook {
+  family = load(me, edit tx, limits)
+
   // A decline before the window moves a proposal, and so alters whose turn it is in the window.
   declines = tx.all<Stay>("""
     select sibling_id as member_id, starts_at, ends_at from {me.declines()}
-    where {overlaps(family.limits.now, moment_of(window.end))}
+    where {overlaps(limits.now, moment_of(window.end))}
     """)
 
   unconfirmed_shifts = tx.all<Stay>("""
