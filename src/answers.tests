@@ -45,8 +45,7 @@ test "a stretch is checked as a visit is, as sent and once joined, before any mi
       expect refused.status() == 400 and refused.text_at("field") == "ends_at"
     }
 
-    too_far = scenes.answer_body([("03-02T00:00", "03-02T01:00")]).replace("2027", "2029")
-    expect ann.client.post("/declines", too_far).text_at("field") == "starts_at"
+    expect ann.decline([("2029-03-02T00:00", "2029-03-02T01:00")]).text_at("field") == "starts_at"
     expect stretches(ann.client.get("/declines")).is_empty()
 
     expect stretches(ann.decline([("03-02T00:00", "03-10T00:00"), ("03-10T00:00", "03-16T00:00")]))

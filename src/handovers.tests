@@ -71,12 +71,18 @@ test "the day center comes first, and then each sibling once, in the family's or
     _ = cat.visit("03-02T09:00", "03-02T19:00")
     _ = ann.visit("03-02T11:00", "03-02T12:00")
     _ = ann.visit("03-02T11:30", "03-02T13:00")
-    id = ann.schedule_from("03-02", "day_center", "09:00", "12:00").int_at("id")
+    id = ann.schedule("day_center", "09:00", "12:00", first_day: "03-02").int_at("id")
     expected = between([centers_entry, anns_entry, cats_entry], [cats_entry])
     expect ann.sees("/shifts") == expected and rosa.sees("/my/shifts") == expected
 
-    skipping = schedule_body("day_center", "09:00", "12:00", `"skipped_days": ["2027-03-02"]`)
-    expect ann.client.put("/schedules/{id}", skipping.replace("03-01", "03-02")).status() == 200
+    skipping = schedule_body(
+      "day_center",
+      "09:00",
+      "12:00",
+      `"skipped_days": ["2027-03-02"]`,
+      first_day: "03-02",
+    )
+    expect ann.client.put("/schedules/{id}", skipping).status() == 200
     expect ann.sees("/shifts") == between([anns_entry, cats_entry], [cats_entry])
   })
 }
@@ -85,8 +91,8 @@ test "an offer is in a handover only once it's accepted, and until it's given ba
   with_server(() => {
     Trio { ann, ben, .. } = new_family("Okafor", "UTC")
     _ = ann.book_afternoon(ann.new_helper("Rosa"))
-    _ = ann.schedule_from("03-02", "need", "08:00", "20:00")
-    _ = ben.schedule_from("03-02", "availability", "17:00", "20:00")
+    _ = ann.schedule("need", "08:00", "20:00", first_day: "03-02")
+    _ = ben.schedule("availability", "17:00", "20:00", first_day: "03-02")
     expect ann.gaps_on("03-02").int_at("items.1.proposed_sibling_id") == ben.id
     expect ann.sees("/shifts") == between([], [])
 

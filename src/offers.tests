@@ -68,7 +68,7 @@ test "a refusal gives its time as the gaps do, by the family's clocks" {
   with_server(() => {
     for time_zone in ["UTC", "Asia/Kathmandu", "America/St_Johns", "Pacific/Chatham"] {
       ann = new_family("Of {time_zone}", time_zone).ann
-      _ = ann.schedule_from("03-03", "need", "00:00", "00:00")
+      _ = ann.schedule("need", "00:00", "00:00", first_day: "03-03")
       time = ann.visit("03-04T10:00", "03-04T11:00").text_at("starts_at")
       expect ann.accept([("03-04T10:00", "03-04T11:00")]).text_at("error")
         == "there's no gap at {time}"

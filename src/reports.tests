@@ -2,7 +2,7 @@ import json
 import keys
 import server/scenarios { Reply, move_clock, wait }
 import ./scenes {
-  Trio, family_always_free, family_taking_turns, new_family, offered, operator, schedule_body,
+  Trio, family_available, family_taking_turns, new_family, offered, operator, schedule_body,
   stretches, test_keys, times, with_server, with_token,
 }
 
@@ -111,7 +111,7 @@ test "a shift closes a gap only while it's confirmed and its helper is there to 
   with_server(() => {
     ann = new_family().ann
     rosa = ann.new_helper("Rosa")
-    _ = ann.schedule("need", "10:00", "12:00", `"last_day": "2027-03-01"`)
+    _ = ann.schedule("need", "10:00", "12:00", last_day: "03-01")
     shift = ann.book(rosa, "03-01T10:00", "03-01T11:00")
     expect listed(ann.client.get("/gaps")) == ["03-01T10:00 to 12:00 for nobody"]
 
@@ -208,12 +208,8 @@ test "a gap that runs to the end of the family's last day can be taken, or given
 test "balances and offers count from the first day that a family may record" {
   with_server(() => {
     Trio { ann, ben, .. } = new_family()
-    first_hour = schedule_body("need", "00:00", "01:00", `"last_day": "2027-03-01"`)
-    _ = ann.client.post("/schedules", first_hour.replace("2027", "2022"))
-    _ = ann.client.post(
-      "/visits",
-      times("03-01T00:00", "03-01T01:00").finish().replace("2027", "2022"),
-    )
+    _ = ann.schedule("need", "00:00", "01:00", first_day: "2022-03-01", last_day: "2022-03-01")
+    _ = ann.visit("2022-03-01T00:00", "2022-03-01T01:00")
     expect each_siblings(ann.client.get("/balances"), "balance_minutes") == [40, -20, -20]
 
     _ = ann.schedule("need", "10:00", "12:00")
@@ -245,7 +241,7 @@ test "the opening shares go to the siblings that they were given to" {
 test "siblings owe shares of the time that they gave, so the one who never came is asked first" {
   with_server(() => {
     Trio { ann, ben, cat } = new_family("Okafor", "UTC", [2, 2, 1])
-    _ = ann.schedule_from("02-01", "need", "08:00", "20:00")
+    _ = ann.schedule("need", "08:00", "20:00", first_day: "02-01")
     for number in 1..=28 {
       day = "02-{number.zero_pad(2)}"
       _ = ann.visit("{day}T08:00", "{day}T10:00")
@@ -259,7 +255,7 @@ test "siblings owe shares of the time that they gave, so the one who never came 
     expect each_siblings(so_far, "balance_minutes") == [672, 672, -1_344]
 
     for sibling in [ann, ben, cat] {
-      _ = sibling.schedule_from("03-02", "availability", "08:00", "20:00")
+      _ = sibling.schedule("availability", "08:00", "20:00", first_day: "03-02")
     }
 
     expect offered(ann.client.get("/gaps?from=2027-03-02&to=2027-03-05")) == [
@@ -273,11 +269,8 @@ test "siblings owe shares of the time that they gave, so the one who never came 
 
 test "nobody owes an uncovered minute, and a gap with no proposal counts for nothing" {
   with_server(() => {
-    Trio { ann, ben, cat } = new_family("Okafor", "UTC")
-    _ = ann.schedule_from("03-02", "need", "08:00", "20:00")
-    for sibling in [ann, ben, cat] {
-      _ = sibling.schedule_from("03-03", "availability", "08:00", "20:00")
-    }
+    ann = family_available("08:00", "20:00", "03-03").ann
+    _ = ann.schedule("need", "08:00", "20:00", first_day: "03-02")
 
     gaps = ann.client.get("/gaps?from=2027-03-02&to=2027-03-03")
     expect listed(gaps)
@@ -294,7 +287,7 @@ test "nobody owes an uncovered minute, and a gap with no proposal counts for not
 test "a visit is owed by the shares that held during it, even if its sibling had none" {
   with_server(() => {
     family = new_family("Okafor", "UTC")
-    _ = family.ann.schedule_from("03-02", "need", "08:00", "20:00")
+    _ = family.ann.schedule("need", "08:00", "20:00", first_day: "03-02")
     _ = family.set_shares("03-03", [1, 1, 0])
     _ = family.ann.visit("03-02T09:00", "03-02T12:00")
     _ = family.cat.visit("03-03T09:00", "03-03T12:00")
@@ -311,7 +304,7 @@ test "an offer shows the balance that its sibling has once the earlier proposals
   with_server(() => {
     family = new_family("Okafor", "UTC", [3, 2, 2])
     siblings = [family.ann, family.ben, family.cat]
-    _ = family.ann.schedule_from("03-02", "need", "10:00", "11:41")
+    _ = family.ann.schedule("need", "10:00", "11:41", first_day: "03-02")
     _ = family.ben.visit("03-03T11:24", "03-03T13:00")
     _ = family.set_shares("03-06", [1, 0, 5])
     for sibling in siblings {
@@ -350,7 +343,7 @@ fn proposed(reply: Reply) -> Text { offered(reply).map(offers => copy offers[..3
 
 test "turns stay as they are while a gap goes by unaccepted" {
   with_server(() => {
-    ann = family_always_free().ann
+    ann = family_available("00:00", "00:00").ann
     _ = ann.schedule("need", "08:00", "20:00")
     for _ in 0..6 {
       expect proposed(ann.client.get("/gaps?from=2027-03-02&to=2027-03-03")) == "Ben Cat"
@@ -367,10 +360,9 @@ test "siblings with the same records are tied, however their balances are rounde
   )
 
   with_server(() => {
-    Trio { ann, ben, cat } = family_always_free()
-    first_day = schedule_body("need", "08:00", first_end, `"last_day": "2027-03-01"`)
-    _ = ann.client.post("/schedules", first_day.replace("03-01", "03-02"))
-    _ = ann.schedule_from("03-03", "need", "08:00", "20:00")
+    Trio { ann, ben, cat } = family_available("00:00", "00:00")
+    _ = ann.schedule("need", "08:00", first_end, first_day: "03-02", last_day: "03-02")
+    _ = ann.schedule("need", "08:00", "20:00", first_day: "03-03")
     expect proposed(ann.client.get("/gaps?to=2027-03-07")) == "Ann Ben Cat Ann Ben Cat"
     expect offered(ann.gaps_on("03-03")) == [offers]
 
@@ -383,7 +375,7 @@ test "siblings with the same records are tied, however their balances are rounde
 test "siblings who visited together are tied, though one is shown with the odd minute" {
   with_server(() => {
     Trio { ann, ben, .. } = new_family("Okafor", "UTC")
-    _ = ann.schedule_from("03-02", "need", "08:00", "20:00")
+    _ = ann.schedule("need", "08:00", "20:00", first_day: "03-02")
     for sibling in [ann, ben] {
       _ = sibling.schedule("availability", "00:00", "00:00")
       _ = sibling.visit("03-02T08:00", "03-02T09:01")
@@ -400,10 +392,9 @@ test "siblings who visited together are tied, though one is shown with the odd m
 
 test "a day and a night that overlap are separate gaps, and midnight cuts neither" {
   with_server(() => {
-    Trio { ann, ben, cat } = new_family("Okafor", "UTC")
-    _ = ann.schedule_from("03-02", "need", "07:00", "21:00")
-    _ = ann.schedule_from("03-02", "need", "20:00", "08:00")
-    for sibling in [ann, ben, cat] { _ = sibling.schedule("availability", "00:00", "00:00") }
+    ann = family_available("00:00", "00:00").ann
+    _ = ann.schedule("need", "07:00", "21:00", first_day: "03-02")
+    _ = ann.schedule("need", "20:00", "08:00", first_day: "03-02")
 
     gaps = ann.client.get("/gaps?from=2027-03-02&to=2027-03-03")
     expect listed(gaps) == [
@@ -432,8 +423,7 @@ test "a period inside a longer one cuts no gap, and overlapping need counts once
       ("12:00", "13:00"),
       ("18:00", "22:00"),
     ] {
-      body = schedule_body("need", start, end, `"last_day": "2027-03-01"`)
-      _ = ann.client.post("/schedules", body.replace("03-01", "03-02"))
+      _ = ann.schedule("need", start, end, first_day: "03-02", last_day: "03-02")
     }
 
     expect listed(ann.client.get("/gaps"))
@@ -467,7 +457,7 @@ test "a shift that has passed stays booked only while its helper could still con
   with_server(() => {
     ann = new_family().ann
     rosa = ann.new_helper("Rosa")
-    _ = ann.schedule_from("02-28", "need", "20:00", "08:00")
+    _ = ann.schedule("need", "20:00", "08:00", first_day: "02-28")
     _ = ann.book(rosa, "02-28T23:00", "03-01T02:00")
     expect ["02-28", "03-01"].map(day => ann.gaps_on(day).int_at("items.0.booked_minutes"))
       == [60, 120]
@@ -498,8 +488,8 @@ test "a sibling's offers are the gaps that are proposed to her, and are refused 
 
 test "an offer is listed whole from either of its days, and accepting it moves no other night" {
   with_server(() => {
-    ann = family_always_free().ann
-    _ = ann.schedule_from("03-02", "need", "20:00", "08:00")
+    ann = family_available("00:00", "00:00").ann
+    _ = ann.schedule("need", "20:00", "08:00", first_day: "03-02")
     _ = ann.book(ann.new_helper("Rosa"), "03-02T23:00", "03-03T01:00")
     for day in ["03-02", "03-03"] {
       offers = ann.client.get("/offers?from=2027-{day}&to=2027-{day}")
@@ -522,7 +512,10 @@ test "an offer is listed whole from either of its days, and accepting it moves n
 test "only the present and the end of the family's last day cut an offer short" {
   with_server(() => {
     ann = new_family("Okafor", "UTC").ann
-    for kind in ["need", "availability"] { _ = ann.schedule_from("02-28", kind, "20:00", "10:00") }
+    for kind in ["need", "availability"] {
+      _ = ann.schedule(kind, "20:00", "10:00", first_day: "02-28")
+    }
+
     expect stretches(ann.client.get("/offers?to=2027-03-01"))
       == ["03-01T09:00 to 03-01T10:00", "03-01T20:00 to 03-02T10:00"]
     expect stretches(ann.client.get("/offers?from=2029-03-01"))

@@ -1,5 +1,6 @@
 // Helpers for the tests that run the real server beside an empty database. The simulated clock
-// starts on Monday 2027-03-01, just after 09:00 UTC.
+// starts on Monday 2027-03-01, just after 09:00 UTC. A day such as "03-02", or a time such as
+// "03-02T10:00", is in 2027 unless it begins with a year.
 import json
 import keys { FakeKeys }
 import server/db { Schema }
@@ -58,53 +59,69 @@ pub fn new_family(
   Trio { ann, ben, cat }
 }
 
-// Adds a family in UTC. From tomorrow, Dad needs company from 08:00 to 20:00, and all three can
-// come.
-pub fn family_taking_turns() -> Trio {
+// Adds a family in UTC whose three siblings can all come in these hours. Dad needs no company yet.
+pub fn family_available(start_time: Str, end_time: Str, first_day: Str = "03-01") -> Trio {
   family = new_family("Okafor", "UTC")
-  _ = family.ann.schedule_from("03-02", "need", "08:00", "20:00")
   for sibling in [family.ann, family.ben, family.cat] {
-    _ = sibling.schedule_from("03-02", "availability", "08:00", "20:00")
+    _ = sibling.schedule("availability", start_time, end_time, first_day: first_day)
   }
 
   family
 }
 
-// Adds a family in UTC whose three siblings can always come. Dad needs no company yet.
-pub fn family_always_free() -> Trio {
-  family = new_family("Okafor", "UTC")
-  for sibling in [family.ann, family.ben, family.cat] {
-    _ = sibling.schedule("availability", "00:00", "00:00")
-  }
-
+// From tomorrow, Dad needs company from 08:00 to 20:00, and all three can come.
+pub fn family_taking_turns() -> Trio {
+  family = family_available("08:00", "20:00", "03-02")
+  _ = family.ann.schedule("need", "08:00", "20:00", first_day: "03-02")
   family
 }
 
 pub const day_1: (Str, Str) = ("03-02T08:00", "03-02T20:00")
 
-// Lists the gaps of one day in 2027, such as "03-02".
+fn with_year(day: Str) -> Text {
+  if day.starts_with("20") { day } else { "2027-{day}" }
+}
+
 pub fn Person.gaps_on(self, day: Str) -> Reply {
-  @client.get("/gaps?from=2027-{day}&to=2027-{day}")
+  @client.get("/gaps?from={with_year(day)}&to={with_year(day)}")
 }
 
-// Adds a schedule that starts on 2027-03-01, and has no last day unless `more` gives it one.
-pub fn Person.schedule(self, kind: Str, start_time: Str, end_time: Str, more: Str = "") -> Reply {
-  @client.post("/schedules", schedule_body(kind, start_time, end_time, more))
+// `more` has any other fields, as they're written in JSON.
+pub fn schedule_body(
+  kind: Str,
+  start_time: Str,
+  end_time: Str,
+  more: Str = "",
+  first_day: Str = "03-01",
+  last_day: Str? = none,
+) -> Text {
+  var fields: List<Text> = [
+    "\"kind\": \"{kind}\"",
+    "\"first_day\": \"{with_year(first_day)}\"",
+    "\"start_time\": \"{start_time}\"",
+    "\"end_time\": \"{end_time}\"",
+  ]
+
+  if last_day is some(day) { fields.push("\"last_day\": \"{with_year(day)}\"") }
+  if more != "" { fields.push(more) }
+  "\{{fields.join(", ")}}"
 }
 
-// Adds a daily schedule from a day in 2027, such as "03-02".
-pub fn Person.schedule_from(self, day: Str, kind: Str, start_time: Str, end_time: Str) -> Reply {
-  @client.post("/schedules", schedule_body(kind, start_time, end_time).replace("03-01", day))
+pub fn Person.schedule(
+  self,
+  kind: Str,
+  start_time: Str,
+  end_time: Str,
+  more: Str = "",
+  first_day: Str = "03-01",
+  last_day: Str? = none,
+) -> Reply {
+  @client.post("/schedules", schedule_body(kind, start_time, end_time, more, first_day, last_day))
 }
 
-pub fn schedule_body(kind: Str, start_time: Str, end_time: Str, more: Str = "") -> Text {
-  times = "\"start_time\": \"{start_time}\", \"end_time\": \"{end_time}\""
-  "\{\"kind\": \"{kind}\", \"first_day\": \"2027-03-01\", {times}{if more == "" { "" } else { ", " }}{more}}"
-}
-
-// Takes times in UTC, such as "03-01T10:00", which are in 2027.
+// Takes times in UTC.
 pub fn times(start: Str, end: Str) -> json.Writer {
-  json.object().text("starts_at", "2027-{start}:00Z").text("ends_at", "2027-{end}:00Z")
+  json.object().text("starts_at", "{with_year(start)}:00Z").text("ends_at", "{with_year(end)}:00Z")
 }
 
 pub fn Person.visit(self, start: Str, end: Str) -> Reply {
@@ -115,7 +132,7 @@ pub fn Person.give_back(self, visit_id: Int) -> Reply {
   @client.post("/visits/{visit_id}/give-back", "")
 }
 
-pub fn answer_body(ends: [(Str, Str)]) -> Text {
+fn answer_body(ends: [(Str, Str)]) -> Text {
   "\{\"times\": [{ends.map(((start, end)) => times(start, end).finish()).join(",")}]}"
 }
 
@@ -148,7 +165,7 @@ pub fn Person.confirm(self, shift: Reply) -> Reply {
   @client.post("/my/shifts/{shift.int_at("id")}/confirm", "")
 }
 
-// Has Ann set the shares from a day in 2027, such as "03-08".
+// Has Ann set the shares from `day` on.
 pub fn Trio.set_shares(self, day: Str, shares: [Int]) -> Reply {
   ids = [@ann.id, @ben.id, @cat.id]
   var items = List<Text>()
@@ -156,7 +173,7 @@ pub fn Trio.set_shares(self, day: Str, shares: [Int]) -> Reply {
     items.push(json.object().int("sibling_id", ids[at % 3]).int("share", share).finish())
   }
 
-  @ann.client.put("/shares/2027-{day}", "\{\"shares\": [{items.join(",")}]}")
+  @ann.client.put("/shares/{with_year(day)}", "\{\"shares\": [{items.join(",")}]}")
 }
 
 // Returns each gap's offers as "Cat -1344, Ann 672, Ben 672".

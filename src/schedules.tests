@@ -5,7 +5,9 @@ import ./scenes { Person, Trio, new_family, schedule_body, test_keys, with_serve
 with scenarios
 with Keys, keys.KeyChecks = test_keys()
 
-test "any sibling can correct or delete one of Dad's schedules" {
+fn path_of(added: Reply) -> Text { "/schedules/{added.int_at("id")}" }
+
+test "any sibling can edit or delete one of Dad's schedules" {
   with_server(() => {
     Trio { ann, ben, .. } = new_family()
     id = ann.schedule("day_center", "09:00", "15:00", `"weekdays": ["mon", "thu"]`).int_at("id")
@@ -28,7 +30,7 @@ test "any sibling can correct or delete one of Dad's schedules" {
 test "siblings see each other's availability, but change only their own" {
   with_server(() => {
     Trio { ann, ben, .. } = new_family()
-    path = "/schedules/{ann.schedule("availability", "17:00", "21:00").int_at("id")}"
+    path = path_of(ann.schedule("availability", "17:00", "21:00"))
     expect ben.client.get("/schedules").int_at("items.0.sibling_id") == ann.id
     expect ben.client.put(path, schedule_body("availability", "09:00", "21:00")).status() == 404
     expect ben.client.delete(path).status() == 404
@@ -36,10 +38,10 @@ test "siblings see each other's availability, but change only their own" {
   })
 }
 
-test "a correction can be sent again, but not by another family or once the schedule is deleted" {
+test "an edit can be sent again, but not by another family or once the schedule is deleted" {
   with_server(() => {
     (ann, stranger) = (new_family().ann, new_family("Lind").ann)
-    path = "/schedules/{ann.schedule("day_center", "12:00", "14:00").int_at("id")}"
+    path = path_of(ann.schedule("day_center", "12:00", "14:00"))
     body = schedule_body("day_center", "12:00", "15:00", `"weekdays": ["mon", "wed"]`)
     first = ann.client.put(path, body)
     expect first.status() == 200
@@ -64,11 +66,11 @@ test "a schedule that makes no sense is refused, by the field that's wrong" {
     for (field, body) in [
       ("start_time", schedule_body("need", "08:00:30", "20:00")),
       ("end_time", schedule_body("need", "08:00", "20:00:01")),
-      ("last_day", schedule_body("need", "08:00", "20:00", `"last_day": "2027-02-28"`)),
+      ("last_day", schedule_body("need", "08:00", "20:00", last_day: "02-28")),
       ("weekdays", schedule_body("need", "08:00", "20:00", `"weekdays": []`)),
       ("skipped_days", schedule_body("need", "08:00", "20:00", `"skipped_days": ["2026-03-04"]`)),
-      ("first_day", schedule_body("need", "08:00", "20:00").replace("2027-03-01", "2022-02-28")),
-      ("first_day", schedule_body("need", "08:00", "20:00").replace("2027-03-01", "2029-03-02")),
+      ("first_day", schedule_body("need", "08:00", "20:00", first_day: "2022-02-28")),
+      ("first_day", schedule_body("need", "08:00", "20:00", first_day: "2029-03-02")),
     ] {
       refused = ann.client.post("/schedules", body)
       expect refused.status() == 400 and refused.text_at("field") == field
@@ -81,7 +83,7 @@ test "a schedule can be sent back with its own id and sibling_id, but no other" 
     Trio { ann, ben, .. } = new_family()
     for (kind, own, other) in [("need", "null", "{ann.id}"), ("availability", "{ann.id}", "null")] {
       added = ann.schedule(kind, "08:00", "20:00")
-      path = "/schedules/{added.int_at("id")}"
+      path = path_of(added)
       for body in [added.body, schedule_body(kind, "08:00", "20:00", "\"sibling_id\": {own}")] {
         expect ann.client.put(path, body).body == added.body
       }
@@ -105,10 +107,6 @@ test "a schedule can be sent back with its own id and sibling_id, but no other" 
 
 // ## Changes that reach the past
 
-fn four_weeks_old(kind: Str, start_time: Str, end_time: Str, more: Str = "") -> Text {
-  schedule_body(kind, start_time, end_time, more).replace("03-01", "02-01")
-}
-
 fn Person.through_yesterday(self) -> Reply { @client.get("/balances?through=2027-02-28") }
 
 fn balances(reply: Reply) -> List<Int> {
@@ -122,14 +120,15 @@ fn changes_past(reply: Reply) -> Bool {
 test "an edit or a deletion that changes Dad's past is refused, unless it's sent as a correction" {
   with_server(() => {
     Trio { ann, cat, .. } = new_family("Okafor", "UTC")
-    need = "/schedules/{ann.schedule_from("02-01", "need", "08:00", "20:00").int_at("id")}"
-    center = "/schedules/{ann.schedule_from("02-01", "day_center", "12:00", "15:00").int_at("id")}"
+    need = path_of(ann.schedule("need", "08:00", "20:00", first_day: "02-01"))
+    center = path_of(ann.schedule("day_center", "12:00", "15:00", first_day: "02-01"))
     _ = ann.visit("02-28T08:00", "02-28T10:00")
     before = ann.client.get("/schedules").body
     expect balances(ann.through_yesterday()) == [80, -40, -40]
 
-    later = four_weeks_old("need", "10:00", "20:00")
-    for (path, body) in [(need, later), (center, four_weeks_old("day_center", "09:00", "15:00"))] {
+    later = schedule_body("need", "10:00", "20:00", first_day: "02-01")
+    longer = schedule_body("day_center", "09:00", "15:00", first_day: "02-01")
+    for (path, body) in [(need, later), (center, longer)] {
       for query in ["", "?correct_past=false"] {
         for refused in [cat.client.put(path + query, body), cat.client.delete(path + query)] {
           expect changes_past(refused)
@@ -154,10 +153,9 @@ test "need that's still to start, and availability, are edited and deleted freel
   (kind, day) = each(("need", "03-02"), ("availability", "02-01"))
   with_server(() => {
     cat = new_family("Okafor", "UTC").cat
-    path = "/schedules/{cat.schedule_from(day, kind, "08:00", "20:00").int_at("id")}"
-    expect cat.client.put(path, schedule_body(kind, "10:00", "20:00").replace("03-01", day))
-        .status()
-      == 200
+    path = path_of(cat.schedule(kind, "08:00", "20:00", first_day: day))
+    later = schedule_body(kind, "10:00", "20:00", first_day: day)
+    expect cat.client.put(path, later).status() == 200
     expect cat.client.delete(path).status() == 204
   })
 }
@@ -165,7 +163,7 @@ test "need that's still to start, and availability, are edited and deleted freel
 test "the present minute isn't past, and the one before it is" {
   with_server(() => {
     ann = new_family("Okafor", "UTC").ann
-    path = "/schedules/{ann.schedule("need", "08:00", "20:00").int_at("id")}"
+    path = path_of(ann.schedule("need", "08:00", "20:00"))
     move_clock(30s)
     expect changes_past(ann.client.put(path, schedule_body("need", "08:00", "08:59")))
     expect ann.client.put(path, schedule_body("need", "08:00", "09:00")).status() == 200
@@ -177,18 +175,19 @@ test "the present minute isn't past, and the one before it is" {
 test "a 400 or a 404 comes before changes_past" {
   with_server(() => {
     (ann, stranger) = (new_family().ann, new_family("Lind").ann)
-    path = "/schedules/{ann.schedule_from("02-01", "need", "08:00", "20:00").int_at("id")}"
+    path = path_of(ann.schedule("need", "08:00", "20:00", first_day: "02-01"))
+    later = schedule_body("need", "10:00", "20:00", first_day: "02-01")
     for (field, query, body) in [
-      ("kind", "", four_weeks_old("day_center", "10:00", "20:00")),
-      ("start_time", "", four_weeks_old("need", "10:00:30", "20:00")),
-      ("correct_past", "?correct_past=maybe", four_weeks_old("need", "10:00", "20:00")),
-      ("correct_past", "?correct_past=1", four_weeks_old("need", "10:00", "20:00")),
+      ("kind", "", schedule_body("day_center", "10:00", "20:00", first_day: "02-01")),
+      ("start_time", "", schedule_body("need", "10:00:30", "20:00", first_day: "02-01")),
+      ("correct_past", "?correct_past=maybe", later),
+      ("correct_past", "?correct_past=1", later),
     ] {
       refused = ann.client.put(path + query, body)
       expect refused.status() == 400 and refused.text_at("field") == field
     }
 
-    expect stranger.client.put(path, four_weeks_old("need", "10:00", "20:00")).status() == 404
+    expect stranger.client.put(path, later).status() == 404
     expect stranger.client.delete(path).status() == 404
   })
 }
@@ -196,15 +195,16 @@ test "a 400 or a 404 comes before changes_past" {
 test "ending a weekend schedule doesn't make its past daily" {
   with_server(() => {
     ann = new_family("Okafor", "UTC").ann
-    weekends = four_weeks_old("need", "08:00", "20:00", `"weekdays": ["sat", "sun"]`)
-    path = "/schedules/{ann.client.post("/schedules", weekends).int_at("id")}"
+    weekends = `"weekdays": ["sat", "sun"]`
+    path = path_of(ann.schedule("need", "08:00", "20:00", weekends, first_day: "02-01"))
     expect ann.through_yesterday().int_at("uncovered_minutes") == 5_760
 
-    last_day = `, "last_day": "2027-03-01"}`
-    daily = four_weeks_old("need", "08:00", "20:00")
-    expect changes_past(ann.client.put(path, daily.replace("}", last_day)))
+    daily = schedule_body("need", "08:00", "20:00", first_day: "02-01", last_day: "03-01")
+    expect changes_past(ann.client.put(path, daily))
+
+    // She adds the last day to the schedule as it's shown.
     shown = ann.client.get("/schedules").json_at("items.0")
-    expect ann.client.put(path, shown.replace("}", last_day)).status() == 200
+    expect ann.client.put(path, shown.replace("}", `, "last_day": "2027-03-01"}`)).status() == 200
     expect ann.through_yesterday().int_at("uncovered_minutes") == 5_760
   })
 }

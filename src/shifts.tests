@@ -59,7 +59,7 @@ test "a longer shift that's already stored can be listed, confirmed, cut short a
   with_server(() => {
     ann = new_family("Okafor", "UTC").ann
     rosa = ann.new_helper("Rosa")
-    _ = ann.schedule_from("02-01", "need", "10:00", "11:00")
+    _ = ann.schedule("need", "10:00", "11:00", first_day: "02-01")
     shift = ann.book(rosa, "02-01T00:00", "02-02T00:00")
     with db.Pool = db.new_pool(), db.Db = test_db.of_scene() {
       expect db.execute("update shift set ends_at = '2027-04-01T00:00:00Z'") == 1
