@@ -468,7 +468,7 @@ data ShownShift is json.Json {
   hands_over_to: List<Companion>,
 }
 
-data ShownShifts is json.Json { items: List<ShownShift>, next: Text? }
+data ShownShifts is json.Json { items: List<ShownShift> }
 
 fn Family.expected_shift(self, shift: Stay, is_for_helper: Bool = false) -> ShownShift {
   [takes_over_from, hands_over_to] = [shift.start - 1, shift.end].map(minute => {
@@ -479,15 +479,8 @@ fn Family.expected_shift(self, shift: Stay, is_for_helper: Bool = false) -> Show
   ShownShift { id: shift.id, takes_over_from, hands_over_to }
 }
 
-// Follows the pages of a list of shifts.
-fn all_shifts(caller: Person, path: Str) -> List<ShownShift> {
-  var shifts = List<ShownShift>(), after = ""
-  loop {
-    reply = caller.client.get("{path}&after={after}")
-    page = json.try_decode<ShownShifts>(reply.body) else panic("not a page of shifts")
-    shifts.extend(page.items)
-    after = page.next else return shifts
-  }
+fn shown_shifts(page: Reply) -> List<ShownShift> {
+  (json.try_decode<ShownShifts>(page.body) else panic("not a page of shifts")).items
 }
 
 // Random shifts seldom meet anyone exactly. These start and end within a minute of when somebody
@@ -517,11 +510,11 @@ fn Family.book_at_edges(edit self, slots: [Slot]) -> List<Stay> {
 fn Family.check_handovers(edit self, slots: [Slot]) {
   at_edges = @book_at_edges(slots)
   shifts = (@records.shifts + at_edges).sorted_by(shift => (shift.start, shift.id))
-  expect all_shifts(@siblings[2], "/shifts?limit={2 + @rng.below(9)}")
+  expect @siblings[2].pages("/shifts?limit={2 + @rng.below(9)}").flat_map(shown_shifts)
     == shifts.map(shift => @expected_shift(shift))
 
   (helper, day) = (copy @helpers[@rng.below(2)], @any_day())
-  expect all_shifts(helper, "/my/shifts?from={date(day)}")
+  expect helper.pages("/my/shifts?from={date(day)}").flat_map(shown_shifts)
     == shifts
       .filter(shift => shift.who == helper.id and shift.end > @records.minute_at(day))
       .map(shift => @expected_shift(shift, is_for_helper: true))

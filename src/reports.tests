@@ -1,17 +1,13 @@
 import json
 import keys
-import server/scenarios { Reply, move_clock, wait }
+import server/scenarios { move_clock, wait }
 import ./scenes {
-  Trio, family_available, family_taking_turns, new_family, offered, operator, schedule_body,
-  stretches, test_keys, times, with_server, with_token,
+  Trio, each_siblings, order_of_turns, proposals, family_available, family_taking_turns, new_family,
+  offered, operator, schedule_body, stretches, test_keys, times, with_server, with_token,
 }
 
 with scenarios
 with Keys, keys.KeyChecks = test_keys()
-
-fn each_siblings(reply: Reply, field: Str) -> List<Int> {
-  [0, 1, 2].map(at => reply.int_at("siblings.{at}.{field}"))
-}
 
 test "a day's need is divided among the day center, siblings, a helper and nobody" {
   with_server(() => {
@@ -69,16 +65,6 @@ test "a change of shares leaves what was owed before it, even earlier that day" 
   })
 }
 
-// Returns each gap as "03-02T10:00 to 12:00 for Ann Okafor".
-fn listed(reply: Reply) -> List<Text> {
-  List.filled_by(reply.int_at("items.size"), at => {
-    (start, end) = (reply.text_at("items.{at}.starts_at"), reply.text_at("items.{at}.ends_at"))
-    is_offered = reply.json_at("items.{at}.proposed_sibling_id") != "null"
-    name: Text = if is_offered { reply.text_at("items.{at}.offers.0.name") } else { "nobody" }
-    "{start[5..16]} to {end[11..16]} for {name}"
-  })
-}
-
 test "a gap goes to the available sibling furthest behind, and closes when they take it" {
   with_server(() => {
     Trio { ann, ben, cat } = new_family()
@@ -89,13 +75,13 @@ test "a gap goes to the available sibling furthest behind, and closes when they 
     _ = cat.schedule("availability", "08:00", "18:00", `"weekdays": ["wed"]`)
 
     gaps = ann.client.get("/gaps?to=2027-03-03")
-    expect listed(gaps) == [
-      "03-01T08:00 to 08:30 for nobody",
-      "03-02T08:00 to 10:00 for Ben Okafor",
-      "03-02T12:00 to 13:00 for Ben Okafor",
-      "03-02T13:00 to 14:00 for nobody",
-      "03-03T08:00 to 13:00 for Cat Okafor",
-      "03-03T13:00 to 14:00 for Cat Okafor",
+    expect proposals(gaps) == [
+      "03-01T08:00 to 03-01T08:30 for nobody",
+      "03-02T08:00 to 03-02T10:00 for Ben Okafor",
+      "03-02T12:00 to 03-02T13:00 for Ben Okafor",
+      "03-02T13:00 to 03-02T14:00 for nobody",
+      "03-03T08:00 to 03-03T13:00 for Cat Okafor",
+      "03-03T13:00 to 03-03T14:00 for Cat Okafor",
     ]
 
     expect gaps.int_at("items.1.proposed_sibling_id") == ben.id
@@ -103,7 +89,7 @@ test "a gap goes to the available sibling furthest behind, and closes when they 
     expect gaps.int_at("items.1.offers.1.sibling_id") == ann.id
 
     _ = ben.visit("03-02T08:00", "03-02T14:00")
-    expect listed(ann.client.get("/gaps?from=2027-03-02&to=2027-03-02")).is_empty()
+    expect proposals(ann.client.get("/gaps?from=2027-03-02&to=2027-03-02")).is_empty()
   })
 }
 
@@ -113,13 +99,13 @@ test "a shift closes a gap only while it's confirmed and its helper is there to 
     rosa = ann.new_helper("Rosa")
     _ = ann.schedule("need", "10:00", "12:00", last_day: "03-01")
     shift = ann.book(rosa, "03-01T10:00", "03-01T11:00")
-    expect listed(ann.client.get("/gaps")) == ["03-01T10:00 to 12:00 for nobody"]
+    expect proposals(ann.client.get("/gaps")) == ["03-01T10:00 to 03-01T12:00 for nobody"]
 
     _ = rosa.confirm(shift)
-    expect listed(ann.client.get("/gaps")) == ["03-01T11:00 to 12:00 for nobody"]
+    expect proposals(ann.client.get("/gaps")) == ["03-01T11:00 to 03-01T12:00 for nobody"]
 
     _ = ann.client.delete("/helpers/{rosa.id}")
-    expect listed(ann.client.get("/gaps")) == ["03-01T10:00 to 12:00 for nobody"]
+    expect proposals(ann.client.get("/gaps")) == ["03-01T10:00 to 03-01T12:00 for nobody"]
   })
 }
 
@@ -131,8 +117,8 @@ test "a night is one gap, and the day after it is another, even as the clocks ch
     for sibling in [ann, ben] { _ = sibling.schedule("availability", "00:00", "00:00") }
 
     gaps = ann.client.get("/gaps?from=2027-03-27&to=2027-03-28")
-    expect listed(gaps)
-      == ["03-27T20:00 to 08:00 for Ann Okafor", "03-28T08:00 to 20:00 for Ben Okafor"]
+    expect proposals(gaps)
+      == ["03-27T20:00 to 03-28T08:00 for Ann Okafor", "03-28T08:00 to 03-28T20:00 for Ben Okafor"]
     expect gaps.int_at("items.0.minutes") == 11 * 60
   })
 }
@@ -194,13 +180,14 @@ test "a gap that runs to the end of the family's last day can be taken, or given
     _ = ann.schedule("need", "20:00", "08:00")
     last_day = "/gaps?from=2029-03-01"
     gaps = ann.client.get(last_day)
-    expect listed(gaps) == ["03-01T00:00 to 08:00 for nobody", "03-01T20:00 to 00:00 for nobody"]
+    expect proposals(gaps)
+      == ["03-01T00:00 to 03-01T08:00 for nobody", "03-01T20:00 to 03-02T00:00 for nobody"]
 
     evening = json.object()
       .text("starts_at", gaps.text_at("items.1.starts_at"))
       .text("ends_at", gaps.text_at("items.1.ends_at"))
     expect ann.client.post("/visits", evening.finish()).status() == 201
-    expect listed(ann.client.get(last_day)) == ["03-01T00:00 to 08:00 for nobody"]
+    expect proposals(ann.client.get(last_day)) == ["03-01T00:00 to 03-01T08:00 for nobody"]
     expect ann.client.post("/shifts", evening.int("helper_id", rosa.id).finish()).status() == 201
   })
 }
@@ -215,7 +202,7 @@ test "balances and offers count from the first day that a family may record" {
     _ = ann.schedule("need", "10:00", "12:00")
     for sibling in [ann, ben] { _ = sibling.schedule("availability", "00:00", "00:00") }
     gaps = ann.client.get("/gaps?to=2027-03-01")
-    expect listed(gaps) == ["03-01T10:00 to 12:00 for Ben Okafor"]
+    expect proposals(gaps) == ["03-01T10:00 to 03-01T12:00 for Ben Okafor"]
     expect [0, 1].map(at => gaps.int_at("items.0.offers.{at}.balance_minutes")) == [-20, 40]
   })
 }
@@ -273,8 +260,8 @@ test "nobody owes an uncovered minute, and a gap with no proposal counts for not
     _ = ann.schedule("need", "08:00", "20:00", first_day: "03-02")
 
     gaps = ann.client.get("/gaps?from=2027-03-02&to=2027-03-03")
-    expect listed(gaps)
-      == ["03-02T08:00 to 20:00 for nobody", "03-03T08:00 to 20:00 for Ann Okafor"]
+    expect proposals(gaps)
+      == ["03-02T08:00 to 03-02T20:00 for nobody", "03-03T08:00 to 03-03T20:00 for Ann Okafor"]
     expect offered(gaps) == ["", "Ann 0, Ben 0, Cat 0"]
 
     balances = ann.client.get("/balances?through=2027-03-03")
@@ -338,15 +325,12 @@ test "an offer shows the balance that its sibling has once the earlier proposals
 
 // ## Turns and rounding
 
-// Returns who each gap is proposed to, as "Ann Ben Cat".
-fn proposed(reply: Reply) -> Text { offered(reply).map(offers => copy offers[..3]).join(" ") }
-
 test "turns stay as they are while a gap goes by unaccepted" {
   with_server(() => {
     ann = family_available("00:00", "00:00").ann
     _ = ann.schedule("need", "08:00", "20:00")
     for _ in 0..6 {
-      expect proposed(ann.client.get("/gaps?from=2027-03-02&to=2027-03-03")) == "Ben Cat"
+      expect order_of_turns(ann.client.get("/gaps?from=2027-03-02&to=2027-03-03")) == "Ben Cat"
       move_clock(1m)
     }
   })
@@ -363,7 +347,7 @@ test "siblings with the same records are tied, however their balances are rounde
     Trio { ann, ben, cat } = family_available("00:00", "00:00")
     _ = ann.schedule("need", "08:00", first_end, first_day: "03-02", last_day: "03-02")
     _ = ann.schedule("need", "08:00", "20:00", first_day: "03-03")
-    expect proposed(ann.client.get("/gaps?to=2027-03-07")) == "Ann Ben Cat Ann Ben Cat"
+    expect order_of_turns(ann.client.get("/gaps?to=2027-03-07")) == "Ann Ben Cat Ann Ben Cat"
     expect offered(ann.gaps_on("03-03")) == [offers]
 
     day_2 = ("03-03T08:00", "03-03T20:00")
@@ -381,7 +365,7 @@ test "siblings who visited together are tied, though one is shown with the odd m
       _ = sibling.visit("03-02T08:00", "03-02T09:01")
     }
 
-    expect listed(ann.gaps_on("03-02")) == ["03-02T09:01 to 20:00 for Ann Okafor"]
+    expect proposals(ann.gaps_on("03-02")) == ["03-02T09:01 to 03-02T20:00 for Ann Okafor"]
     expect offered(ann.gaps_on("03-02")) == ["Ann 11, Ben 9"]
     expect each_siblings(ann.client.get("/balances?through=2027-03-02"), "balance_minutes")
       == [11, 9, -20]
@@ -397,11 +381,11 @@ test "a day and a night that overlap are separate gaps, and midnight cuts neithe
     _ = ann.schedule("need", "20:00", "08:00", first_day: "03-02")
 
     gaps = ann.client.get("/gaps?from=2027-03-02&to=2027-03-03")
-    expect listed(gaps) == [
-      "03-02T07:00 to 21:00 for Ann Okafor",
-      "03-02T21:00 to 08:00 for Ben Okafor",
-      "03-03T08:00 to 21:00 for Cat Okafor",
-      "03-03T21:00 to 00:00 for Ben Okafor",
+    expect proposals(gaps) == [
+      "03-02T07:00 to 03-02T21:00 for Ann Okafor",
+      "03-02T21:00 to 03-03T08:00 for Ben Okafor",
+      "03-03T08:00 to 03-03T21:00 for Cat Okafor",
+      "03-03T21:00 to 03-04T00:00 for Ben Okafor",
     ]
 
     expect offered(gaps) == [
@@ -426,8 +410,8 @@ test "a period inside a longer one cuts no gap, and overlapping need counts once
       _ = ann.schedule("need", start, end, first_day: "03-02", last_day: "03-02")
     }
 
-    expect listed(ann.client.get("/gaps"))
-      == ["03-02T08:00 to 20:00 for nobody", "03-02T20:00 to 22:00 for nobody"]
+    expect proposals(ann.client.get("/gaps"))
+      == ["03-02T08:00 to 03-02T20:00 for nobody", "03-02T20:00 to 03-02T22:00 for nobody"]
     expect ann.client.get("/balances?through=2027-03-02").int_at("needed_minutes") == 840
   })
 }
@@ -440,12 +424,12 @@ test "a gap counts each booked minute once, until its shift is confirmed or its 
     rosa = ann.new_helper("Rosa")
     first = ann.book(rosa, "03-02T07:00", "03-02T10:00")
     _ = ann.book(rosa, "03-02T09:00", "03-02T12:00")
-    expect listed(ann.gaps_on("03-02")) == ["03-02T08:00 to 20:00 for Ann Okafor"]
+    expect proposals(ann.gaps_on("03-02")) == ["03-02T08:00 to 03-02T20:00 for Ann Okafor"]
     expect ann.gaps_on("03-02").int_at("items.0.booked_minutes") == 240
     expect ann.gaps_on("03-03").int_at("items.0.booked_minutes") == 0
 
     _ = rosa.confirm(first)
-    expect listed(ann.gaps_on("03-02")) == ["03-02T10:00 to 20:00 for Ann Okafor"]
+    expect proposals(ann.gaps_on("03-02")) == ["03-02T10:00 to 03-02T20:00 for Ann Okafor"]
     expect ann.gaps_on("03-02").int_at("items.0.booked_minutes") == 120
 
     _ = ann.client.delete("/helpers/{rosa.id}")
@@ -476,8 +460,8 @@ test "a sibling's offers are the gaps that are proposed to her, and are refused 
     (gaps, offers) =
       (ann.client.get("/gaps?to=2027-03-05"), ann.client.get("/offers?to=2027-03-05"))
     expect offers.json_at("items") == "[{gaps.json_at("items.0")},{gaps.json_at("items.3")}]"
-    expect listed(ben.client.get("/offers"))
-      == ["03", "06", "09", "12"].map(day => "03-{day}T08:00 to 20:00 for Ben Okafor")
+    expect proposals(ben.client.get("/offers"))
+      == ["03", "06", "09", "12"].map(day => "03-{day}T08:00 to 03-{day}T20:00 for Ben Okafor")
 
     for query in ["from=9999-12-31", "to=2029-03-02", "from=2027-03-05&to=2027-03-04", "to=soon"] {
       (refused, as_gaps) = (ann.client.get("/offers?{query}"), ann.client.get("/gaps?{query}"))
@@ -503,9 +487,9 @@ test "an offer is listed whole from either of its days, and accepting it moves n
     expect (gaps.int_at("items.0.minutes"), gaps.int_at("items.0.booked_minutes")) == (240, 60)
 
     nights = "/gaps?from=2027-03-02&to=2027-03-05"
-    expect proposed(ann.client.get(nights)) == "Ann Ben Cat Ann"
+    expect order_of_turns(ann.client.get(nights)) == "Ann Ben Cat Ann"
     expect ann.accept([("03-02T20:00", "03-03T08:00")]).status() == 201
-    expect proposed(ann.client.get(nights)) == "Ben Cat Ann"
+    expect order_of_turns(ann.client.get(nights)) == "Ben Cat Ann"
   })
 }
 

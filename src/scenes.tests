@@ -24,6 +24,8 @@ pub fn with_token(name: Str, token: Str) -> TestClient {
 
 pub fn operator() -> TestClient { with_token("operator", operator_token) }
 
+// ## Families
+
 pub data Person { id: Int, client: TestClient }
 
 pub data Trio { ann: Person, ben: Person, cat: Person }
@@ -76,10 +78,23 @@ pub fn family_taking_turns() -> Trio {
   family
 }
 
+// ## Calls
+
 pub const day_1: (Str, Str) = ("03-02T08:00", "03-02T20:00")
 
 fn with_year(day: Str) -> Text {
   if day.starts_with("20") { day } else { "2027-{day}" }
+}
+
+// Follows the pages of a list, whose `path` already has a query.
+pub fn Person.pages(self, path: Str) -> List<Reply> {
+  var pages = List<Reply>(), after = ""
+  loop {
+    page = @client.get("{path}&after={after}")
+    next = json.parse(page.body).at("next").opt_text()
+    pages.push(page)
+    after = next else return pages
+  }
 }
 
 pub fn Person.gaps_on(self, day: Str) -> Reply {
@@ -144,14 +159,6 @@ pub fn Person.decline(self, ends: [(Str, Str)]) -> Reply {
   @client.post("/declines", answer_body(ends))
 }
 
-// Returns each of a reply's items as "03-02T10:00 to 03-02T12:00".
-pub fn stretches(reply: Reply) -> List<Text> {
-  List.filled_by(reply.int_at("items.size"), at => {
-    (start, end) = (reply.text_at("items.{at}.starts_at"), reply.text_at("items.{at}.ends_at"))
-    "{start[5..16]} to {end[5..16]}"
-  })
-}
-
 pub fn Person.new_helper(self, name: Str) -> Person {
   id = @client.post("/helpers", json.object().text("name", name).finish()).int_at("id")
   Person { id, client: with_token(name, @client.post("/helpers/{id}/token", "").text_at("token")) }
@@ -176,6 +183,38 @@ pub fn Trio.set_shares(self, day: Str, shares: [Int]) -> Reply {
   @ann.client.put("/shares/{with_year(day)}", "\{\"shares\": [{items.join(",")}]}")
 }
 
+// ## Reading replies
+
+// Returns a number from each of a list's items, such as their "id".
+pub fn each_items(reply: Reply, field: Str) -> List<Int> {
+  List.filled_by(reply.int_at("items.size"), at => reply.int_at("items.{at}.{field}"))
+}
+
+// Returns a number from each sibling's balance, such as their "owed_minutes".
+pub fn each_siblings(reply: Reply, field: Str) -> List<Int> {
+  [0, 1, 2].map(at => reply.int_at("siblings.{at}.{field}"))
+}
+
+// Returns each of a reply's items as "03-02T10:00 to 03-02T12:00".
+pub fn stretches(reply: Reply) -> List<Text> {
+  List.filled_by(reply.int_at("items.size"), at => {
+    (start, end) = (reply.text_at("items.{at}.starts_at"), reply.text_at("items.{at}.ends_at"))
+    "{start[5..16]} to {end[5..16]}"
+  })
+}
+
+// Returns each gap's stretch, followed by "for Ann Okafor" or "for nobody".
+pub fn proposals(reply: Reply) -> List<Text> {
+  var gaps = stretches(reply)
+  for at, edit gap in gaps {
+    is_offered = reply.json_at("items.{at}.proposed_sibling_id") != "null"
+    name: Text = if is_offered { reply.text_at("items.{at}.offers.0.name") } else { "nobody" }
+    gap.add(" for {name}")
+  }
+
+  gaps
+}
+
 // Returns each gap's offers as "Cat -1344, Ann 672, Ben 672".
 pub fn offered(reply: Reply) -> List<Text> {
   List.filled_by(reply.int_at("items.size"), gap => {
@@ -186,4 +225,9 @@ pub fn offered(reply: Reply) -> List<Text> {
       })
       .join(", ")
   })
+}
+
+// Returns who is asked first for each gap, as "Ann Ben Cat".
+pub fn order_of_turns(reply: Reply) -> Text {
+  offered(reply).map(offers => copy offers[..3]).join(" ")
 }

@@ -1,6 +1,6 @@
 import keys
 import server/scenarios { Reply, move_clock }
-import ./scenes { Person, Trio, new_family, schedule_body, test_keys, with_server }
+import ./scenes { Person, Trio, each_siblings, new_family, schedule_body, test_keys, with_server }
 
 with scenarios
 with Keys, keys.KeyChecks = test_keys()
@@ -109,10 +109,6 @@ test "a schedule can be sent back with its own id and sibling_id, but no other" 
 
 fn Person.through_yesterday(self) -> Reply { @client.get("/balances?through=2027-02-28") }
 
-fn balances(reply: Reply) -> List<Int> {
-  [0, 1, 2].map(at => reply.int_at("siblings.{at}.balance_minutes"))
-}
-
 fn changes_past(reply: Reply) -> Bool {
   reply.status() == 409 and reply.text_at("code") == "changes_past"
 }
@@ -124,7 +120,7 @@ test "an edit or a deletion that changes Dad's past is refused, unless it's sent
     center = path_of(ann.schedule("day_center", "12:00", "15:00", first_day: "02-01"))
     _ = ann.visit("02-28T08:00", "02-28T10:00")
     before = ann.client.get("/schedules").body
-    expect balances(ann.through_yesterday()) == [80, -40, -40]
+    expect each_siblings(ann.through_yesterday(), "balance_minutes") == [80, -40, -40]
 
     later = schedule_body("need", "10:00", "20:00", first_day: "02-01")
     longer = schedule_body("day_center", "09:00", "15:00", first_day: "02-01")
@@ -140,10 +136,10 @@ test "an edit or a deletion that changes Dad's past is refused, unless it's sent
     }
 
     expect ann.client.get("/schedules").body == before
-    expect balances(ann.through_yesterday()) == [80, -40, -40]
+    expect each_siblings(ann.through_yesterday(), "balance_minutes") == [80, -40, -40]
 
     expect cat.client.put("{need}?correct_past=true", later).status() == 200
-    expect balances(ann.through_yesterday()) == [0, 0, 0]
+    expect each_siblings(ann.through_yesterday(), "balance_minutes") == [0, 0, 0]
     expect cat.client.delete("{center}?correct_past=true").status() == 204
     expect ann.through_yesterday().int_at("day_center_minutes") == 0
   })

@@ -1,11 +1,10 @@
-import json
 import keys
 import tasks
 import server/db
 import server/scenarios
 import server/test_db
 import server/two_worlds
-import ./scenes { Person, Trio, new_family, test_keys, with_server }
+import ./scenes { Person, Trio, each_items, new_family, test_keys, with_server }
 
 with scenarios
 with Keys, keys.KeyChecks = test_keys()
@@ -117,14 +116,8 @@ test "a shift that's booked just as its helper is removed doesn't outlast her" {
   })
 }
 
-// Follows the pages of a helper's shifts, and returns the ids on each.
-fn own_pages(helper: Person, query: Str) -> List<List<Int>> {
-  var pages = List<List<Int>>(), after = ""
-  loop {
-    page = helper.client.get("/my/shifts?{query}&after={after}")
-    pages.push(List.filled_by(page.int_at("items.size"), at => page.int_at("items.{at}.id")))
-    after = json.parse(page.body).at("next").opt_text() else return pages
-  }
+fn Person.ids_by_page(self, query: Str) -> List<List<Int>> {
+  @pages("/my/shifts?{query}").map(page => each_items(page, "id"))
 }
 
 test "a helper's pages have each of her shifts once, in order, even those that start together" {
@@ -141,8 +134,8 @@ test "a helper's pages have each of her shifts once, in order, even those that s
     _ = ann.book(mira, "03-06T10:00", "03-06T12:00")
     ids = booked.sorted().map(((_, id)) => id)
     for limit in 1..=7 {
-      expect own_pages(rosa, "limit={limit}") == ids.chunks(limit).map(page => copy page)
-      expect own_pages(rosa, "limit={limit}&from=2027-03-03&to=2027-03-04")
+      expect rosa.ids_by_page("limit={limit}") == ids.chunks(limit).map(page => copy page)
+      expect rosa.ids_by_page("limit={limit}&from=2027-03-03&to=2027-03-04")
         == ids[1..5].chunks(limit).map(page => copy page)
     }
 
@@ -174,8 +167,8 @@ test "a helper can't tell that another has shifts, by any page, id, handover or 
     })
 
     later = ann.book(rosa, "03-05T10:00", "03-05T12:00")
-    expect own_pages(rosa, "limit=1") == [[earlier.int_at("id")], [later.int_at("id")]]
-    expect own_pages(rosa, "limit=2").size == 1
+    expect rosa.ids_by_page("limit=1") == [[earlier.int_at("id")], [later.int_at("id")]]
+    expect rosa.ids_by_page("limit=2").size == 1
     expect rosa.confirm(hidden).status() == 404
     expect rosa.confirm(earlier).status() == 200
     worlds.also_get(["/my/shifts?from=2027-03-04&to=2027-03-04&limit=1"])

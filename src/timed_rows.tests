@@ -1,7 +1,6 @@
-import json
 import keys
-import server/scenarios { Reply }
-import ./scenes { Trio, new_family, stretches, test_keys, with_server }
+import server/scenarios
+import ./scenes { Trio, each_items, new_family, stretches, test_keys, with_server }
 
 with scenarios
 with Keys, keys.KeyChecks = test_keys()
@@ -36,10 +35,6 @@ test "a day's list has a row with just one minute in it, and none that only touc
   })
 }
 
-fn sibling_ids(page: Reply) -> List<Int> {
-  List.filled_by(page.int_at("items.size"), at => page.int_at("items.{at}.sibling_id"))
-}
-
 test "visits and declines that start together are paged in the order that they were added" {
   with_server(() => {
     Trio { ann, ben, cat } = new_family("Okafor", "UTC")
@@ -49,10 +44,8 @@ test "visits and declines that start together are paged in the order that they w
     }
 
     for path in ["/visits?limit=2", "/declines?limit=2"] {
-      first = ann.client.get(path)
-      second = ann.client.get("{path}&after={first.text_at("next")}")
-      expect [first, second].map(sibling_ids) == [[cat.id, ann.id], [ben.id]]
-      expect json.parse(second.body).at("next").opt_text() is none
+      expect ann.pages(path).map(page => each_items(page, "sibling_id"))
+        == [[cat.id, ann.id], [ben.id]]
     }
   })
 }
