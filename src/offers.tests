@@ -2,11 +2,72 @@ import keys
 import tasks
 import server/scenarios { Reply, move_clock }
 import ./scenes {
-  Trio, day_1, family_taking_turns, new_family, offered, stretches, test_keys, with_server,
+  Trio, day_1, family_available, family_taking_turns, new_family, offered, order_of_turns,
+  proposals, stretches, test_keys, with_server,
 }
 
 with scenarios
 with Keys, keys.KeyChecks = test_keys()
+
+// ## Listing
+
+test "a sibling's offers are the gaps that are proposed to her, and are refused as gaps are" {
+  with_server(() => {
+    Trio { ann, ben, .. } = family_taking_turns()
+    (gaps, offers) =
+      (ann.client.get("/gaps?to=2027-03-05"), ann.client.get("/offers?to=2027-03-05"))
+    expect offers.json_at("items") == "[{gaps.json_at("items.0")},{gaps.json_at("items.3")}]"
+    expect proposals(ben.client.get("/offers"))
+      == ["03", "06", "09", "12"].map(day => "03-{day}T08:00 to 03-{day}T20:00 for Ben Okafor")
+
+    for query in ["from=9999-12-31", "to=2029-03-02", "from=2027-03-05&to=2027-03-04", "to=soon"] {
+      (refused, as_gaps) = (ann.client.get("/offers?{query}"), ann.client.get("/gaps?{query}"))
+      expect refused.status() == 400 and refused.body == as_gaps.body
+    }
+  })
+}
+
+test "an offer is listed whole from either of its days, and accepting it moves no other night" {
+  with_server(() => {
+    ann = family_available("00:00", "00:00").ann
+    _ = ann.schedule("need", "20:00", "08:00", first_day: "03-02")
+    _ = ann.book(ann.new_helper("Rosa"), "03-02T23:00", "03-03T01:00")
+    for day in ["03-02", "03-03"] {
+      offers = ann.client.get("/offers?from=2027-{day}&to=2027-{day}")
+      expect stretches(offers) == ["03-02T20:00 to 03-03T08:00"]
+      expect (offers.int_at("items.0.minutes"), offers.int_at("items.0.booked_minutes"))
+        == (720, 120)
+    }
+
+    gaps = ann.gaps_on("03-02")
+    expect stretches(gaps) == ["03-02T20:00 to 03-03T00:00"]
+    expect (gaps.int_at("items.0.minutes"), gaps.int_at("items.0.booked_minutes")) == (240, 60)
+
+    nights = "/gaps?from=2027-03-02&to=2027-03-05"
+    expect order_of_turns(ann.client.get(nights)) == "Ann Ben Cat Ann"
+    expect ann.accept([("03-02T20:00", "03-03T08:00")]).status() == 201
+    expect order_of_turns(ann.client.get(nights)) == "Ben Cat Ann"
+  })
+}
+
+test "only the present and the end of the family's last day cut an offer short" {
+  with_server(() => {
+    ann = new_family("Okafor", "UTC").ann
+    for kind in ["need", "availability"] {
+      _ = ann.schedule(kind, "20:00", "10:00", first_day: "02-28")
+    }
+
+    expect stretches(ann.client.get("/offers?to=2027-03-01"))
+      == ["03-01T09:00 to 03-01T10:00", "03-01T20:00 to 03-02T10:00"]
+    expect stretches(ann.client.get("/offers?from=2029-03-01"))
+      == ["02-28T20:00 to 03-01T10:00", "03-01T20:00 to 03-02T00:00"]
+    for days in ["from=2027-02-28&to=2027-02-28", "from=2022-03-01&to=2022-03-01"] {
+      expect stretches(ann.client.get("/offers?{days}")).is_empty()
+    }
+  })
+}
+
+// ## Accepting
 
 const day_2: (Str, Str) = ("03-03T08:00", "03-03T20:00")
 const day_4: (Str, Str) = ("03-05T08:00", "03-05T20:00")
@@ -114,6 +175,8 @@ test "a booked minute can be accepted until its shift is confirmed" {
     expect ann.accept([("03-02T10:00", "03-02T20:00")]).status() == 201
   })
 }
+
+// ## Acceptances that race
 
 test "of ten calls at once that accept the same gap, just one succeeds" {
   with_server(() => {
