@@ -67,6 +67,29 @@ test "only the present and the end of the family's last day cut an offer short" 
   })
 }
 
+test "the days asked for may have 10,000 gaps, whoever's they are and however many are around them" {
+  set_time_limit(120s)
+  with_server(() => {
+    Trio { ann, ben, .. } = new_family("Okafor", "UTC")
+    _ = ann.schedule("availability", "00:00", "00:00")
+    times = List.filled_by(101, at => "0{8 + at / 60}:{(at % 60).zero_pad(2)}")
+    for at in 0..100 {
+      _ = ann.schedule("need", times[at], times[at + 1], first_day: "03-02")
+    }
+
+    days = "from=2027-03-03&to=2027-06-10"
+    for path in ["/gaps", "/offers"] {
+      expect ann.client.get("{path}?{days}").int_at("items.size") == 10_000
+    }
+
+    _ = ann.schedule("need", "20:00", "21:00", first_day: "04-20", last_day: "04-20")
+    for (caller, path) in [(ann, "/gaps"), (ann, "/offers"), (ben, "/offers")] {
+      refused = caller.client.get("{path}?{days}")
+      expect refused.status() == 422 and refused.text_at("code") == "too_many_gaps"
+    }
+  })
+}
+
 // ## Accepting
 
 const day_2: (Str, Str) = ("03-03T08:00", "03-03T20:00")

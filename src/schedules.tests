@@ -1,5 +1,8 @@
+import json
 import keys
+import time { Date }
 import server/scenarios { Reply, move_clock }
+import ./local_time { days_after }
 import ./scenes { Person, Trio, each_siblings, new_family, schedule_body, test_keys, with_server }
 
 with scenarios
@@ -68,6 +71,7 @@ test "a schedule that makes no sense is refused, by the field that's wrong" {
       ("end_time", schedule_body("need", "08:00", "20:00:01")),
       ("last_day", schedule_body("need", "08:00", "20:00", last_day: "02-28")),
       ("weekdays", schedule_body("need", "08:00", "20:00", `"weekdays": []`)),
+      ("weekdays", schedule_body("need", "08:00", "20:00", `"weekdays": ["mon", "mon"]`)),
       ("skipped_days", schedule_body("need", "08:00", "20:00", `"skipped_days": ["2026-03-04"]`)),
       ("first_day", schedule_body("need", "08:00", "20:00", first_day: "2022-02-28")),
       ("first_day", schedule_body("need", "08:00", "20:00", first_day: "2029-03-02")),
@@ -75,6 +79,36 @@ test "a schedule that makes no sense is refused, by the field that's wrong" {
       refused = ann.client.post("/schedules", body)
       expect refused.status() == 400 and refused.text_at("field") == field
     }
+  })
+}
+
+test "a schedule may skip 1,000 days, and none twice" {
+  with_server(() => {
+    ann = new_family().ann
+    first = Date { year: 2027, month: 3, day: 2 }
+    days = List.filled_by(1_001, at => days_after(first, at))
+    for skipped in [days, [first, first]] {
+      refused = ann.schedule("need", "08:00", "20:00", "\"skipped_days\": {json.encode(skipped)}")
+      expect refused.status() == 400 and refused.text_at("field") == "skipped_days"
+    }
+
+    most = "\"skipped_days\": {json.encode(days[..1_000])}"
+    expect ann.schedule("need", "08:00", "20:00", most).status() == 201
+  })
+}
+
+test "only a schedule that runs for over 31 days counts toward the 500 long ones" {
+  set_time_limit(120s)
+  with_server(() => {
+    ann = new_family("Okafor", "UTC").ann
+    for _ in 0..500 {
+      expect ann.schedule("need", "08:00", "20:00").status() == 201
+    }
+
+    expect ann.schedule("need", "08:00", "20:00", first_day: "03-02", last_day: "04-01").status()
+      == 201
+    refused = ann.schedule("need", "08:00", "20:00", first_day: "03-02", last_day: "04-02")
+    expect refused.status() == 409 and refused.text_at("code") == "over_quota"
   })
 }
 

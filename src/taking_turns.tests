@@ -66,6 +66,17 @@ test "siblings owe shares of the time that they gave, so the one who never came 
   })
 }
 
+test "a sibling whose share is 0 is asked in her turn like any other" {
+  with_server(() => {
+    Trio { ann, cat, .. } = new_family("Okafor", "UTC", [1, 1, 0])
+    _ = ann.schedule("need", "08:00", "20:00", first_day: "03-02")
+    for sibling in [ann, cat] { _ = sibling.schedule("availability", "00:00", "00:00") }
+    _ = ann.visit("03-02T08:00", "03-02T20:00")
+    expect offered(ann.gaps_on("03-03")) == ["Cat 0, Ann 360"]
+    expect offered(ann.gaps_on("03-04")) == ["Ann 0, Cat 720"]
+  })
+}
+
 test "an offer shows the balance that its sibling has once the earlier proposals are visits" {
   with_server(() => {
     family = new_family("Okafor", "UTC", [3, 2, 2])
