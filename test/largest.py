@@ -1,10 +1,9 @@
 #!/usr/bin/env python3
 # Fills a family to every quota, with need and availability that change every few minutes for seven
 # years. Each report still has to add up, and each write past a quota is refused.
-import time
 from datetime import date, timedelta
 
-from service import add_family, answer, call, run_sql, running, skip_without_psql
+from service import add_family, answer, run_sql, running, skip_without_psql, timed
 
 skip_without_psql()
 
@@ -44,35 +43,30 @@ analyze;
 with running():
     family, tokens = add_family([f"Sibling {n}" for n in range(12)], "Europe/London")
     run_sql(FILL)
-
-    def timed(method, path, body=None, status=200):
-        started = time.monotonic()
-        reply = call(tokens[0], method, path, body, status)
-        print(f"{time.monotonic() - started:5.2f} s  {method} {path}")
-        return reply
+    token = tokens[0]
 
     last = date.today() + timedelta(728)
     for path in ["/balances", f"/balances?through={last}"]:
-        totals = timed("GET", path)
+        totals = timed(token, "GET", path)
         credited = sum(each["credited_minutes"] for each in totals["siblings"])
         owed = sum(each["owed_minutes"] for each in totals["siblings"])
         assert credited == totals["sibling_minutes"] > 0, totals
         assert owed == credited, totals
         assert sum(each["balance_minutes"] for each in totals["siblings"]) == 0, totals
 
-    gaps = timed("GET", f"/gaps?from={last - timedelta(19)}&to={last}")["items"]
-    earlier = timed("GET", f"/balances?through={last - timedelta(20)}")
+    gaps = timed(token, "GET", f"/gaps?from={last - timedelta(19)}&to={last}")["items"]
+    earlier = timed(token, "GET", f"/balances?through={last - timedelta(20)}")
     assert sum(gap["minutes"] for gap in gaps) == totals["uncovered_minutes"] - earlier["uncovered_minutes"] > 0
     for path in ["/gaps", "/offers"]:
-        assert timed("GET", f"{path}?to={last}", status=422)["code"] == "too_many_gaps"
+        assert timed(token, "GET", f"{path}?to={last}", status=422)["code"] == "too_many_gaps"
 
-    offers = timed("GET", f"/offers?from={last - timedelta(31)}&to={last - timedelta(24)}")["items"]
+    offers = timed(token, "GET", f"/offers?from={last - timedelta(31)}&to={last - timedelta(24)}")["items"]
     taken = offers[::2][:200]  # No two of these touch, so none are joined.
     assert len(taken) == 200
 
-    assert len(timed("GET", "/shares")["changes"]) == 5000
+    assert len(timed(token, "GET", "/shares")["changes"]) == 5000
     for path in ["/schedules", "/visits", "/declines", "/shifts", "/helpers"]:
-        assert len(timed("GET", path)["items"]) == 200
+        assert len(timed(token, "GET", path)["items"]) == 200
 
     times = {"starts_at": f"{last}T10:00:00Z", "ends_at": f"{last}T11:00:00Z"}
     one_day = {"kind": "need", "first_day": str(last), "last_day": str(last), "start_time": "10:00", "end_time": "11:00"}
@@ -89,21 +83,21 @@ with running():
         ("PUT", "/schedules/501?correct_past=true", {**one_day, "last_day": None}),
         ("PUT", f"/shares/{last}", {"shares": shares}),
     ]:
-        assert timed(method, path, body, 409)["code"] == "over_quota"
+        assert timed(token, method, path, body, 409)["code"] == "over_quota"
 
     # Changing the past is refused ahead of the quota, even for the longest schedule that skips the most days.
     for path in ["/schedules/501", "/schedules/3"]:
-        assert timed("PUT", path, {**one_day, "last_day": None}, 409)["code"] == "changes_past"
-        assert timed("DELETE", path, status=409)["code"] == "changes_past"
+        assert timed(token, "PUT", path, {**one_day, "last_day": None}, 409)["code"] == "changes_past"
+        assert timed(token, "DELETE", path, status=409)["code"] == "changes_past"
 
     # With room for 199 more, a call with 200 stretches stores none, and one with 199 fills the quota.
     for path, table in [("/offers/accept", "visit"), ("/declines", "decline")]:
         run_sql(f"delete from {table} where id < 200")
-        assert timed("POST", path, answer(taken), 409)["code"] == "over_quota"
-        assert answer(timed("POST", path, answer(taken[1:]), 201)["items"]) == answer(taken[1:])
+        assert timed(token, "POST", path, answer(taken), 409)["code"] == "over_quota"
+        assert answer(timed(token, "POST", path, answer(taken[1:]), 201)["items"]) == answer(taken[1:])
 
-    timed("DELETE", "/declines/1200", status=204)
-    timed("POST", give_back, status=201)
+    timed(token, "DELETE", "/declines/1200", status=204)
+    timed(token, "POST", give_back, status=201)
 
     run_sql("update shift set is_confirmed = false")
-    assert sum(gap["booked_minutes"] for gap in timed("GET", "/gaps")["items"]) > 0
+    assert sum(gap["booked_minutes"] for gap in timed(token, "GET", "/gaps")["items"]) > 0

@@ -1,10 +1,9 @@
 #!/usr/bin/env python3
 # Every minute of the next two years is a gap of its own, as one of twelve siblings is available in
 # every other minute. An acceptance from the first of those days to the last spans a million gaps.
-import time
 from datetime import date, timedelta
 
-from service import add_family, answer, call, run_sql, running, skip_without_psql
+from service import add_family, answer, call, run_sql, running, skip_without_psql, timed
 
 skip_without_psql()
 
@@ -43,9 +42,6 @@ with running():
     assert len(gaps) == 2 * 1440
     taken = offers[:100] + offers[-100:]
 
-    started = time.monotonic()
-    visits = call(tokens[0], "POST", "/offers/accept", answer(taken), 201)["items"]
-    print(f"{time.monotonic() - started:5.2f} s  POST /offers/accept")
-
+    visits = timed(tokens[0], "POST", "/offers/accept", answer(taken), 201)["items"]
     assert answer(visits) == answer(taken)
     assert listed("/gaps") == [gap for gap in gaps if gap not in taken]

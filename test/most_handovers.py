@@ -1,10 +1,9 @@
 #!/usr/bin/env python3
 # The most that handovers can load and show. A family has every quota of helpers, visits, shifts and
 # day center schedules, and names as long as they can be once they're escaped.
-import time
 from datetime import date, timedelta
 
-from service import add_family, call, run_sql, running, skip_without_psql
+from service import add_family, call, run_sql, running, skip_without_psql, timed
 
 skip_without_psql()
 
@@ -47,12 +46,6 @@ with running():
     family, tokens = add_family(names[:12], "Europe/London")
     run_sql(FILL)
     sibling, helper = tokens[0], call(tokens[0], "POST", "/helpers/13/token", status=201)["token"]
-
-    def timed(token, method, path, body=None, status=200):
-        started = time.monotonic()
-        reply = call(token, method, path, body, status)
-        print(f"{time.monotonic() - started:5.2f} s  {method} {path}")
-        return reply
 
     def lists(shift):
         return [shift["takes_over_from"], shift["hands_over_to"]]

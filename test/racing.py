@@ -4,21 +4,17 @@
 from concurrent.futures import ThreadPoolExecutor
 from datetime import date, timedelta
 
-from service import add_family, answer, call, running, send
+from service import add_family, add_schedule, answer, call, running, send
 
 first, last = date.today() + timedelta(2), date.today() + timedelta(8)
 
 with running():
     family, tokens = add_family(["Ann", "Ben", "Cat"], "America/Chicago")
 
-    def schedule(token, kind, start, end):
-        days = {"first_day": str(first), "last_day": str(last)}
-        call(token, "POST", "/schedules", {"kind": kind, "start_time": start, "end_time": end, **days}, 201)
-
     for start, end in [("08:00", "09:41"), ("09:41", "12:00"), ("15:00", "18:00"), ("17:00", "20:07")]:
-        schedule(tokens[0], "need", start, end)
+        add_schedule(tokens[0], "need", start, end, first, last)
     for token in tokens:
-        schedule(token, "availability", "07:00", "21:00")
+        add_schedule(token, "availability", "07:00", "21:00", first, last)
 
     def accept(token, gap):
         status, reply = send(token, "POST", "/offers/accept", answer([gap]))

@@ -53,6 +53,14 @@ def call(token, method, path, body=None, status=200):
     return reply
 
 
+def timed(token, method, path, body=None, status=200):
+    """Like `call`, and prints how long that took."""
+    started = time.monotonic()
+    reply = call(token, method, path, body, status)
+    print(f"{time.monotonic() - started:5.2f} s  {method} {path}")
+    return reply
+
+
 def answer(items):
     """Returns the body that accepts or declines the times of these gaps."""
     return {"times": [{"starts_at": item["starts_at"], "ends_at": item["ends_at"]} for item in items]}
@@ -75,3 +83,8 @@ def add_family(names, time_zone):
     family = call(OPERATOR, "POST", "/families", new, 201)
     paths = [f"/siblings/{sibling['id']}/token" for sibling in family["siblings"]]
     return family, [call(OPERATOR, "POST", path, status=201)["token"] for path in paths]
+
+
+def add_schedule(token, kind, start_time, end_time, first_day, last_day=None):
+    days = {"first_day": str(first_day), "last_day": last_day and str(last_day)}
+    call(token, "POST", "/schedules", {"kind": kind, "start_time": start_time, "end_time": end_time, **days}, 201)

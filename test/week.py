@@ -3,23 +3,19 @@
 from concurrent.futures import ThreadPoolExecutor
 from datetime import date, timedelta
 
-from service import add_family, call, running
+from service import add_family, add_schedule, call, running
 
 first, last = date.today() + timedelta(2), date.today() + timedelta(7)
-days = {"first_day": str(first), "last_day": str(last)}
 gaps_path = f"/gaps?from={first}&to={last}"
 
 with running():
     family, tokens = add_family(["Ann", "Ben", "Cat"], "America/Chicago")
     token_of = {sibling["id"]: token for sibling, token in zip(family["siblings"], tokens)}
 
-    def schedule(token, kind, start, end):
-        call(token, "POST", "/schedules", {"kind": kind, "start_time": start, "end_time": end, **days}, 201)
-
-    schedule(tokens[0], "need", "08:00", "18:00")
-    schedule(tokens[1], "day_center", "10:00", "16:00")
+    add_schedule(tokens[0], "need", "08:00", "18:00", first, last)
+    add_schedule(tokens[1], "day_center", "10:00", "16:00", first, last)
     for token in tokens:
-        schedule(token, "availability", "07:00", "19:00")
+        add_schedule(token, "availability", "07:00", "19:00", first, last)
 
     def take(gap):
         times = {"starts_at": gap["starts_at"], "ends_at": gap["ends_at"]}
