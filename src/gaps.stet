@@ -22,6 +22,8 @@ pub data Search { history_start: Int, now: Int, window: Span, most: Int }
 
 pub data TooMany {}
 
+// ## Terms for the claims
+
 spec fn is_offered(offers: [Offer], sibling: Int) -> Bool {
   any offer in offers { offer.sibling == sibling }
 }
@@ -32,8 +34,12 @@ spec fn Offer.is_from(self, ledger: Ledger) -> Bool {
     and @balance == credited - owed
 }
 
+spec fn ticks_ahead(ledger: Ledger, sibling: Int) -> Int {
+  (ledger.credited.ticks.get(sibling) else 0) - (ledger.owed.ticks.get(sibling) else 0)
+}
+
 // A gap that's to come is offered to just those who are available, and they are for all of it.
-spec fn Gap.is_fairly_offered(self, available: [Availability], now: Int) -> Bool {
+spec fn Gap.is_offered_to_available(self, available: [Availability], now: Int) -> Bool {
   every minute in @span.start..@span.end {
     every sibling, hours in available {
       is_offered(@offers, sibling) == (minute >= now and hours.has(minute))
@@ -53,7 +59,7 @@ spec fn Gap.shows_declines(self, available: [Availability], now: Int) -> Bool {
 }
 
 // Everyone who is free is asked, in their turn, and is shown with their real balance.
-pub spec fn follow(offers: [Offer], turn: Turn) -> Bool {
+pub spec fn are_in_turn_order(offers: [Offer], turn: Turn) -> Bool {
   opaque
 
   (every sibling, is_free in turn.is_free { is_offered(offers, sibling) == is_free })
@@ -72,6 +78,10 @@ pub spec fn is_listed(gaps: [Gap], minute: Int) -> Bool {
   any gap in gaps { gap.has(minute) }
 }
 
+pub spec fn is_proposed(gaps: [Gap], sibling: Int, minute: Int) -> Bool {
+  any gap in gaps { gap.has(minute) and gap.offers.first()?.sibling == sibling }
+}
+
 spec fn is_in_order(gaps: [Gap]) -> Bool {
   every i in 0..gaps.size {
     every j in i + 1..gaps.size { gaps[i].span.end <= gaps[j].span.start }
@@ -85,6 +95,8 @@ pub spec fn Gap.is_rightly_cut(self, facts: Facts, window: Span) -> Bool {
     and (@span.end == window.end or facts.is_cut(@span.end))
     and every minute in @span.start + 1..@span.end { not facts.is_cut(minute) }
 }
+
+// ## The search
 
 // Each proposal is counted as taken when the later gaps are offered, so the siblings take turns.
 // The walk always starts from the same place, so no proposal depends on the window. It fails if
@@ -104,7 +116,7 @@ pub fn find(
   }
 
   claim if succeeds {
-    every gap in result { gap.is_fairly_offered(available, search.now) }
+    every gap in result { gap.is_offered_to_available(available, search.now) }
   }
 
   claim if succeeds {
@@ -135,7 +147,9 @@ pub fn find(
 
   // An offer's balance counts the visits and the proposals before its gap, even outside the window.
   claim if succeeds {
-    every gap in result { follow(gap.offers, facts.turn_for(gap.span.start)) }
+    every gap in result {
+      are_in_turn_order(gap.offers, facts.turn_for(gap.span.start))
+    }
   }
 
   Search { history_start, now, window, most } = search
@@ -193,6 +207,64 @@ pub fn find(
   gaps
 }
 
+// Returns an offer for each sibling who is free, starting with the one who is furthest behind.
+fn rank(statuses: [Status], ledger: Ledger, shares: Weights) -> List<Offer> {
+  require statuses.is_empty() or statuses.size == shares.size
+
+  claim every sibling in 0..statuses.size {
+    is_offered(result, sibling) == (statuses[sibling] == :free)
+  }
+
+  claim every offer in result { offer.is_from(ledger) }
+  claim every offer in result { 0 <= offer.sibling < statuses.size }
+  claim every i in 0..result.size {
+    every j in i + 1..result.size {
+      ticks_ahead(ledger, result[i].sibling) < ticks_ahead(ledger, result[j].sibling)
+        or (ticks_ahead(ledger, result[i].sibling) == ticks_ahead(ledger, result[j].sibling)
+          and wins_tie(shares, result[i].sibling, result[j].sibling))
+    }
+  }
+
+  var offers = List<Offer>()
+  for sibling, status in statuses {
+    invariant every offer in offers { 0 <= offer.sibling < sibling }
+    invariant every i in 0..offers.size {
+      every j in i + 1..offers.size { offers[i].sibling < offers[j].sibling }
+    }
+
+    if status == :free {
+      offers.push(Offer { sibling, balance: ledger.balance(sibling) })
+    }
+  }
+
+  // A tie goes to the larger share. The sort is stable, so after that the family's order decides.
+  offers.sort_by(offer => (ledger.balance_in_ticks(offer.sibling), -shares[offer.sibling]))
+  offers
+}
+
+fn who_declined(statuses: [Status]) -> List<Int> {
+  claim every sibling, status in statuses { result.has(sibling) == (status == :declined) }
+  claim every sibling in result { 0 <= sibling < statuses.size }
+  claim every i in 1..result.size { result[i - 1] < result[i] }
+
+  var siblings = List<Int>()
+  for sibling, status in statuses {
+    if status == :declined { siblings.push(sibling) }
+  }
+
+  siblings
+}
+
+fn only(sibling: Int, siblings: Size) -> Cover {
+  require 0 <= sibling < siblings
+
+  claim result is :siblings(present) and present == alone(sibling, siblings)
+
+  :siblings(List.filled_by(siblings, at => Weight(Int(at == sibling))))
+}
+
+// ## What follows from the search's claims
+
 // A minute's offers, with their order and their balances, aren't altered by changes of shares that
 // start after it. Nor do they depend on the window, which may reach past those changes.
 pub proof fn later_changes_alter_no_offer(
@@ -230,14 +302,14 @@ pub proof fn later_changes_alter_no_offer(
   if find(calendar, available, before, first) returns was {
     if find(calendar, available, after, second) returns became {
       prove every gap in was {
-        if gap.has(minute) { follow(gap.offers, facts.turn_for(minute)) }
+        if gap.has(minute) { are_in_turn_order(gap.offers, facts.turn_for(minute)) }
       } by {
         // In both lists, the gap's turn is also that of `minute`, wherever the window has cut it.
         one_turn_per_gap(facts, first.window, gap, minute)
       }
 
       prove every gap in became {
-        if gap.has(minute) { follow(gap.offers, changed.turn_for(minute)) }
+        if gap.has(minute) { are_in_turn_order(gap.offers, changed.turn_for(minute)) }
       } by {
         one_turn_per_gap(changed, second.window, gap, minute)
       }
@@ -266,10 +338,6 @@ spec fn records_proposals(taken: Calendar, calendar: Calendar, gaps: [Gap], end:
         }
       }
     }
-}
-
-pub spec fn is_proposed(gaps: [Gap], sibling: Int, minute: Int) -> Bool {
-  any gap in gaps { gap.has(minute) and gap.offers.first()?.sibling == sibling }
 }
 
 // An offer shows the balance that the ledger would give its sibling at the start of the gap, if
@@ -306,64 +374,4 @@ pub proof fn offer_foretells_balance(
       turns.plan_is_history(facts, taken, period.end)
     }
   }
-}
-
-spec fn ticks_ahead(ledger: Ledger, sibling: Int) -> Int {
-  (ledger.credited.ticks.get(sibling) else 0) - (ledger.owed.ticks.get(sibling) else 0)
-}
-
-fn rank(statuses: [Status], ledger: Ledger, shares: Weights) -> List<Offer> {
-  require statuses.is_empty() or statuses.size == shares.size
-
-  claim every sibling in 0..statuses.size {
-    is_offered(result, sibling) == (statuses[sibling] == :free)
-  }
-
-  claim every offer in result { offer.is_from(ledger) }
-  claim every offer in result { 0 <= offer.sibling < statuses.size }
-  claim every i in 0..result.size {
-    every j in i + 1..result.size {
-      ticks_ahead(ledger, result[i].sibling) < ticks_ahead(ledger, result[j].sibling)
-        or (ticks_ahead(ledger, result[i].sibling) == ticks_ahead(ledger, result[j].sibling)
-          and wins_tie(shares, result[i].sibling, result[j].sibling))
-    }
-  }
-
-  var offers = List<Offer>()
-  for sibling, status in statuses {
-    invariant every offer in offers { 0 <= offer.sibling < sibling }
-    invariant every i in 0..offers.size {
-      every j in i + 1..offers.size { offers[i].sibling < offers[j].sibling }
-    }
-
-    if status == :free {
-      offers.push(Offer { sibling, balance: ledger.balance(sibling) })
-    }
-  }
-
-  in_ticks = List.filled_by(statuses.size, sibling => ledger.balance_in_ticks(sibling))
-  offers.sort_by_int(offer => -shares[offer.sibling])
-  offers.sort_by_int(offer => in_ticks[offer.sibling])
-  offers
-}
-
-fn who_declined(statuses: [Status]) -> List<Int> {
-  claim every sibling, status in statuses { result.has(sibling) == (status == :declined) }
-  claim every sibling in result { 0 <= sibling < statuses.size }
-  claim every i in 1..result.size { result[i - 1] < result[i] }
-
-  var siblings = List<Int>()
-  for sibling, status in statuses {
-    if status == :declined { siblings.push(sibling) }
-  }
-
-  siblings
-}
-
-fn only(sibling: Int, siblings: Size) -> Cover {
-  require 0 <= sibling < siblings
-
-  claim result is :siblings(present) and present == alone(sibling, siblings)
-
-  :siblings(List.filled_by(siblings, at => Weight(Int(at == sibling))))
 }

@@ -80,10 +80,12 @@ pub fn Pools.exact(self, who: Int) -> F64 {
   total
 }
 
-// Returns a sibling's exact total, in units of which a minute has `per_minute`.
-fn Pools.in_units(self, who: Int, per_minute: i128) -> i128 {
+// Returns a sibling's exact minutes, as a fraction over `denominator`.
+fn Pools.numerator(self, who: Int, denominator: i128) -> i128 {
   var total: i128 = 0
-  for weights, minutes in @minutes { total += per_minute / weights.sum() * minutes * weights[who] }
+  for weights, minutes in @minutes {
+    total += denominator / weights.sum() * minutes * weights[who]
+  }
 
   total
 }
@@ -131,14 +133,14 @@ fn Outcome.add(edit self, slot: Slot) {
 
 pub fn Outcome.balance(self, who: Int) -> Int { @credited.rounded(who) - @owed.rounded(who) }
 
-// Returns a sibling's balance with no rounding, in a unit that's the same for all of them.
+// Returns a sibling's balance with no rounding, over a denominator that's the same for all of them.
 fn Outcome.exact_balance(self, who: Int) -> i128 {
-  var per_minute: i128 = 1
+  var denominator: i128 = 1
   for weights in @credited.minutes.keys() + @owed.minutes.keys() {
-    if per_minute % weights.sum() != 0 { per_minute *= weights.sum() }
+    if denominator % weights.sum() != 0 { denominator *= weights.sum() }
   }
 
-  @credited.in_units(who, per_minute) - @owed.in_units(who, per_minute)
+  @credited.numerator(who, denominator) - @owed.numerator(who, denominator)
 }
 
 pub fn outcome(slots: [Slot], end: Int) -> Outcome {

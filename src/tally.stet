@@ -7,12 +7,9 @@ pub type Weights = List<Weight> where it.sum() > 0
 
 // Totals are shown in whole minutes, and compared in ticks. A minute's ticks divide exactly among
 // any group of visitors, and by shares that add up to 16 or less, or to 100 or 1,000.
-const ticks_per_minute = 36_036_000
-
-pub type Unit = minutes | ticks
-
-spec fn Unit.in_a_minute(self) -> Int {
-  if self == :ticks { ticks_per_minute } else { 1 }
+pub table Unit | per_minute: Int {
+  minutes      | 1
+  ticks        | 36_036_000
 }
 
 // What the first `count` siblings get between them, to the nearest minute.
@@ -22,16 +19,18 @@ spec fn running_total(minutes: Int, weights: Weights, count: Int) -> Int {
   (minutes * weights[..count].sum() + weights.sum() / 2) / weights.sum()
 }
 
-// A part in ticks is rounded down on its own, so a sibling's position makes no difference to it.
+// A sibling's part of `minutes`. Parts in minutes have to add up, so each goes by the running
+// total. One in ticks is rounded down on its own, so that a sibling's position makes no difference
+// to it.
 spec fn part_of(minutes: Int, weights: Weights, sibling: Int, unit: Unit) -> Int {
   opaque
 
   if not 0 <= sibling < weights.size { return 0 }
-  if unit == :ticks {
-    return minutes * ticks_per_minute * weights[sibling] / weights.sum()
+  match unit {
+    :minutes =>
+      running_total(minutes, weights, sibling + 1) - running_total(minutes, weights, sibling)
+    :ticks => minutes * Unit.ticks.per_minute * weights[sibling] / weights.sum()
   }
-
-  running_total(minutes, weights, sibling + 1) - running_total(minutes, weights, sibling)
 }
 
 // A history lists the weights of each minute that's to be divided. A sibling's total has one part
@@ -81,11 +80,12 @@ pub fn split(minutes: Int, weights: Weights) -> List<Int> {
 }
 
 fn ticks_for(minutes: Int, weight: Weight, whole: Int) -> Int {
-  minutes * ticks_per_minute * weight / whole
+  minutes * Unit.ticks.per_minute * weight / whole
 }
 
-// Minutes for each sibling. All the minutes that have the same weights are pooled and split as one.
-// So the odd minutes don't keep going to one sibling, and it doesn't matter how time is cut up.
+// Each sibling's total, in both units. All the minutes that have the same weights are pooled and
+// split as one. So the odd minutes don't keep going to one sibling, and it doesn't matter how time
+// is cut up.
 pub type Tally {
   pub readonly minutes: List<Int>,
   pub readonly ticks: List<Int>,
@@ -152,9 +152,9 @@ pub fn Tally.add(edit self, added: Int, weights: Weights) {
 
 // ## How far rounding can move a total
 
-// A sibling's total with no rounding, in units of which a minute has `per_minute`.
-pub spec fn exact_total(history: [Weights], sibling: Int, per_minute: Int) -> Int {
-  history.sum(weights => (weights.get(sibling) else 0) * (per_minute / weights.sum()))
+// A sibling's minutes with no rounding are a fraction. This is its numerator, over `denominator`.
+pub spec fn exact_total(history: [Weights], sibling: Int, denominator: Int) -> Int {
+  history.sum(weights => (weights.get(sibling) else 0) * (denominator / weights.sum()))
 }
 
 // Counts the different sets of weights by which a sibling splits minutes with somebody else.
@@ -167,21 +167,21 @@ pub spec fn shared_sets(history: [Weights], sibling: Int) -> Int {
     + shared_sets(history[1..].filter(each => each != weights), sibling)
 }
 
-// A total is less than one of its units from exact for each of those sets, however long the history
-// is. Any `per_minute` will do that lets every set divide a minute exactly.
-pub proof fn rounding_is_bounded(history: [Weights], sibling: Int, unit: Unit, per_minute: Int) {
+// A total is less than one `unit` from exact for each of those sets, however long the history is.
+// Any `denominator` will do that's a multiple of every set's sum.
+pub proof fn rounding_is_bounded(history: [Weights], sibling: Int, unit: Unit, denominator: Int) {
   decreases history.size
-  require per_minute > 0, every weights in history { per_minute % weights.sum() == 0 }
+  require denominator > 0, every weights in history { denominator % weights.sum() == 0 }
 
-  spec exact = exact_total(history, sibling, per_minute) * unit.in_a_minute()
-  claim (total_of(history, sibling, unit) * per_minute - exact).abs()
-    <= shared_sets(history, sibling) * (per_minute - 1)
+  spec exact = exact_total(history, sibling, denominator) * unit.per_minute
+  claim (total_of(history, sibling, unit) * denominator - exact).abs()
+    <= shared_sets(history, sibling) * (denominator - 1)
 
   if history.first() is some(first) {
     others = history[1..].filter(each => each != first)
-    rounding_is_bounded(others, sibling, unit, per_minute)
-    exact_total_by_pool(history, first, sibling, per_minute)
-    part_is_near(history.count(each => each == first), first, sibling, unit, per_minute)
+    rounding_is_bounded(others, sibling, unit, denominator)
+    exact_total_by_pool(history, first, sibling, denominator)
+    part_is_near(history.count(each => each == first), first, sibling, unit, denominator)
   }
 }
 

@@ -143,8 +143,8 @@ pub proof fn same_records_are_tied(turn: Turn, first: Int, second: Int) {
   tally.same_weights_get_same_ticks(turn.plan.owed, first, second)
 }
 
-spec fn Plan.exact_balance(self, sibling: Int, per_minute: Int) -> Int {
-  exact_total(@credit, sibling, per_minute) - exact_total(@owed, sibling, per_minute)
+spec fn Plan.exact_balance(self, sibling: Int, denominator: Int) -> Int {
+  exact_total(@credit, sibling, denominator) - exact_total(@owed, sibling, denominator)
 }
 
 spec fn Plan.sets_shared_by(self, sibling: Int) -> Int {
@@ -153,22 +153,22 @@ spec fn Plan.sets_shared_by(self, sibling: Int) -> Int {
 
 // Of two siblings, the one who is really further behind is asked first, unless that's by no more
 // than a millionth of a minute for each group of visitors or set of shares that each has split. Any
-// unit will do that lets all of those divide a minute exactly.
-pub proof fn further_behind_is_asked_first(turn: Turn, first: Int, second: Int, per_minute: Int) {
+// `denominator` will do that's a multiple of the sum of each of those.
+pub proof fn further_behind_is_asked_first(turn: Turn, first: Int, second: Int, denominator: Int) {
   spec plan = turn.plan
 
-  require per_minute > 0, every visitors in plan.credit { per_minute % visitors.sum() == 0 }
-  require every shares in plan.owed { per_minute % shares.sum() == 0 }
+  require denominator > 0, every visitors in plan.credit { denominator % visitors.sum() == 0 }
+  require every shares in plan.owed { denominator % shares.sum() == 0 }
 
-  spec behind_by = plan.exact_balance(second, per_minute) - plan.exact_balance(first, per_minute)
+  spec behind_by = plan.exact_balance(second, denominator) - plan.exact_balance(first, denominator)
   spec sets = plan.sets_shared_by(first) + plan.sets_shared_by(second)
-  claim if behind_by * 1_000_000 > sets * per_minute { turn.asks_before(first, second) }
+  claim if behind_by * 1_000_000 > sets * denominator { turn.asks_before(first, second) }
 
-  tally.rounding_is_bounded(plan.credit, first, :ticks, per_minute)
-  tally.rounding_is_bounded(plan.owed, first, :ticks, per_minute)
-  tally.rounding_is_bounded(plan.credit, second, :ticks, per_minute)
-  tally.rounding_is_bounded(plan.owed, second, :ticks, per_minute)
-  if behind_by * 1_000_000 > sets * per_minute {
-    prove turn.balance(first, :ticks) * per_minute < turn.balance(second, :ticks) * per_minute
+  tally.rounding_is_bounded(plan.credit, first, :ticks, denominator)
+  tally.rounding_is_bounded(plan.owed, first, :ticks, denominator)
+  tally.rounding_is_bounded(plan.credit, second, :ticks, denominator)
+  tally.rounding_is_bounded(plan.owed, second, :ticks, denominator)
+  if behind_by * 1_000_000 > sets * denominator {
+    prove turn.balance(first, :ticks) * denominator < turn.balance(second, :ticks) * denominator
   }
 }

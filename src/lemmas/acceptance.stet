@@ -29,7 +29,7 @@ proof fn whole_gaps_keep_minute(
     facts.start <= gap.span.start
       and is_whole(gap, facts)
       and gap.is_rightly_cut(facts, window)
-      and gaps.follow(gap.offers, facts.turn_for(gap.span.start))
+      and gaps.are_in_turn_order(gap.offers, facts.turn_for(gap.span.start))
   }
 
   require if is_listed(taken, minute) { facts.calendar.is_gap(minute) }

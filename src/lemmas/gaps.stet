@@ -2,7 +2,7 @@
 part of gaps
 
 proof fn first_offer_is_proposal(offers: [Offer], turn: Turn) {
-  require follow(offers, turn)
+  require are_in_turn_order(offers, turn)
 
   claim turn.proposal() == offers.first()?.sibling
 
@@ -22,7 +22,7 @@ pub proof fn listed_proposal_is_planned(facts: Facts, window: Span, gaps: [Gap],
   require every gap in gaps {
     facts.start <= gap.span.start
       and gap.is_rightly_cut(facts, window)
-      and follow(gap.offers, facts.turn_for(gap.span.start))
+      and are_in_turn_order(gap.offers, facts.turn_for(gap.span.start))
   }
 
   claim every sibling: Int {
@@ -41,7 +41,7 @@ pub proof fn listed_proposal_is_planned(facts: Facts, window: Span, gaps: [Gap],
 }
 
 pub proof fn turn_decides_offers(first: [Offer], second: [Offer], turn: Turn) {
-  require follow(first, turn), follow(second, turn)
+  require are_in_turn_order(first, turn), are_in_turn_order(second, turn)
 
   claim first == second
 

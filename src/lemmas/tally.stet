@@ -55,32 +55,32 @@ proof fn pool_is_kept(history: [Weights], removed: Weights, kept: Weights) {
     == history.count(each => each == kept)
 }
 
-proof fn exact_total_by_pool(history: [Weights], weights: Weights, sibling: Int, per_minute: Int) {
+proof fn exact_total_by_pool(history: [Weights], weights: Weights, sibling: Int, denominator: Int) {
   decreases history.size
 
-  spec rate = (weights.get(sibling) else 0) * (per_minute / weights.sum())
-  claim exact_total(history, sibling, per_minute)
+  spec rate = (weights.get(sibling) else 0) * (denominator / weights.sum())
+  claim exact_total(history, sibling, denominator)
     == history.count(each => each == weights) * rate
-      + exact_total(history.filter(each => each != weights), sibling, per_minute)
+      + exact_total(history.filter(each => each != weights), sibling, denominator)
 
   if history.last() is some(last) {
     earlier = history[..history.size - 1]
-    exact_total_by_pool(earlier, weights, sibling, per_minute)
+    exact_total_by_pool(earlier, weights, sibling, denominator)
     prove history == earlier + [last]
   }
 }
 
-proof fn part_is_near(minutes: Int, weights: Weights, sibling: Int, unit: Unit, per_minute: Int) {
-  require minutes >= 0, per_minute > 0, per_minute % weights.sum() == 0
+proof fn part_is_near(minutes: Int, weights: Weights, sibling: Int, unit: Unit, denominator: Int) {
+  require minutes >= 0, denominator > 0, denominator % weights.sum() == 0
 
   spec weight = weights.get(sibling) else 0
-  spec exact = minutes * (weight * (per_minute / weights.sum())) * unit.in_a_minute()
-  claim (part_of(minutes, weights, sibling, unit) * per_minute - exact).abs()
-    <= if 0 < weight < weights.sum() { per_minute - 1 } else { 0 }
+  spec exact = minutes * (weight * (denominator / weights.sum())) * unit.per_minute
+  claim (part_of(minutes, weights, sibling, unit) * denominator - exact).abs()
+    <= if 0 < weight < weights.sum() { denominator - 1 } else { 0 }
 
   if 0 <= sibling < weights.size {
     (whole, part) = (weights.sum(), part_of(minutes, weights, sibling, unit))
-    error = part * whole - minutes * unit.in_a_minute() * weight
+    error = part * whole - minutes * unit.per_minute * weight
     prove error.abs() < whole
     prove if weight == 0 or weight >= whole { error == 0 }
   }
