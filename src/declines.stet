@@ -10,12 +10,12 @@ import server/row
 import server/row_ids { Id }
 import server/verbs { Verbs }
 import ./access { Declines, Sibling, Visits }
-import ./answers { Answer }
+import ./checks { check_quota }
 import ./diary { Entry, EntryView }
 import ./horizon { Days }
 import ./hours { Span }
 import ./local_time { moment_of, span_of }
-import ./refusals { check_quota }
+import ./stretches { SentStretches }
 import ./timed_rows { Paging }
 import ./visits { VisitView }
 
@@ -44,9 +44,9 @@ data Declined is Json { items: List<DeclineView>, visits_kept: List<VisitView> }
 // A repeat gets its first reply, even if one of those visits has since been deleted.
 Declined is row_ids.Searchable { skip visits_kept }
 
-fn add_declines(me: Sibling, edit tx: Tx, answer: Answer) -> Created<Declined> {
+fn add_declines(me: Sibling, edit tx: Tx, sent: SentStretches) -> Created<Declined> {
   limits = horizon.load(edit tx, me.own_family())
-  Created(decline(me, edit tx, answer.stretches(limits), limits.local))
+  Created(decline(me, edit tx, sent.joined(limits), limits.local))
 }
 
 // Stores a decline for each of `spans`, within the quota, and returns them in the same order.
@@ -82,7 +82,7 @@ fn give_back(me: Sibling, edit tx: Tx, id: Id<Visits>) -> Created<GivenBack> {
   visit = error.found(tx.find<Entry<Visits>>(me.own_visits(), id))
   limits = horizon.load(edit tx, me.own_family())
   whole = span_of(visit.starts_at, visit.ends_at)
-  rest = answers.still_to_come(whole, limits.now)
+  rest = stretches.still_to_come(whole, limits.now)
   if rest == whole {
     visits.delete_visit(me, edit tx, id)
   } else {

@@ -9,7 +9,7 @@ import server/row
 import server/row_ids { Id }
 import server/verbs { Verbs }
 import ./access { Families, Members, Operator, Sibling }
-import ./refusals { check_that }
+import ./checks { check_that }
 import ./tally { Weight }
 
 pub fn add_routes(edit router: http.Router<Text>) {

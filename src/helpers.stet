@@ -9,9 +9,9 @@ import server/row
 import server/row_ids { Id }
 import server/verbs { Verbs }
 import ./access { Members, Sibling }
+import ./checks { check_quota }
 import ./families { Name }
 import ./horizon
-import ./refusals { check_quota }
 
 pub fn add_routes(edit router: http.Router<Text>) {
   router.query("GET /helpers", list_helpers)

@@ -10,9 +10,9 @@ import server/db { Tx }
 import server/http
 import server/row
 import ./access { Families }
+import ./checks { check_that }
 import ./hours { Span }
 import ./local_time { Stamp }
-import ./refusals { check_that }
 
 const years_back = 5
 const years_ahead = 2

@@ -224,7 +224,7 @@ fn Family.check_visits_kept(self, reply: Reply, declined: [Stay]) {
     })
 }
 
-fn answer_body(stays: [Stay]) -> Text {
+fn stretches_body(stays: [Stay]) -> Text {
   "\{\"times\": [{stays.map(stay => times(stay).finish()).join(",")}]}"
 }
 
@@ -257,7 +257,7 @@ fn Family.decline(edit self) {
   var sent = List<Stay>()
   for _ in 0..=@rng.below(4) { sent.push(@any_stay(who)) }
 
-  reply = @siblings[who].client.post("/declines", answer_body(sent))
+  reply = @siblings[who].client.post("/declines", stretches_body(sent))
   if @runs_left(sent) is some(runs) {
     @records.declines.append(@added(reply, runs))
     @check_visits_kept(reply, runs)
@@ -285,7 +285,7 @@ fn Family.accept_until_done(edit self, slots: [Slot]) {
 fn Family.any_nudge(edit self) -> Int { [-90, -1, 1, 30].get(@rng.below(10)) else 0 }
 
 fn Family.accept(edit self, gaps: [model.Gap], sent: [Stay]) -> Bool {
-  reply = @siblings[sent[0].who].client.post("/offers/accept", answer_body(sent))
+  reply = @siblings[sent[0].who].client.post("/offers/accept", stretches_body(sent))
   runs = @runs_left(sent) else {
     expect reply.text_at("code") == "passed"
     return false
@@ -448,7 +448,7 @@ fn Family.check_offers(edit self, slots: [Slot]) {
     listed = @listed_gaps(sibling.client.get("/offers?from={date(from)}&to={date(to)}"))
     if not listed.is_empty() {
       sent = listed.map(gap => Stay { id: 0, who, start: gap.start, end: gap.end })
-      accepted = sibling.client.post("/offers/accept", answer_body(sent))
+      accepted = sibling.client.post("/offers/accept", stretches_body(sent))
       expect @listed_gaps(sibling.client.get("/gaps?from={date(first)}&to={date(last)}"))
         == gaps.filter(gap => not listed.has(gap))
 

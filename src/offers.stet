@@ -4,14 +4,14 @@ import json { Json }
 import server/db { Tx }
 import server/http { Created }
 import server/verbs { Verbs }
-import ./acceptance { Refusal }
+import ./acceptance_rule { Refusal }
 import ./access { Sibling }
-import ./answers { Answer }
 import ./gap_list { GapList, most_gaps, too_many_gaps }
 import ./gaps { Gap }
 import ./horizon { Days }
 import ./hours { Span }
 import ./records { Outlook, report_options }
+import ./stretches { SentStretches }
 import ./visits { VisitView }
 
 // Accepting does a report's work inside its transaction, where it can't be handed to another
@@ -63,11 +63,11 @@ data Accepted is Json { items: List<VisitView> }
 
 // The proposals are worked out in the transaction that stores the visits. So if calls race, each is
 // judged by what the others have left.
-fn accept(me: Sibling, edit tx: Tx, answer: Answer) -> Created<Accepted> {
+fn accept(me: Sibling, edit tx: Tx, sent: SentStretches) -> Created<Accepted> {
   claim before visits.store(_, _, stored, _) { judge(stretches: stored) returned none }
 
   limits = horizon.load(edit tx, me.own_family())
-  stretches = answer.stretches(limits)
+  stretches = sent.joined(limits)
   window = Span { start: stretches[0].start, end: stretches[stretches.size - 1].end }
   outlook = records.load_outlook(me, edit tx, limits, window)
 
@@ -88,5 +88,5 @@ fn judge(outlook: Outlook, me: Sibling, stretches: [Span]) -> Refusal? {
     panic("each gap has a minute of its own")
   }
 
-  acceptance.refusal(listed, outlook.family.position_of(me), stretches)
+  acceptance_rule.refusal(listed, outlook.family.position_of(me), stretches)
 }

@@ -3,9 +3,9 @@ import json { Json }
 import sql { Row }
 import time { Date, TimeOfDay }
 import zone { Zone }
+import ./checks { check_that }
 import ./hours { Hours, Span }
 import ./local_time
-import ./refusals { check_that }
 
 pub table Weekday | number: Int {
   mon             | 1

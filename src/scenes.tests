@@ -147,16 +147,16 @@ pub fn Person.give_back(self, visit_id: Int) -> Reply {
   @client.post("/visits/{visit_id}/give-back", "")
 }
 
-fn answer_body(ends: [(Str, Str)]) -> Text {
+fn stretches_body(ends: [(Str, Str)]) -> Text {
   "\{\"times\": [{ends.map(((start, end)) => times(start, end).finish()).join(",")}]}"
 }
 
 pub fn Person.accept(self, ends: [(Str, Str)]) -> Reply {
-  @client.post("/offers/accept", answer_body(ends))
+  @client.post("/offers/accept", stretches_body(ends))
 }
 
 pub fn Person.decline(self, ends: [(Str, Str)]) -> Reply {
-  @client.post("/declines", answer_body(ends))
+  @client.post("/declines", stretches_body(ends))
 }
 
 pub fn Person.new_helper(self, name: Str) -> Person {

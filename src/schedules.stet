@@ -11,11 +11,11 @@ import server/row
 import server/row_ids { Id }
 import server/verbs { Verbs }
 import ./access { Schedules, Sibling }
+import ./checks { check_quota, check_that }
 import ./horizon { Horizon }
 import ./hours { Hours, Span }
 import ./local_time { minute_of }
 import ./pattern { Pattern }
-import ./refusals { check_quota, check_that }
 
 pub fn add_routes(edit router: http.Router<Text>) {
   router.query("GET /schedules", list_schedules)

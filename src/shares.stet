@@ -9,10 +9,10 @@ import server/row
 import server/verbs { Verbs }
 import ./access { Sibling }
 import ./agreement { Agreement, Change }
+import ./checks { check_quota, check_that }
 import ./horizon { Horizon }
 import ./hours { Span }
 import ./local_time { Stamp, minute_of, moment_of, stamp }
-import ./refusals { check_quota, check_that }
 import ./tally { Weight }
 
 pub fn add_routes(edit router: http.Router<Text>) {

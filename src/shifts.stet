@@ -10,11 +10,11 @@ import server/row
 import server/row_ids { Id }
 import server/verbs { Verbs }
 import ./access { Families, Helper, Shifts, Sibling, Sources }
+import ./checks { check_quota }
 import ./handovers { Companion, Roster }
 import ./horizon { Days, Times }
 import ./hours { Span }
 import ./local_time { Stamp, span_of, stamp }
-import ./refusals { check_quota }
 import ./timed_rows { Paging }
 
 pub fn add_routes(edit router: http.Router<Text>) {

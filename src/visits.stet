@@ -7,11 +7,11 @@ import server/row
 import server/row_ids { Id }
 import server/verbs { Verbs }
 import ./access { Sibling, Visits }
+import ./checks { check_quota }
 import ./diary { EntryView }
 import ./horizon { Days, Times }
 import ./hours { Span }
 import ./local_time { span_of }
-import ./refusals { check_quota }
 import ./timed_rows { Paging }
 
 pub fn add_routes(edit router: http.Router<Text>) {

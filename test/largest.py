@@ -3,7 +3,7 @@
 # years. Each report still has to add up, and each write past a quota is refused.
 from datetime import date, timedelta
 
-from service import add_family, answer, run_sql, running, skip_without_psql, timed
+from service import add_family, run_sql, running, skip_without_psql, stretches, timed
 
 skip_without_psql()
 
@@ -74,8 +74,8 @@ with running():
     give_back = "/visits/99996/give-back"  # This is the first sibling's last visit.
     for method, path, body in [
         ("POST", "/visits", times),
-        ("POST", "/offers/accept", answer(offers[:1])),
-        ("POST", "/declines", answer([times])),
+        ("POST", "/offers/accept", stretches(offers[:1])),
+        ("POST", "/declines", stretches([times])),
         ("POST", give_back, None),
         ("POST", "/shifts", {"helper_id": 13, **times}),
         ("POST", "/helpers", {"name": "Rosa"}),
@@ -93,8 +93,8 @@ with running():
     # With room for 199 more, a call with 200 stretches stores none, and one with 199 fills the quota.
     for path, table in [("/offers/accept", "visit"), ("/declines", "decline")]:
         run_sql(f"delete from {table} where id < 200")
-        assert timed(token, "POST", path, answer(taken), 409)["code"] == "over_quota"
-        assert answer(timed(token, "POST", path, answer(taken[1:]), 201)["items"]) == answer(taken[1:])
+        assert timed(token, "POST", path, stretches(taken), 409)["code"] == "over_quota"
+        assert stretches(timed(token, "POST", path, stretches(taken[1:]), 201)["items"]) == stretches(taken[1:])
 
     timed(token, "DELETE", "/declines/1200", status=204)
     timed(token, "POST", give_back, status=201)

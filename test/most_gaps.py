@@ -3,7 +3,7 @@
 # every other minute. An acceptance from the first of those days to the last spans a million gaps.
 from datetime import date, timedelta
 
-from service import add_family, answer, call, run_sql, running, skip_without_psql, timed
+from service import add_family, call, run_sql, running, skip_without_psql, stretches, timed
 
 skip_without_psql()
 
@@ -42,6 +42,6 @@ with running():
     assert len(gaps) == 2 * 1440
     taken = offers[:100] + offers[-100:]
 
-    visits = timed(tokens[0], "POST", "/offers/accept", answer(taken), 201)["items"]
-    assert answer(visits) == answer(taken)
+    visits = timed(tokens[0], "POST", "/offers/accept", stretches(taken), 201)["items"]
+    assert stretches(visits) == stretches(taken)
     assert listed("/gaps") == [gap for gap in gaps if gap not in taken]

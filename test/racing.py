@@ -4,7 +4,7 @@
 from concurrent.futures import ThreadPoolExecutor
 from datetime import date, timedelta
 
-from service import add_family, add_schedule, answer, call, running, send
+from service import add_family, add_schedule, call, running, send, stretches
 
 first, last = date.today() + timedelta(2), date.today() + timedelta(8)
 
@@ -17,7 +17,7 @@ with running():
         add_schedule(token, "availability", "07:00", "21:00", first, last)
 
     def accept(token, gap):
-        status, reply = send(token, "POST", "/offers/accept", answer([gap]))
+        status, reply = send(token, "POST", "/offers/accept", stretches([gap]))
         return "done" if status == 201 else reply.get("code", reply["error"])
 
     gaps = call(tokens[0], "GET", "/gaps")["items"]
@@ -29,5 +29,5 @@ with running():
     assert outcomes == [["done", "not_a_gap", "not_a_gap"]] * 28, outcomes
 
     visits = call(tokens[0], "GET", "/visits")["items"]
-    assert answer(visits) == answer(gaps)
+    assert stretches(visits) == stretches(gaps)
     assert [visit["sibling_id"] for visit in visits] == [gap["proposed_sibling_id"] for gap in gaps]

@@ -61,7 +61,7 @@ def timed(token, method, path, body=None, status=200):
     return reply
 
 
-def answer(items):
+def stretches(items):
     """Returns the body that accepts or declines the times of these gaps."""
     return {"times": [{"starts_at": item["starts_at"], "ends_at": item["ends_at"]} for item in items]}
 

@@ -1,5 +1,5 @@
 // Whether a sibling may accept some stretches of time.
-part lemmas/acceptance
+part lemmas/acceptance_rule
 
 import ./calendar { Calendar }
 import ./gaps { Gap, Search, is_listed, is_proposed }

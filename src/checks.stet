@@ -1,4 +1,4 @@
-// The ways in which routes refuse what they're sent.
+// The checks of a field and of a quota, which many routes share.
 import error
 
 // Fails with a 400 that names `field`, unless `is_valid`.

@@ -7,25 +7,26 @@ import ./local_time { minute_of }
 
 type Stretches = List<Times> where 1 <= it.size <= 200, "must list 1 to 200 stretches"
 
-pub data Answer is Json { times: Stretches }
+// The body of an acceptance or a decline.
+pub data SentStretches is Json { times: Stretches }
 
 // Returns what's still to come of the stretches once they're joined, earliest first. Fails with 400
 // unless each could be a new visit, and then with 409 if one has passed.
-pub fn Answer.stretches(self, limits: Horizon) -> List<Span> {
+pub fn SentStretches.joined(self, limits: Horizon) -> List<Span> {
   for times in @times { limits.check_times(times) }
 
-  joined = Hours.of(@times.map(times => {
+  hours = Hours.of(@times.map(times => {
     local_time.span_of(times.starts_at.moment, times.ends_at.moment)
   }))
 
-  for span in joined.spans {
+  for span in hours.spans {
     limits.check_times(Times {
       starts_at: limits.stamp(span.start),
       ends_at: limits.stamp(span.end),
     })
   }
 
-  joined.spans.map(span => still_to_come(span, limits.now))
+  hours.spans.map(span => still_to_come(span, limits.now))
 }
 
 // Returns the minutes of `span` from the present one on, or fails with 409 if there are none.

@@ -1,5 +1,5 @@
 // Why recording whole gaps as visits leaves the other gaps' cuts and turns as they were.
-part of acceptance
+part of acceptance_rule
 
 // In `after`, the minute is as it was or has its proposal as a visit. It's no new cut, and it stays
 // a cut if it's still in a gap.
