@@ -8,7 +8,7 @@ import server/db
 import server/http
 import server/verbs { Verbs }
 import ./access { Sibling }
-import ./horizon
+import ./horizon { Horizon }
 import ./hours { Span }
 import ./ledger { Ledger }
 import ./local_time { Stamp, minute_of }
@@ -56,14 +56,14 @@ fn check_query_names(request: http.Request) {
 
 fn show_balances(me: Sibling, request: http.Request, query: Through) -> Balances {
   check_query_names(request)
-  family = db.snapshot(tx => records.load(me, edit tx, horizon.load(edit tx, me.own_family())))
+  family = db.snapshot(tx => records.load(me, edit tx, Horizon.load(edit tx, me.own_family())))
   end = if query.through is some(day) {
-    family.limits.whole_day("through", day).end
+    family.horizon.whole_day("through", day).end
   } else {
-    minute_of(family.limits.now)
+    minute_of(family.horizon.now)
   }
 
-  request.compute(() => balances(family, Span { start: family.limits.first_minute(), end }))
+  request.compute(() => balances(family, Span { start: family.horizon.first_minute(), end }))
 }
 
 spec fn Balances.shows(self, totals: Ledger, siblings: [Named]) -> Bool {
@@ -96,7 +96,7 @@ fn balances(family: Records, period: Span) -> Balances {
 
   totals = ledger.add_up(family.calendar(period), family.agreement, period)
   Balances {
-    until: family.limits.stamp(period.end),
+    until: family.horizon.stamp(period.end),
     needed_minutes: totals.needed(),
     day_center_minutes: totals.at_day_center,
     sibling_minutes: totals.by_siblings,

@@ -12,7 +12,7 @@ import server/verbs { Verbs }
 import ./access { Declines, Sibling, Visits }
 import ./checks { check_quota }
 import ./diary { Entry, EntryView }
-import ./horizon { Days }
+import ./horizon { Days, Horizon }
 import ./hours { Span }
 import ./local_time { moment_of, span_of }
 import ./stretches { SentStretches }
@@ -45,8 +45,8 @@ data Declined is Json { items: List<DeclineView>, visits_kept: List<VisitView> }
 Declined is row_ids.Searchable { skip visits_kept }
 
 fn add_declines(me: Sibling, edit tx: Tx, sent: SentStretches) -> Created<Declined> {
-  limits = horizon.load(edit tx, me.own_family())
-  Created(decline(me, edit tx, sent.joined(limits), limits.local))
+  horizon = Horizon.load(edit tx, me.own_family())
+  Created(decline(me, edit tx, sent.joined(horizon), horizon.local))
 }
 
 // Stores a decline for each of `spans`, within the quota, and returns them in the same order.
@@ -80,15 +80,15 @@ GivenBack is row_ids.Searchable { skip visits_kept }
 // She declines the minutes that she gives back, or she might be proposed for them again.
 fn give_back(me: Sibling, edit tx: Tx, id: Id<Visits>) -> Created<GivenBack> {
   visit = error.found(tx.find<Entry<Visits>>(me.own_visits(), id))
-  limits = horizon.load(edit tx, me.own_family())
+  horizon = Horizon.load(edit tx, me.own_family())
   whole = span_of(visit.starts_at, visit.ends_at)
-  rest = stretches.still_to_come(whole, limits.now)
+  rest = stretches.still_to_come(whole, horizon.now)
   if rest == whole {
     visits.delete_visit(me, edit tx, id)
   } else {
     tx.must_change("update {me.own_visits()} set ends_at = {moment_of(rest.start)} where id = {id}")
   }
 
-  declined = decline(me, edit tx, [rest], limits.local)
+  declined = decline(me, edit tx, [rest], horizon.local)
   Created(GivenBack { decline: Flat(declined.items[0]), visits_kept: declined.visits_kept })
 }

@@ -7,7 +7,7 @@ import server/db { Page, Tx }
 import server/row
 import server/row_ids { Id, Table }
 import ./access { Sibling }
-import ./horizon { Days }
+import ./horizon { Days, Horizon }
 import ./hours { Span }
 import ./local_time { Stamp, moment_of, stamp }
 import ./timed_rows { Paging }
@@ -30,9 +30,9 @@ pub fn list<T: sql.Named + Table of Int>(
   days: Days,
   paging: Paging,
 ) -> Page<EntryView<T>> {
-  limits = horizon.load(edit tx, me.own_family())
-  page: Page<Entry<T>> = timed_rows.page(edit tx, rows, limits.window(days), paging)
-  Page { items: page.items.map(entry => entry.view(limits.local)), next: page.next }
+  horizon = Horizon.load(edit tx, me.own_family())
+  page: Page<Entry<T>> = timed_rows.page(edit tx, rows, horizon.window(days), paging)
+  Page { items: page.items.map(entry => entry.view(horizon.local)), next: page.next }
 }
 
 // Adds an entry of the caller's for each of `spans`, and returns them in the same order.

@@ -37,8 +37,8 @@ pub data GapList is Json { items: List<GapView> }
 
 fn list_gaps(me: Sibling, request: http.Request, days: Days) -> GapList {
   outlook = db.snapshot(tx => {
-    limits = horizon.load(edit tx, me.own_family())
-    records.load_outlook(me, edit tx, limits, window_for(days, limits))
+    horizon = Horizon.load(edit tx, me.own_family())
+    records.load_outlook(me, edit tx, horizon, window_for(days, horizon))
   })
 
   request.compute(() => {
@@ -48,11 +48,11 @@ fn list_gaps(me: Sibling, request: http.Request, days: Days) -> GapList {
 }
 
 // Gaps are listed for two weeks from today, unless other days are asked for.
-pub fn window_for(days: Days, limits: Horizon) -> Span {
-  from = days.from else local_time.day_of(limits.local, minute_of(limits.now))
-  limits.check_day("from", from)
-  to = days.to else min(local_time.days_after(from, 13), limits.last_day)
-  limits.window(Days { from, to })
+pub fn window_for(days: Days, horizon: Horizon) -> Span {
+  from = days.from else local_time.day_of(horizon.local, minute_of(horizon.now))
+  horizon.check_day("from", from)
+  to = days.to else min(local_time.days_after(from, 13), horizon.last_day)
+  horizon.window(Days { from, to })
 }
 
 pub fn too_many_gaps() -> error.Error {
@@ -87,8 +87,8 @@ fn view(family: Records, gap: Gap, booked: Hours) -> GapView {
   })
 
   GapView {
-    starts_at: family.limits.stamp(gap.span.start),
-    ends_at: family.limits.stamp(gap.span.end),
+    starts_at: family.horizon.stamp(gap.span.start),
+    ends_at: family.horizon.stamp(gap.span.end),
     minutes: gap.span.minutes(),
     booked_minutes: booked.minutes_in(gap.span),
     proposed_sibling_id: offers.first()?.sibling_id,

@@ -11,7 +11,7 @@ import server/verbs { Verbs }
 import ./access { Members, Sibling }
 import ./checks { check_quota }
 import ./families { Name }
-import ./horizon
+import ./horizon { Horizon }
 
 pub fn add_routes(edit router: http.Router<Text>) {
   router.query("GET /helpers", list_helpers)
@@ -53,7 +53,7 @@ fn replace_token(me: Sibling, edit tx: Tx, id: Id<Members>) -> http.Response {
 fn remove_helper(me: Sibling, edit tx: Tx, id: Id<Members>) {
   tx.must_change("update {me.helpers()} set is_removed = true, token_hash = null where id = {id}")
 
-  now = horizon.load(edit tx, me.own_family()).now.round_down(1m)
+  now = Horizon.load(edit tx, me.own_family()).now.round_down(1m)
   tx.execute("delete from {me.shifts()} where helper_id = {id} and starts_at >= {now}")
   tx.execute("update {me.shifts()} set ends_at = {now} where helper_id = {id} and ends_at > {now}")
 }

@@ -1,5 +1,5 @@
 // A family's clock, and the days that its records may be about. Balances are worked out from the
-// first of those days, so the limits keep a mistyped year from making that a walk through
+// first of those days, so bounding them keeps a mistyped year from making that a walk through
 // centuries.
 import json { Json }
 import sql { Row }
@@ -22,7 +22,7 @@ pub data Horizon { local: Zone, now: Moment, first_day: Date, last_day: Date }
 data FamilyTimes is Row { time_zone: Text, created_at: Moment, now: Moment }
 
 // The time is the database's, so that every copy of the server agrees with its rules.
-pub fn load(edit tx: Tx, own_family: sql.Rows<Families>) -> Horizon {
+pub fn Horizon.load(edit tx: Tx, own_family: sql.Rows<Families>) -> Horizon {
   family = row.required(tx.one<FamilyTimes>("select *, now() as now from {own_family}"))
   local = tzdata.load(family.time_zone) else panic("it was checked when the family was added")
   first_day = years_after(local, family.created_at, -years_back)

@@ -15,7 +15,7 @@ test "a visit or a shift may be in just the minutes that can be listed, however 
   records = Records(each(Clocks.all))
   first_day = records.first_day() + each(0..days_in_all)
   last_day = first_day + each(0..=2)
-  limits = Horizon {
+  horizon = Horizon {
     local: tzdata.load(records.clocks.time_zone) else panic("no zone"),
     now: local_time.moment_of(records.clocks_change),
     first_day: date(first_day),
@@ -23,19 +23,19 @@ test "a visit or a shift may be in just the minutes that can be listed, however 
   }
 
   listed = Span { start: records.minute_at(first_day), end: records.minute_at(last_day + 1) }
-  expect limits.window(Days {}) == listed
+  expect horizon.window(Days {}) == listed
 
   minutes = [listed.start, listed.end].flat_map(edge => steps_from_edge.map(step => edge + step))
   for start in minutes {
     for end in minutes {
-      expect limits.accepts(start, end) == (listed.start <= start < end <= listed.end)
+      expect horizon.accepts(start, end) == (listed.start <= start < end <= listed.end)
     }
   }
 }
 
 test "a visit or a shift may last 20,160 minutes and no more, however the clocks change" {
   records = Records(each(Clocks.all))
-  limits = Horizon {
+  horizon = Horizon {
     local: tzdata.load(records.clocks.time_zone) else panic("no zone"),
     now: local_time.moment_of(records.clocks_change),
     first_day: date(records.first_day()),
@@ -44,6 +44,6 @@ test "a visit or a shift may last 20,160 minutes and no more, however the clocks
 
   start = records.minute_at(records.first_day())
   for step in steps_from_edge {
-    expect limits.accepts(start, start + 20_160 + step) == (step <= 0)
+    expect horizon.accepts(start, start + 20_160 + step) == (step <= 0)
   }
 }

@@ -8,7 +8,7 @@ import ./acceptance_rule { Refusal }
 import ./access { Sibling }
 import ./gap_list { GapList, most_gaps, too_many_gaps }
 import ./gaps { Gap }
-import ./horizon { Days }
+import ./horizon { Days, Horizon }
 import ./hours { Span }
 import ./records { Outlook, report_options }
 import ./stretches { SentStretches }
@@ -33,9 +33,9 @@ pub fn add_routes(edit router: http.Router<Text>) {
 // period of need, which ends by the day after it starts, so one more day on each side is enough.
 fn list_offers(me: Sibling, request: http.Request, days: Days) -> GapList {
   (outlook, asked) = db.snapshot(tx => {
-    limits = horizon.load(edit tx, me.own_family())
-    window = gap_list.window_for(days, limits)
-    (records.load_outlook(me, edit tx, limits, limits.with_days_around(window)), window)
+    horizon = Horizon.load(edit tx, me.own_family())
+    window = gap_list.window_for(days, horizon)
+    (records.load_outlook(me, edit tx, horizon, horizon.with_days_around(window)), window)
   })
 
   sibling = outlook.family.position_of(me)
@@ -66,13 +66,13 @@ data Accepted is Json { items: List<VisitView> }
 fn accept(me: Sibling, edit tx: Tx, sent: SentStretches) -> Created<Accepted> {
   claim before visits.store(_, _, stored, _) { judge(stretches: stored) returned none }
 
-  limits = horizon.load(edit tx, me.own_family())
-  stretches = sent.joined(limits)
+  horizon = Horizon.load(edit tx, me.own_family())
+  stretches = sent.joined(horizon)
   window = Span { start: stretches[0].start, end: stretches[stretches.size - 1].end }
-  outlook = records.load_outlook(me, edit tx, limits, window)
+  outlook = records.load_outlook(me, edit tx, horizon, window)
 
   if judge(outlook, me, stretches) is some(refusal) {
-    time = limits.stamp(refusal.minute).sentence()
+    time = horizon.stamp(refusal.minute).sentence()
     fail if refusal.is_gap {
       error.conflict("the gap at {time} isn't proposed to you", code: "not_your_turn")
     } else {
@@ -80,7 +80,7 @@ fn accept(me: Sibling, edit tx: Tx, sent: SentStretches) -> Created<Accepted> {
     }
   }
 
-  Created(Accepted { items: visits.store(me, edit tx, stretches, limits.local) })
+  Created(Accepted { items: visits.store(me, edit tx, stretches, horizon.local) })
 }
 
 fn judge(outlook: Outlook, me: Sibling, stretches: [Span]) -> Refusal? {

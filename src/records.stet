@@ -24,7 +24,7 @@ pub data Stay is Row { member_id: Int, starts_at: Moment, ends_at: Moment }
 
 // `siblings` are in the order of their ids, which gives each their position in the rules' lists.
 pub type Records {
-  pub readonly limits: Horizon,
+  pub readonly horizon: Horizon,
   pub readonly siblings: List<Named>,
   pub readonly agreement: Agreement,
   schedules: List<Schedule>,
@@ -32,9 +32,9 @@ pub type Records {
   confirmed_shifts: List<Stay>,
 }
 
-pub fn load(me: Sibling, edit tx: Tx, take limits: Horizon) -> Records {
+pub fn load(me: Sibling, edit tx: Tx, take horizon: Horizon) -> Records {
   Records {
-    limits,
+    horizon,
     siblings: tx.all<Named>("select * from {me.siblings()} order by id"),
     agreement: shares.load_agreement(me, edit tx),
     schedules: tx.all<Schedule>("select * from {me.schedules()}"),
@@ -90,7 +90,7 @@ fn Records.scheduled(self, kind: Kind, period: Span, sibling_id: Int? = none) ->
   var spans = List<Span>()
   for schedule in @schedules {
     if schedule.kind == kind and schedule.sibling_id == sibling_id {
-      schedule.pattern.value.add_spans(edit spans, @limits.local, period)
+      schedule.pattern.value.add_spans(edit spans, @horizon.local, period)
     }
   }
 
@@ -108,13 +108,13 @@ pub type Outlook {
   unconfirmed_shifts: List<Stay>,
 }
 
-pub fn load_outlook(me: Sibling, edit tx: Tx, limits: Horizon, window: Span) -> Outlook {
-  family = load(me, edit tx, limits)
+pub fn load_outlook(me: Sibling, edit tx: Tx, horizon: Horizon, window: Span) -> Outlook {
+  family = load(me, edit tx, horizon)
 
   // A decline before the window moves a proposal, and so alters whose turn it is in the window.
   declines = tx.all<Stay>("""
     select sibling_id as member_id, starts_at, ends_at from {me.declines()}
-    where {overlaps(limits.now, moment_of(window.end))}
+    where {overlaps(horizon.now, moment_of(window.end))}
     """)
 
   unconfirmed_shifts = tx.all<Stay>("""
@@ -128,14 +128,14 @@ pub fn load_outlook(me: Sibling, edit tx: Tx, limits: Horizon, window: Span) -> 
 
 // Returns the gaps in the window, or fails if there are more than `most`.
 pub fn Outlook.find_gaps(self, most: Int) -> List<Gap> {
-  (period, now) = (@period(), minute_of(@family.limits.now))
+  (period, now) = (@period(), minute_of(@family.horizon.now))
   search = Search { history_start: period.start, now, window: @window, most }
   gaps.find(@family.calendar(period), @availability(), @family.agreement, search)
 }
 
 // The minutes that the window's gaps and offers depend on.
 fn Outlook.period(self) -> Span {
-  Span { start: @family.limits.first_minute(), end: @window.end }
+  Span { start: @family.horizon.first_minute(), end: @window.end }
 }
 
 // Returns each sibling's availability, which is complete from the present to the window's end.

@@ -50,14 +50,14 @@ fn list_schedules(
 
 data NewSchedule is Json { kind: Kind, pattern: Flat<Pattern> }
 
-fn validate(limits: Horizon, pattern: Pattern) {
-  limits.check_day("first_day", pattern.first_day)
+fn validate(horizon: Horizon, pattern: Pattern) {
+  horizon.check_day("first_day", pattern.first_day)
   pattern.validate()
 }
 
 fn add_schedule(me: Sibling, edit tx: Tx, new: NewSchedule) -> Created<Schedule> {
   sent = new.pattern.value
-  validate(horizon.load(edit tx, me.own_family()), sent)
+  validate(Horizon.load(edit tx, me.own_family()), sent)
 
   sibling_id: Int? = if new.kind == :availability { me.id } else { none }
   added = row.required(tx.execute_one<Schedule>("""
@@ -83,12 +83,12 @@ data Correction is http.Query { correct_past: Flag = "false" }
 
 // Fails with 409 if a schedule of Dad's would gain or lose a minute before the present one, since
 // that could change past balances. `after` is none if it's to be deleted.
-fn check_past_is_kept(limits: Horizon, before: Schedule, after: Pattern?) {
+fn check_past_is_kept(horizon: Horizon, before: Schedule, after: Pattern?) {
   if before.kind == :availability { return }
 
-  past = Span { start: limits.first_minute(), end: minute_of(limits.now) }
-  kept = if after is some(pattern) { pattern.hours_in(limits.local, past) } else { Hours.of([]) }
-  if kept.spans != before.pattern.value.hours_in(limits.local, past).spans {
+  past = Span { start: horizon.first_minute(), end: minute_of(horizon.now) }
+  kept = if after is some(pattern) { pattern.hours_in(horizon.local, past) } else { Hours.of([]) }
+  if kept.spans != before.pattern.value.hours_in(horizon.local, past).spans {
     fail error.conflict(
       "that would change hours that have passed, so give it a last_day and add a new schedule, or send ?correct_past=true",
       code: "changes_past",
@@ -110,9 +110,9 @@ fn replace_schedule(
     check_that(sent == before.sibling_id, "sibling_id", "can't be changed")
   }
 
-  limits = horizon.load(edit tx, me.own_family())
-  validate(limits, new.pattern.value)
-  if query.correct_past != "true" { check_past_is_kept(limits, before, new.pattern.value) }
+  horizon = Horizon.load(edit tx, me.own_family())
+  validate(horizon, new.pattern.value)
+  if query.correct_past != "true" { check_past_is_kept(horizon, before, new.pattern.value) }
 
   after = Schedule { ..copy before, pattern: new.pattern }
   tx.save(me.editable_schedules(), before, after)
@@ -123,7 +123,7 @@ fn replace_schedule(
 fn delete_schedule(me: Sibling, edit tx: Tx, id: Id<Schedules>, query: Correction) {
   before = error.found(tx.find<Schedule>(me.editable_schedules(), id))
   if query.correct_past != "true" {
-    check_past_is_kept(horizon.load(edit tx, me.own_family()), before, none)
+    check_past_is_kept(Horizon.load(edit tx, me.own_family()), before, none)
   }
 
   tx.must_change("delete from {me.editable_schedules()} where id = {id}")

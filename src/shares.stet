@@ -54,7 +54,7 @@ data ChangeView is Json { starts_at: Stamp, set_by: Int, shares: List<Share> }
 data History is Json { opening: List<Share>, changes: List<ChangeView> }
 
 fn show_shares(me: Sibling, edit tx: Tx) -> History {
-  local = horizon.load(edit tx, me.own_family()).local
+  local = Horizon.load(edit tx, me.own_family()).local
   opening = opening_shares(me, edit tx)
   changes = stored_changes(me, edit tx).map(change => ChangeView {
     starts_at: stamp(local, change.starts_at),
@@ -66,9 +66,9 @@ fn show_shares(me: Sibling, edit tx: Tx) -> History {
 }
 
 // Returns what's left of `day`, in whole minutes, or fails with 409 if it has passed.
-fn rest_of(day: Date, limits: Horizon) -> Span {
-  whole = limits.whole_day("day", day)
-  start = agreement.start_of_change(whole, limits.now)
+fn rest_of(day: Date, horizon: Horizon) -> Span {
+  whole = horizon.whole_day("day", day)
+  start = agreement.start_of_change(whole, horizon.now)
     else fail error.conflict("shares can't be changed for a day that has passed", code: "backdated")
 
   Span { start, end: whole.end }
@@ -96,8 +96,8 @@ fn set_shares(me: Sibling, edit tx: Tx, day: Date, new: NewShares) -> ChangeView
   )
   check_that(shares.any(each => each.share > 0), "shares", "can't all be 0")
 
-  limits = horizon.load(edit tx, me.own_family())
-  rest = rest_of(day, limits)
+  horizon = Horizon.load(edit tx, me.own_family())
+  rest = rest_of(day, horizon)
   _ = delete_change(me, edit tx, rest)
 
   starts_at = moment_of(rest.start)
@@ -110,11 +110,11 @@ fn set_shares(me: Sibling, edit tx: Tx, day: Date, new: NewShares) -> ChangeView
 
   count = row.required(tx.one<Int>("select count(distinct starts_at) from {me.shares()}"))
   check_quota(count, 5_000, "changes of shares")
-  ChangeView { starts_at: stamp(limits.local, starts_at), set_by: me.id, shares }
+  ChangeView { starts_at: stamp(horizon.local, starts_at), set_by: me.id, shares }
 }
 
 fn withdraw_change(me: Sibling, edit tx: Tx, day: Date) {
-  rest = rest_of(day, horizon.load(edit tx, me.own_family()))
+  rest = rest_of(day, Horizon.load(edit tx, me.own_family()))
   if not delete_change(me, edit tx, rest) {
     fail error.not_found("no change is still to start on that day")
   }

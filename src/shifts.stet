@@ -12,7 +12,7 @@ import server/verbs { Verbs }
 import ./access { Families, Helper, Shifts, Sibling, Sources }
 import ./checks { check_quota }
 import ./handovers { Companion, Roster }
-import ./horizon { Days, Times }
+import ./horizon { Days, Horizon, Times }
 import ./hours { Span }
 import ./local_time { Stamp, span_of, stamp }
 import ./timed_rows { Paging }
@@ -90,10 +90,10 @@ fn page_of(
   paging: Paging,
 ) -> Page<ShiftView> {
   (page, nearby) = db.snapshot(tx => {
-    limits = horizon.load(edit tx, family)
-    found: Page<Shift> = timed_rows.page(edit tx, shifts, limits.window(days), paging)
+    horizon = Horizon.load(edit tx, family)
+    found: Page<Shift> = timed_rows.page(edit tx, shifts, horizon.window(days), paging)
     period = period_of(found.items) else return none
-    (found, handovers.load(edit tx, sources, limits.local, period))
+    (found, handovers.load(edit tx, sources, horizon.local, period))
   }) else return Page { items: [], next: none }
 
   items = request.compute(() => {
@@ -133,8 +133,8 @@ data NewShift is Json { helper_id: Int, starts_at: Stamp, ends_at: Stamp }
 fn new_id() -> Int { 100_000_000_000_000 + clock.random_id(900_000_000_000_000) }
 
 fn book_shift(me: Sibling, edit tx: Tx, new: NewShift) -> Created<ShiftView> {
-  limits = horizon.load(edit tx, me.own_family())
-  limits.check_times(Times { starts_at: new.starts_at, ends_at: new.ends_at })
+  horizon = Horizon.load(edit tx, me.own_family())
+  horizon.check_times(Times { starts_at: new.starts_at, ends_at: new.ends_at })
   helper_id = error.check_field(
     "helper_id",
     tx.one<Int>("select id from {me.helpers()} where id = {new.helper_id} and not is_removed"),
@@ -147,7 +147,7 @@ fn book_shift(me: Sibling, edit tx: Tx, new: NewShift) -> Created<ShiftView> {
     """))
 
   check_quota(row.required(tx.one<Int>("select count(*) from {me.shifts()}")), 100_000, "shifts")
-  Created(show(edit tx, added, me.handover_sources(), limits.local))
+  Created(show(edit tx, added, me.handover_sources(), horizon.local))
 }
 
 fn cancel_shift(me: Sibling, edit tx: Tx, id: Id<Shifts>) {
@@ -169,5 +169,5 @@ fn list_own_shifts(
 fn confirm_shift(me: Helper, edit tx: Tx, id: Id<Shifts>) -> ShiftView {
   tx.must_change(me.confirmation(id.value))
   shift = error.found(tx.find<Shift>(me.own_shifts(), id))
-  show(edit tx, shift, me.handover_sources(), horizon.load(edit tx, me.own_family()).local)
+  show(edit tx, shift, me.handover_sources(), Horizon.load(edit tx, me.own_family()).local)
 }

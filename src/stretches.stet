@@ -12,21 +12,21 @@ pub data SentStretches is Json { times: Stretches }
 
 // Returns what's still to come of the stretches once they're joined, earliest first. Fails with 400
 // unless each could be a new visit, and then with 409 if one has passed.
-pub fn SentStretches.joined(self, limits: Horizon) -> List<Span> {
-  for times in @times { limits.check_times(times) }
+pub fn SentStretches.joined(self, horizon: Horizon) -> List<Span> {
+  for times in @times { horizon.check_times(times) }
 
   hours = Hours.of(@times.map(times => {
     local_time.span_of(times.starts_at.moment, times.ends_at.moment)
   }))
 
   for span in hours.spans {
-    limits.check_times(Times {
-      starts_at: limits.stamp(span.start),
-      ends_at: limits.stamp(span.end),
+    horizon.check_times(Times {
+      starts_at: horizon.stamp(span.start),
+      ends_at: horizon.stamp(span.end),
     })
   }
 
-  hours.spans.map(span => still_to_come(span, limits.now))
+  hours.spans.map(span => still_to_come(span, horizon.now))
 }
 
 // Returns the minutes of `span` from the present one on, or fails with 409 if there are none.

@@ -9,7 +9,7 @@ import server/verbs { Verbs }
 import ./access { Sibling, Visits }
 import ./checks { check_quota }
 import ./diary { EntryView }
-import ./horizon { Days, Times }
+import ./horizon { Days, Horizon, Times }
 import ./hours { Span }
 import ./local_time { span_of }
 import ./timed_rows { Paging }
@@ -27,10 +27,10 @@ fn list_visits(me: Sibling, edit tx: Tx, days: Days, paging: Paging) -> Page<Vis
 }
 
 fn add_visit(me: Sibling, edit tx: Tx, times: Times) -> Created<VisitView> {
-  limits = horizon.load(edit tx, me.own_family())
-  limits.check_times(times)
+  horizon = Horizon.load(edit tx, me.own_family())
+  horizon.check_times(times)
   span = span_of(times.starts_at.moment, times.ends_at.moment)
-  Created(store(me, edit tx, [span], limits.local)[0])
+  Created(store(me, edit tx, [span], horizon.local)[0])
 }
 
 // Stores a visit for each of `spans`, within the quota, and returns them in the same order.
