@@ -73,13 +73,30 @@ fn add_schedule(me: Sibling, edit tx: Tx, new: NewSchedule) -> Created<Schedule>
 }
 
 // It may have the fields that only a stored schedule has, so that one can be sent back as it's
-// shown.
+// shown. Each is an `Int??` to tell a field that's left out, which is none and isn't checked, from
+// one that's null, which is `some(none)` and has to match like any other value.
 data Replacement is Json { id: Int??, kind: Kind, sibling_id: Int??, pattern: Flat<Pattern> }
 
-// A Bool would also take 1, on and yes.
-type Flag = Text where it == "true" or it == "false", "must be true or false"
+// In a query, a Bool would also take 1, on and yes.
+data Flag { is_set: Bool }
 
-data Correction is http.Query { correct_past: Flag = "false" }
+Flag is Shown {
+  fn text(self) -> Text { "{@is_set}" }
+}
+
+Flag is FromText {
+  misfit = "must be true or false"
+
+  fn read(text: Str) -> Flag? {
+    match text {
+      "true" => Flag { is_set: true }
+      "false" => Flag { is_set: false }
+      else => none
+    }
+  }
+}
+
+data Correction is http.Query { correct_past: Flag = Flag { is_set: false } }
 
 // Fails with 409 if a schedule of Dad's would gain or lose a minute before the present one, since
 // that could change past balances. `after` is none if it's to be deleted.
@@ -112,7 +129,7 @@ fn replace_schedule(
 
   horizon = Horizon.load(edit tx, me.own_family())
   validate(horizon, new.pattern.value)
-  if query.correct_past != "true" { check_past_is_kept(horizon, before, new.pattern.value) }
+  if not query.correct_past.is_set { check_past_is_kept(horizon, before, new.pattern.value) }
 
   after = Schedule { ..copy before, pattern: new.pattern }
   tx.save(me.editable_schedules(), before, after)
@@ -122,7 +139,7 @@ fn replace_schedule(
 
 fn delete_schedule(me: Sibling, edit tx: Tx, id: Id<Schedules>, query: Correction) {
   before = error.found(tx.find<Schedule>(me.editable_schedules(), id))
-  if query.correct_past != "true" {
+  if not query.correct_past.is_set {
     check_past_is_kept(Horizon.load(edit tx, me.own_family()), before, none)
   }
 
