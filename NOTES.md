@@ -75,6 +75,7 @@
 ### Lists and repeated writes
 
 - Visits, declines and shifts are listed by their start, and then by id.
+- The two weeks of gaps or offers start on the day `from`, or else today.
 - A write that's repeated with its `Idempotency-Key` gets its first reply, so that can show a visit that has since been deleted.
 
 ### Sizes and quotas

@@ -3,9 +3,9 @@
 # years. Each report still has to add up, and each write past a quota is refused.
 from datetime import date, timedelta
 
-from service import add_family, run_sql, running, skip_without_psql, stretches, timed
+from service import add_family, run_sql, running, skip_without, stretches, timed
 
-skip_without_psql()
+skip_without("psql")
 
 # The siblings' ids are 1 to 12, and the first helper's is 13.
 FILL = """

@@ -3,9 +3,9 @@
 # every other minute. An acceptance from the first of those days to the last spans a million gaps.
 from datetime import date, timedelta
 
-from service import add_family, call, run_sql, running, skip_without_psql, stretches, timed
+from service import add_family, call, run_sql, running, skip_without, stretches, timed
 
-skip_without_psql()
+skip_without("psql")
 
 # No minute of need passes during the run, since that would alter the later offers.
 first, last = date.today() + timedelta(2), date.today() + timedelta(728)

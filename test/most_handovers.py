@@ -3,9 +3,9 @@
 # day center schedules, and names as long as they can be once they're escaped.
 from datetime import date, timedelta
 
-from service import add_family, call, run_sql, running, skip_without_psql, timed
+from service import add_family, call, run_sql, running, skip_without, timed
 
-skip_without_psql()
+skip_without("psql")
 
 first, last = date.today() - timedelta(1820), date.today() + timedelta(728)
 names = [f"{n:04}" + "\x01" * 96 for n in range(1, 1013)]

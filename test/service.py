@@ -66,11 +66,12 @@ def stretches(items):
     return {"times": [{"starts_at": item["starts_at"], "ends_at": item["ends_at"]} for item in items]}
 
 
-def skip_without_psql():
-    if not shutil.which("psql"):
-        with open(os.environ["SKIP_FILE"], "w") as reason:
-            reason.write("it needs psql to load the rows")
-        sys.exit()
+def skip_without(*programs):
+    for program in programs:
+        if not shutil.which(program):
+            with open(os.environ["SKIP_FILE"], "w") as reason:
+                reason.write(f"it needs {program}")
+            sys.exit()
 
 
 def run_sql(statements):
